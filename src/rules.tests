@@ -1,0 +1,26 @@
+fn only(rule: Rule) -> Rules { Rules { group_count: rule.zone_of.size, all: [rule] } }
+
+test "a pot puts exactly one team in each group" {
+  rules = only(Rule.pot("1", Set.of([0, 1]), 2))
+  expect rules.are_met_by([0, 1]) and rules.are_met_by([1, 0])
+  expect not rules.are_met_by([0, 0])
+}
+
+test "a draw isn't finished while a team is waiting, or is in a group that doesn't exist" {
+  rules = Rules { group_count: 2, all: [] }
+  expect rules.are_met_by([0, 1])
+  expect not rules.are_met_by([0, none]) and not rules.are_met_by([0, 2])
+}
+
+test "a region's limits only count that region's teams" {
+  at_most_two = only(Rule.maximum("Europe", Set.of([0, 1, 2]), 2, 2))
+  expect at_most_two.are_met_by([0, 0, 1, 0]) and not at_most_two.are_met_by([0, 0, 0, 1])
+
+  at_least_one = only(Rule.minimum("Europe", Set.of([0, 1, 2]), 2, 1))
+  expect at_least_one.are_met_by([0, 0, 1, 0]) and not at_least_one.are_met_by([0, 0, 0, 1])
+}
+
+test "paired teams can't share a half, even in different groups" {
+  rules = only(Rule.pairing(:opposite_halves, Set.of([0, 1]), [0, 0, 1, 1], 2))
+  expect rules.are_met_by([1, 2]) and not rules.are_met_by([0, 1])
+}
