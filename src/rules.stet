@@ -131,3 +131,105 @@ pub fn Rules.are_met_by(self, places: [Group?]) -> Bool {
 
   true
 }
+
+// A waiting team can't enter a group whose zone already has all that the rule allows.
+pub spec fn bars(rule: Rule, places: [Group?], team: Int, group: Int) -> Bool {
+  rule.teams.has(team)
+    and 0 <= group < rule.zone_of.size
+    and count_in(rule, places, rule.zone_of[group]) >= rule.most
+}
+
+// A team's options are its own group if it has one, and otherwise those that no rule bars it from.
+pub spec fn is_option(rules: Rules, places: [Group?], team: Int, group: Int) -> Bool {
+  if not 0 <= team < places.size { return false }
+  if places[team] is some(own) { return own == group }
+  every rule in rules.all { not bars(rule, places, team, group) }
+}
+
+pub spec fn are_options(options: [List<Bool>], rules: Rules, places: [Group?]) -> Bool {
+  options.size == places.size
+    and (every row in options { row.size == rules.group_count })
+    and every team in 0..places.size {
+      every group in 0..rules.group_count {
+        options[team][group] == is_option(rules, places, team, group)
+      }
+    }
+}
+
+// Returns a row for each team, which says for each group whether it's one of the team's options.
+pub fn Rules.options(self, places: [Group?]) -> List<List<Bool>> {
+  claim are_options(result, self, places)
+
+  counts = @all.map(rule => rule.counts(places))
+  var options = List<List<Bool>>()
+  for team, place in places {
+    if place is some(own) {
+      options.push(List.filled_by(@group_count, group => group == own))
+    } else {
+      options.push(@legal_groups(counts, team, proof_only(places)))
+    }
+  }
+
+  options
+}
+
+fn Rules.legal_groups(
+  self,
+  counts: [List<Int>],
+  team: Team,
+  places: ProofOnly<Places>,
+) -> List<Bool> {
+  proved require counts.size == @all.size
+  proved require every at, rule in @all {
+    counts[at].size == rule.zone_count
+      and every zone in 0..rule.zone_count { counts[at][zone] == count_in(rule, places, zone) }
+  }
+
+  claim result.size == @group_count
+  claim every group in 0..@group_count {
+    result[group] == every rule in @all { not bars(rule, places, team, group) }
+  }
+
+  var is_legal = List.filled(@group_count, true)
+  for at, rule in @all {
+    invariant is_legal.size == @group_count
+    invariant every group in 0..@group_count {
+      is_legal[group] == every earlier in 0..at { not bars(@all[earlier], places, team, group) }
+    }
+
+    if not rule.teams.has(team) { continue }
+    for group, zone in rule.zone_of {
+      if counts[at][zone] >= rule.most { is_legal[group] = false }
+    }
+  }
+
+  is_legal
+}
+
+// Looking only at the options loses no ending.
+pub proof fn endings_use_options(rules: Rules, places: [Group?], ending: [Group?], team: Int) {
+  require is_ending(rules, places, ending), 0 <= team < places.size
+  claim ending[team] is some(group) and is_option(rules, places, team, group)
+
+  if places[team] is none and ending[team] is some(group) {
+    prove every rule in rules.all { not bars(rule, places, team, group) } by {
+      if rule.teams.has(team) { count_grows(rule, places, ending, team, rule.zone_of[group]) }
+    }
+  }
+}
+
+proof fn count_grows(rule: Rule, places: [Group?], ending: [Group?], team: Int, zone: Int) {
+  require follows(ending, places), is_in(rule, ending, team, zone), places[team] is none
+  claim count_in(rule, places, zone) < count_in(rule, ending, zone)
+
+  placed = places.with_item_at(team, ending[team])
+  teams = range_list(0, places.size)
+  count_differs_at(
+    teams,
+    team,
+    t => is_in(rule, places, t, zone),
+    t => is_in(rule, placed, t, zone),
+  )
+  prove teams.count(t => is_in(rule, placed, t, zone))
+    <= teams.count(t => is_in(rule, ending, t, zone))
+}
