@@ -1,0 +1,57 @@
+// The names of one kind of thing, such as the teams. They match whatever their case.
+import unicode
+
+// Something wrong in what the organizers wrote.
+pub data Mistake { message: Text }
+
+pub type Names { noun: Text, pub readonly all: List<Text> = [], positions: Map<Text, Size> = Map() }
+
+pub fn Names.new(noun: Str) -> Names { Names { noun } }
+
+// Returns the new name's position in `all`.
+pub fn Names.add(edit self, written: Str) -> Size {
+  name = unicode.trim(written)
+  if name.is_empty() { fail Mistake { message: "a {@noun} needs a name" } }
+  if name.chars.any(char => char == ',' or char.is_unsafe_to_print()) {
+    fail Mistake { message: "a {@noun}'s name can't have a comma or a control character" }
+  }
+
+  key = unicode.name_key(name)
+  if @positions.has(key) {
+    fail Mistake { message: "there's already a {@noun} named \"{name}\"" }
+  }
+
+  @positions[key] = @all.size
+  @all.push(name)
+  @all.size - 1
+}
+
+pub fn Names.find(self, written: Str) -> Size {
+  @positions.get(unicode.name_key(written))
+    else fail Mistake { message: "no {@noun} is named \"{unicode.trim(written)}\"" }
+}
+
+// Looks up a list of different names, with commas between them.
+pub fn Names.find_each(self, list: Str) -> List<Size> {
+  var found = List<Size>()
+  for name in list.split(',') {
+    at = @find(name)
+    if found.has(at) {
+      fail Mistake { message: "{@noun} \"{@all[at]}\" is listed twice" }
+    }
+
+    found.push(at)
+  }
+
+  found
+}
+
+test "a name matches whatever its case, and however its accents were typed" {
+  var teams = Names("team")
+  expect teams.add(" Curaçao ") == 0 and teams.add("Haiti") == 1
+  expect teams.find_each("haiti, CURAC\u{327}AO") == [1, 0]
+  expect teams.all == ["Curaçao", "Haiti"]
+  expect teams.add("HAITI") fails Mistake { message: "there's already a team named \"HAITI\"" }
+  expect teams.find("Curacao") fails Mistake { message: "no team is named \"Curacao\"" }
+  expect teams.find_each("Haiti,haiti") fails Mistake { message: "team \"Haiti\" is listed twice" }
+}

@@ -1,0 +1,161 @@
+// Reads a tournament file, whose form README.md describes, and turns it into rules.
+import unicode
+import ./names { Mistake, Names }
+import ./rules { Rule, Rules, Team }
+
+// A play-off winner that isn't known yet has every region that it may come from.
+pub data Entry { pot: Size, regions: List<Size> }
+
+type Limit { least: Size = 0, most: Size? = none }
+
+// `entries` has an item for each team, and `limits` has one for each region.
+pub type Tournament {
+  pub readonly groups: Names = Names("group"),
+  pub readonly regions: Names = Names("region"),
+  pub readonly pots: Names = Names("pot"),
+  pub readonly teams: Names = Names("team"),
+  pub readonly entries: List<Entry> = [],
+  limits: List<Limit> = [],
+}
+
+pub fn parse(text: Str) -> Tournament {
+  var tournament = Tournament {}, open_pot: Size? = none
+  for index, written in text.trim_prefix("\u{feff}").lines() {
+    line = unicode.trim(written)
+    if line.is_empty() or line.starts_with("#") { continue }
+    tournament.read_line(line, edit open_pot) catch e {
+      fail Mistake { message: "line {index + 1}: {e.message}" }
+    }
+  }
+
+  tournament.check_is_whole()
+  tournament
+}
+
+// A line with no colon is a team, and any other line ends the pot that was open.
+fn Tournament.read_line(edit self, line: Str, edit open_pot: Size?) {
+  (heading, some(rest)) = line.cut(':') else {
+    pot = open_pot else fail Mistake { message: "expected a colon, or a pot above this team" }
+    @add_team(line, pot)
+    return
+  }
+
+  open_pot = none
+  (keyword, name) = heading.trim().cut(' ')
+  match (keyword, name) {
+    ("groups", none) => for group in rest.split(',') { _ = @groups.add(group) }
+    ("region", some(regions)) => @add_regions(regions, parse_limit(rest))
+    ("pot", some(pot)) => {
+      if not rest.is_blank() {
+        fail Mistake { message: "each team goes on a line of its own" }
+      }
+
+      open_pot = @pots.add(pot)
+    }
+    else => fail Mistake { message: "\"{heading}:\" isn't a kind of line that a tournament has" }
+  }
+}
+
+fn parse_limit(text: Str) -> Limit {
+  limit = match text.words().list()[..] {
+    ["no", "limit"] => Limit {}
+    ["at", "most", most] => Limit { most: parse_count(most) }
+    ["at", "least", least] => Limit { least: parse_count(least) }
+    ["exactly", count] => Limit { least: parse_count(count), most: parse_count(count) }
+    [least, "to", most] => Limit { least: parse_count(least), most: parse_count(most) }
+    else => fail Mistake {
+      message: "expected \"at most 1\", \"at least 1\", \"exactly 1\", \"1 to 2\" or \"no limit\"",
+    }
+  }
+
+  if limit.most is some(most) and most < limit.least {
+    fail Mistake { message: "the minimum is above the maximum" }
+  }
+
+  limit
+}
+
+fn parse_count(word: Str) -> Size {
+  if word.parse_digits(10) is some(number) and Size.of(number) is some(count) { return count }
+  fail Mistake { message: "\"{word}\" isn't a number of teams" }
+}
+
+fn Tournament.add_regions(edit self, list: Str, limit: Limit) {
+  for region in list.split(',') {
+    _ = @regions.add(region)
+    @limits.push(limit)
+  }
+}
+
+// Reads "Name", "Name (Region)" or "Name (Region, Region)".
+fn Tournament.add_team(edit self, line: Str, pot: Size) {
+  if line.strip_suffix(")") is some(inside) and inside.cut_last('(') is (name, some(list)) {
+    regions = @regions.find_each(list)
+    _ = @teams.add(name)
+    @entries.push(Entry { pot, regions })
+  } else {
+    _ = @teams.add(line)
+    @entries.push(Entry { pot, regions: [] })
+  }
+}
+
+fn Tournament.check_is_whole(self) {
+  if @group_count() == 0 { fail Mistake { message: "there are no groups" } }
+  if @pots.all.is_empty() { fail Mistake { message: "there are no pots" } }
+  for pot, name in @pots.all {
+    size = @teams_in(pot).size
+    if size != @group_count() {
+      has = size.with_noun("team", "teams")
+      fail Mistake {
+        message: "pot {name} has {has}, but needs {@group_count()}, one for each group",
+      }
+    }
+  }
+
+  // A team whose region was forgotten would slip past that region's limit.
+  if not @regions.all.is_empty()
+      and @entries.find_where(it => it.regions.is_empty()) is some(team) {
+    fail Mistake { message: "team \"{@teams.all[team]}\" has no region" }
+  }
+}
+
+pub fn Tournament.group_count(self) -> Size { @groups.all.size }
+
+pub fn Tournament.teams_in(self, pot: Size) -> List<Team> {
+  @teams_where(entry => entry.pot == pot)
+}
+
+fn Tournament.teams_where(self, is_wanted: fn(Entry) -> Bool) -> List<Team> {
+  var teams = List<Team>()
+  for team, entry in @entries {
+    if is_wanted(entry) { teams.push(team) }
+  }
+
+  teams
+}
+
+// The pots come first, so that a group that's already filled is skipped for that reason.
+pub fn Tournament.rules(self) -> Rules {
+  group_count = @group_count()
+  var all = List<Rule>()
+  for pot, name in @pots.all {
+    all.push(Rule.pot(name, Set.of(@teams_in(pot)), group_count))
+  }
+
+  // A limit has to hold whoever wins a play-off. So a team with several regions counts toward the
+  // maximum of each, and toward the minimum of none.
+  for region, limit in @limits {
+    name = @regions.all[region]
+    if limit.most is some(most) {
+      possible = @teams_where(entry => entry.regions.has(region))
+      all.push(Rule.maximum(name, Set.of(possible), group_count, most))
+    }
+
+    if limit.least > 0 {
+      certain = @teams_where(entry => entry.regions == [region])
+      all.push(Rule.minimum(name, Set.of(certain), group_count, limit.least))
+    }
+  }
+
+  Rules { group_count, all }
+}

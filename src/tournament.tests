@@ -1,0 +1,85 @@
+const sample = """
+  # Two groups of two
+  groups: A, B
+  region Europe: 1 to 2
+  region Asia, Africa: at most 1
+
+  pot 1:
+    Spain (Europe)
+    Japan (Asia)
+  pot 2:
+    Italy (europe)
+    Play-off #1 (Europe, Africa)
+  """
+
+fn mistake_in(text: Str) -> Text {
+  _ = parse(text) catch e { return e.message }
+  "no mistake"
+}
+
+fn limit_of(text: Str) -> Limit { parse(sample + "\nregion Oceania: {text}").limits[3] }
+
+test "reads groups, regions and pots" {
+  tournament = parse(sample)
+  expect tournament.groups.all == ["A", "B"]
+  expect tournament.teams.all == ["Spain", "Japan", "Italy", "Play-off #1"]
+  expect tournament.teams_in(1) == [2, 3]
+  expect tournament.entries[3] == Entry { pot: 1, regions: [0, 2] }
+  expect parse("\u{feff}" + sample.replace("\n", "\r\n")) == tournament
+}
+
+test "reads each form of limit" {
+  expect limit_of("no limit") == Limit {}
+  expect limit_of("at most 0") == Limit { most: 0 }
+  expect limit_of("at least 2") == Limit { least: 2 }
+  expect limit_of("exactly 1") == Limit { least: 1, most: 1 }
+  expect limit_of("1  to 3") == Limit { least: 1, most: 3 }
+}
+
+test "a play-off winner counts toward each maximum, and toward no minimum" {
+  expect parse(sample).rules().all[2..] == [
+    Rule.maximum("Europe", Set.of([0, 2, 3]), 2, 2),
+    Rule.minimum("Europe", Set.of([0, 2]), 2, 1),
+    Rule.maximum("Asia", Set.of([1]), 2, 1),
+    Rule.maximum("Africa", Set.of([3]), 2, 1),
+  ]
+}
+
+test "a tournament needs no regions" {
+  expect parse("groups: A\npot 1:\nSpain").rules().all == [Rule.pot("1", Set.of([0]), 1)]
+}
+
+test "a mistake on a line is reported with its number" {
+  expect mistake_in("Spain") == "line 1: expected a colon, or a pot above this team"
+  expect mistake_in("pot 1:\ngroups: A\nSpain")
+    == "line 3: expected a colon, or a pot above this team"
+  expect mistake_in("group: A") == "line 1: \"group:\" isn't a kind of line that a tournament has"
+  expect mistake_in("groups: A,") == "line 1: a group needs a name"
+  expect mistake_in("groups: A, a") == "line 1: there's already a group named \"a\""
+  expect mistake_in("pot 1: Spain") == "line 1: each team goes on a line of its own"
+  expect mistake_in("pot 1:\nSpain (Erope)") == "line 2: no region is named \"Erope\""
+  expect mistake_in("pot 1:\nSpain, Italy")
+    == "line 2: a team's name can't have a comma or a control character"
+  expect mistake_in("region X: 2 to 1") == "line 1: the minimum is above the maximum"
+  expect mistake_in("region X: at most -1") == "line 1: \"-1\" isn't a number of teams"
+  expect mistake_in("region X: exactly 9223372036854775807")
+    == "line 1: \"9223372036854775807\" isn't a number of teams"
+  expect mistake_in("region X: 1").starts_with("line 1: expected \"at most 1\"")
+}
+
+test "a tournament with something missing is refused" {
+  expect mistake_in("") == "there are no groups"
+  expect mistake_in("groups: A") == "there are no pots"
+  expect mistake_in(sample + "\nChile (Asia)")
+    == "pot 2 has 3 teams, but needs 2, one for each group"
+  expect mistake_in(sample + "\npot 3:") == "pot 3 has 0 teams, but needs 2, one for each group"
+  expect mistake_in(sample.replace(" (Asia)", "")) == "team \"Japan\" has no region"
+}
+
+test "a damaged file is read or refused, without a panic" (position: u16, new_byte: u8?) {
+  var bytes = copy sample.bytes
+  at = Int(position) % bytes.size
+  if new_byte is some(byte) { bytes[at] = byte } else { bytes.truncate(at) }
+  tournament = parse(bytes.utf8_lossy()) catch Mistake(_) { return }
+  expect tournament.rules().group_count == tournament.teams_in(0).size
+}
