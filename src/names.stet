@@ -46,6 +46,20 @@ pub fn Names.find_each(self, list: Str) -> List<Size> {
   found
 }
 
+// Writes out the names at these positions, as in "A, B and C".
+pub fn Names.list(self, positions: [Size]) -> Text {
+  var text = ""
+  for index, at in positions {
+    if index > 0 {
+      text.add(if index == positions.size - 1 { " and " } else { ", " })
+    }
+
+    text.add(@all[at])
+  }
+
+  text
+}
+
 test "a name matches whatever its case, and however its accents were typed" {
   var teams = Names("team")
   expect teams.add(" Curaçao ") == 0 and teams.add("Haiti") == 1
