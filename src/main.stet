@@ -41,8 +41,7 @@ fn read_tournament(file: cli.File) -> Tournament {
 
 fn start(tournament: Tournament, time_limit: Duration) -> Draw {
   deadline = Clock.monotonic() + time_limit
-  nobody: rules.Places = List.filled(tournament.entries.size, none)
-  Draw.start(tournament.rules(), nobody, () => Clock.monotonic() < deadline) catch e {
+  Draw.start(tournament.rules(), tournament.hosts(), () => Clock.monotonic() < deadline) catch e {
     fail match e {
       draw.Impossible(_) => stop(:impossible, "no draw can keep all the rules")
       draw.OutOfTime(_) => out_of_time(time_limit, "that the rules allow a draw")
@@ -68,6 +67,7 @@ fn out_of_time(time_limit: Duration, question: Str) -> Stop {
 fn run(options: Options) {
   tournament = read_tournament(options.tournament)
   var state = start(tournament, options.time_limit)
+  print(report.hosts(tournament))
   for team in order.from_seed(tournament, options.seed) {
     place(edit state, tournament, team, options.time_limit)
   }

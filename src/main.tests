@@ -77,3 +77,38 @@ test "a first check that runs out of time stops the draw" with scenarios {
     expect run_command("cup --seed 1 --time-limit 0s") == refusal(3, message)
   })
 }
+
+const pairings = """
+
+  host Japan: A
+  host Brazil: B
+  host Spain: C
+  day Monday: A, C
+  day Friday: B
+  half Top: A
+  half Bottom: B, C
+  different days: Chile, Spain
+  opposite halves: Ghana, Brazil
+  """
+
+test "hosts keep their groups, and paired teams are kept apart" with scenarios {
+  with_cup(cup + pairings, () => {
+    stdout = """
+      Brazil (pot 1, America) is a host, in group B.
+      Japan (pot 1, Asia) is a host, in group A.
+      Spain (pot 1, Europe) is a host, in group C.
+      Chile (pot 2, America) goes to group B.
+        Skipped A: its day (Monday) has Spain, and the rule is different days for Chile and Spain.
+      Ghana (pot 2, Africa) goes to group A.
+      Iran (pot 2, Asia) goes to group C.
+        Skipped A and B: already filled from pot 2.
+
+      Group  Pot 1   Pot 2
+      A      Japan   Ghana
+      B      Brazil  Chile
+      C      Spain   Iran
+
+      """
+    expect run_command("cup --seed 1") == CommandResult { stdout }
+  })
+}

@@ -4,7 +4,11 @@ import unicode
 // Something wrong in what the organizers wrote.
 pub data Mistake { message: Text }
 
-pub type Names { noun: Text, pub readonly all: List<Text> = [], positions: Map<Text, Size> = Map() }
+pub type Names {
+  pub readonly noun: Text,
+  pub readonly all: List<Text> = [],
+  positions: Map<Text, Size> = Map(),
+}
 
 pub fn Names.new(noun: Str) -> Names { Names { noun } }
 

@@ -4,6 +4,16 @@ import ./draw { Placement }
 import ./rules { Group, Rule, Rules, Team }
 import ./tournament { Tournament }
 
+pub fn hosts(tournament: Tournament) -> Text {
+  var text = ""
+  for team, entry in tournament.entries {
+    group = entry.host_of else continue
+    text.add("{label(tournament, team)} is a host, in group {tournament.groups.all[group]}.\n")
+  }
+
+  text
+}
+
 // Says where a team went and why it skipped each earlier group. `before` is from before it went.
 pub fn placement(
   tournament: Tournament,
@@ -46,7 +56,15 @@ fn clash(tournament: Tournament, rule: Rule, places: [Group?], group: Group) -> 
   zone = rule.zone_of[group]
   present = teams_in_zone(rule, places, zone)
   if present.is_empty() { return "the rule is {wording(tournament, rule)}" }
-  "it has {tournament.teams.list(present)}, and the rule is {wording(tournament, rule)}"
+  holder = match rule.kind {
+    :pot(_) | :region_maximum(_) | :region_minimum(_) => "it"
+    :different_days | :opposite_halves => {
+      parts = tournament.split_for(rule.kind).parts
+      "its {parts.noun} ({parts.all[zone]})"
+    }
+  }
+
+  "{holder} has {tournament.teams.list(present)}, and the rule is {wording(tournament, rule)}"
 }
 
 fn teams_in_zone(rule: Rule, places: [Group?], zone: Size) -> List<Team> {

@@ -1,12 +1,15 @@
 // Reads a tournament file, whose form README.md describes, and turns it into rules.
 import unicode
 import ./names { Mistake, Names }
-import ./rules { Rule, Rules, Team }
+import ./split { Split }
+import ./rules { Group, Kind, Places, Rule, Rules, Team }
 
 // A play-off winner that isn't known yet has every region that it may come from.
-pub data Entry { pot: Size, regions: List<Size> }
+pub data Entry { pot: Size, regions: List<Size>, host_of: Group? = none }
 
 type Limit { least: Size = 0, most: Size? = none }
+
+type Pairing { kind: Kind, teams: List<Team> }
 
 // `entries` has an item for each team, and `limits` has one for each region.
 pub type Tournament {
@@ -15,7 +18,10 @@ pub type Tournament {
   pub readonly pots: Names = Names("pot"),
   pub readonly teams: Names = Names("team"),
   pub readonly entries: List<Entry> = [],
+  pub readonly days: Split = Split("day"),
+  pub readonly halves: Split = Split("half"),
   limits: List<Limit> = [],
+  pairings: List<Pairing> = [],
 }
 
 pub fn parse(text: Str) -> Tournament {
@@ -52,6 +58,11 @@ fn Tournament.read_line(edit self, line: Str, edit open_pot: Size?) {
 
       open_pot = @pots.add(pot)
     }
+    ("host", some(team)) => @add_host(@teams.find(team), @groups.find(rest))
+    ("day", some(day)) => @days.add(day, @groups, rest)
+    ("half", some(half)) => @halves.add(half, @groups, rest)
+    ("different", some("days")) => @add_pairing(:different_days, rest)
+    ("opposite", some("halves")) => @add_pairing(:opposite_halves, rest)
     else => fail Mistake { message: "\"{heading}:\" isn't a kind of line that a tournament has" }
   }
 }
@@ -99,6 +110,33 @@ fn Tournament.add_team(edit self, line: Str, pot: Size) {
   }
 }
 
+fn Tournament.add_host(edit self, team: Team, group: Group) {
+  if @entries[team].host_of is not none {
+    fail Mistake { message: "\"{@teams.all[team]}\" is already a host" }
+  }
+
+  @entries[team].host_of = group
+}
+
+fn Tournament.add_pairing(edit self, kind: Kind, list: Str) {
+  teams = @teams.find_each(list)
+  if teams.size < 2 {
+    fail Mistake { message: "a pairing needs at least two teams" }
+  }
+
+  split = @split_for(kind)
+  if split.parts.all.is_empty() {
+    fail Mistake { message: "no line above says which groups are in each {split.parts.noun}" }
+  }
+
+  @pairings.push(Pairing { kind, teams })
+}
+
+// Returns the days or the halves, whichever a pairing of this kind is about.
+pub fn Tournament.split_for(self, kind: Kind) -> read Split {
+  if kind is :different_days { @days } else { @halves }
+}
+
 fn Tournament.check_is_whole(self) {
   if @group_count() == 0 { fail Mistake { message: "there are no groups" } }
   if @pots.all.is_empty() { fail Mistake { message: "there are no pots" } }
@@ -112,6 +150,10 @@ fn Tournament.check_is_whole(self) {
     }
   }
 
+  @days.check_covers(@groups)
+  @halves.check_covers(@groups)
+  if @halves.parts.all.size is not 0 | 2 { fail Mistake { message: "a bracket has two halves" } }
+
   // A team whose region was forgotten would slip past that region's limit.
   if not @regions.all.is_empty()
       and @entries.find_where(it => it.regions.is_empty()) is some(team) {
@@ -124,6 +166,9 @@ pub fn Tournament.group_count(self) -> Size { @groups.all.size }
 pub fn Tournament.teams_in(self, pot: Size) -> List<Team> {
   @teams_where(entry => entry.pot == pot)
 }
+
+// The places before any team is drawn.
+pub fn Tournament.hosts(self) -> Places { @entries.map(entry => entry.host_of) }
 
 fn Tournament.teams_where(self, is_wanted: fn(Entry) -> Bool) -> List<Team> {
   var teams = List<Team>()
@@ -155,6 +200,12 @@ pub fn Tournament.rules(self) -> Rules {
       certain = @teams_where(entry => entry.regions == [region])
       all.push(Rule.minimum(name, Set.of(certain), group_count, limit.least))
     }
+  }
+
+  for pairing in @pairings {
+    split = @split_for(pairing.kind)
+    zone_of = split.zones(group_count)
+    all.push(Rule.pairing(pairing.kind, Set.of(pairing.teams), zone_of, split.parts.all.size))
   }
 
   Rules { group_count, all }

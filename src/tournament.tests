@@ -77,9 +77,35 @@ test "a tournament with something missing is refused" {
 }
 
 test "a damaged file is read or refused, without a panic" (position: u16, new_byte: u8?) {
-  var bytes = copy sample.bytes
+  var bytes = (split_sample + "host Spain: A\nopposite halves: Japan, Italy").into_bytes()
   at = Int(position) % bytes.size
   if new_byte is some(byte) { bytes[at] = byte } else { bytes.truncate(at) }
   tournament = parse(bytes.utf8_lossy()) catch Mistake(_) { return }
   expect tournament.rules().group_count == tournament.teams_in(0).size
+}
+
+const split_sample = sample + "\nday Monday: B\nday Friday: A\nhalf Top: A\nhalf Bottom: B\n"
+
+test "reads hosts and pairings" {
+  lines = "host italy: b\ndifferent days: Spain, Italy\nopposite halves: Japan, Italy"
+  tournament = parse(split_sample + lines)
+  expect tournament.hosts() == [none, none, 1, none]
+  expect tournament.rules().all.last_items(2) == [
+    Rule.pairing(:different_days, Set.of([0, 2]), [1, 0], 2),
+    Rule.pairing(:opposite_halves, Set.of([1, 2]), [0, 1], 2),
+  ]
+}
+
+test "mistakes in hosts and pairings are refused" {
+  expect mistake_in(sample + "\nhost Spain: C") == "line 12: no group is named \"C\""
+  expect mistake_in(sample + "\nhost Peru: A") == "line 12: no team is named \"Peru\""
+  expect mistake_in(sample + "\nhost Spain: A\nhost Spain: B")
+    == "line 13: \"Spain\" is already a host"
+  expect mistake_in(sample + "\ndifferent days: Spain, Italy")
+    == "line 12: no line above says which groups are in each day"
+  expect mistake_in(split_sample + "opposite halves: Spain")
+    == "line 16: a pairing needs at least two teams"
+  expect mistake_in(split_sample + "day Sunday: A") == "line 16: group \"A\" already has a day"
+  expect mistake_in(sample + "\nday Monday: A") == "group \"B\" has no day"
+  expect mistake_in(sample + "\nhalf Top: A, B") == "a bracket has two halves"
 }
