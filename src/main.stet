@@ -11,9 +11,10 @@ import ./tournament { Tournament }
 // Draws teams into groups, and explains every group that a team skips.
 data Options {
   tournament: cli.File,
-  seed: u64,                    // draw at random, from this seed
+  seed: u64?,                   // draw at random, from this seed
+  order: cli.FileOrDash?,       // follow a live draw: one team on each line, or - to type them
   time_limit: TimeLimit = 30s,  // how long to look ahead for each team
-}
+} where (seed is none) != (order is none), "give either --seed or --order"
 
 type TimeLimit = Duration where it >= 0s, "can't be negative"
 
@@ -23,6 +24,7 @@ table Trouble | exit_code: u8 {
   impossible  | 1
   bad_input   | 2
   out_of_time | 3
+  unfinished  | 4
   lost_output | 5
 }
 
@@ -30,55 +32,103 @@ data Stop { trouble: Trouble, message: Text }
 
 fn stop(trouble: Trouble, message: Str) -> Stop { Stop { trouble, message } }
 
+fn out_of_time(time_limit: Duration, question: Str) -> Stop {
+  advice = "The draw has stopped. Run it again with a longer --time-limit."
+  stop(:out_of_time, "ran out of time ({time_limit}) while checking {question}. {advice}")
+}
+
+// Doesn't buffer, since people at a live draw are waiting for each answer.
 fn print(text: Str) {
   io.write_stdout(text) catch e { fail stop(:lost_output, "output was lost: {e}") }
 }
+
+fn log(message: Str) { Log.line("draw: {system.unquoted_line(message)}") }
 
 fn read_tournament(file: cli.File) -> Tournament {
   text = io.read_text(file.path()) catch e { fail stop(:bad_input, "{e.unquoted()}") }
   tournament.parse(text) catch e { fail stop(:bad_input, "{file.text()}: {e.message}") }
 }
 
-fn start(tournament: Tournament, time_limit: Duration) -> Draw {
+type Ceremony { tournament: Tournament, draw: Draw, time_limit: Duration }
+
+fn Ceremony.start(take tournament: Tournament, time_limit: Duration) -> Ceremony {
   deadline = Clock.monotonic() + time_limit
-  Draw.start(tournament.rules(), tournament.hosts(), () => Clock.monotonic() < deadline) catch e {
+  started = Draw.start(
+    tournament.rules(),
+    tournament.hosts(),
+    () => Clock.monotonic() < deadline,
+  ) catch e {
     fail match e {
       draw.Impossible(_) => stop(:impossible, "no draw can keep all the rules")
       draw.OutOfTime(_) => out_of_time(time_limit, "that the rules allow a draw")
     }
   }
-}
 
-fn place(edit state: Draw, tournament: Tournament, team: Team, time_limit: Duration) {
-  deadline = Clock.monotonic() + time_limit
-  before = copy state.places
-  placed = state.place(team, () => Clock.monotonic() < deadline) catch draw.OutOfTime(_) {
-    fail out_of_time(time_limit, "where {tournament.teams.all[team]} can go")
-  }
-
-  print(report.placement(tournament, state.rules, before, team, placed))
-}
-
-fn out_of_time(time_limit: Duration, question: Str) -> Stop {
-  advice = "The draw has stopped. Run it again with a longer --time-limit."
-  stop(:out_of_time, "ran out of time ({time_limit}) while checking {question}. {advice}")
-}
-
-fn run(options: Options) {
-  tournament = read_tournament(options.tournament)
-  var state = start(tournament, options.time_limit)
   print(report.hosts(tournament))
-  for team in order.from_seed(tournament, options.seed) {
-    place(edit state, tournament, team, options.time_limit)
+  Ceremony { tournament, draw: started, time_limit }
+}
+
+fn Ceremony.place(edit self, team: Team) {
+  deadline = Clock.monotonic() + @time_limit
+  before = copy @draw.places
+  placed = @draw.place(team, () => Clock.monotonic() < deadline) catch draw.OutOfTime(_) {
+    fail out_of_time(@time_limit, "where {@tournament.teams.all[team]} can go")
   }
 
-  print("\n" + report.groups(tournament, state.places))
+  print(report.placement(@tournament, @draw.rules, before, team, placed))
+}
+
+// Someone at a terminal can try a mistyped name again. Other input stops there, since skipping the
+// line would change the order of the draw.
+fn Ceremony.follow(edit self, source: cli.FileOrDash) {
+  is_typed = source.file() is none and Terminal.is_terminal(:input)
+  name = source.file()?.text() else "standard input"
+  if is_typed { log("type each team's name as it's drawn") }
+  {
+    var input = io.reader_or_stdin(source.path()), line_number = 0
+    while not (is_typed and @draw.is_complete()) and input.read_line() is some(line) {
+      line_number += 1
+      drawn = order.read_line(@tournament, @draw.places, line) catch e {
+        if not is_typed {
+          fail stop(:bad_input, "{name}: line {line_number}: {e.message}")
+        }
+
+        log("{e.message}. Try again.")
+        continue
+      }
+
+      if drawn is some(team) { @place(team) }
+    }
+  } catch io.Error(e) {
+    fail stop(:bad_input, "{e.unquoted()}")
+  }
+}
+
+fn Ceremony.draw_teams(edit self, options: Options) {
+  if options.seed is some(seed) {
+    for team in order.from_seed(@tournament, seed) { @place(team) }
+  }
+
+  if options.order is some(source) { @follow(source) }
+  if not @draw.is_complete() {
+    fail stop(:unfinished, "the order ended early. {report.waiting(@tournament, @draw.places)}")
+  }
+}
+
+// Once the draw has started, the groups are printed however it ends.
+fn run(options: Options) {
+  var ceremony = Ceremony.start(read_tournament(options.tournament), options.time_limit)
+  var stopped: Stop? = none
+  ceremony.draw_teams(options) catch e { stopped = e }
+  print("\n" + report.groups(ceremony.tournament, ceremony.draw.places))
+  if stopped is some(reason) { fail reason }
 }
 
 fn main() -> u8 {
   options = cli.read<Options>("draw") catch e { return cli.report(e) }
   run(options) catch e {
-    return io.report(e.trouble.exit_code, "draw: {system.unquoted_line(e.message)}")
+    log(e.message)
+    return e.trouble.exit_code
   }
 
   0

@@ -81,6 +81,15 @@ fn wording(tournament: Tournament, rule: Rule) -> Text {
   }
 }
 
+pub fn waiting(tournament: Tournament, places: [Group?]) -> Text {
+  var teams = List<Team>()
+  for team, place in places {
+    if place is none { teams.push(team) }
+  }
+
+  "Still to be drawn: {tournament.teams.list(teams)}."
+}
+
 // A table with a row for each group and a column for each pot. An empty place is a dash.
 pub fn groups(tournament: Tournament, places: [Group?]) -> Text {
   var rows: List<List<Text>> = [["Group"]]
