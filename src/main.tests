@@ -1,6 +1,8 @@
 // These tests run the real main on a simulated machine.
+import random
 import tasks
 import server/scenarios { CommandResult, becomes_true, run_command, start_command }
+import ./model { Model }
 
 const cup = """
   groups: A, B, C
@@ -206,5 +208,70 @@ test "at a terminal, each team is answered at once, and a typo can be retried" w
     expect live.wait_for_exit(1s) == 0
     expect live.terminal_output().contains("no team is named \"Brasil\". Try again.")
     expect live.stdout().contains("C      Japan   Ghana")
+  })
+}
+
+// Returns the groups that the output says this team skipped.
+fn skipped_by(team: Int, stdout: Str) -> List<Int> {
+  var groups = List<Int>(), is_about_team = false
+  for line in stdout.lines() {
+    if not line.starts_with(" ") { is_about_team = line.starts_with("T{team} ") }
+    if is_about_team and line.strip_prefix("  Skipped ") is some(rest) {
+      groups.append(
+        rest.cut(':').0.words().filter_map(word => word.trim_chars(group_marks).to_int())
+      )
+    }
+  }
+
+  groups.sorted()
+}
+
+const group_marks = ascii_set("G,")
+
+fn check_against_model(seed: Int) -> CommandResult {
+  var rng = random.new(seed)
+  small = Model.generate(edit rng)
+  var teams = List.filled_by(small.groups * small.pots, team => Int(team))
+  teams.retain(team => not small.hosts.has(team))
+  rng.shuffle(edit teams)
+  scenarios.write_file("cup", small.file())
+  result = run_command("cup --order -", input: teams.map(team => "T{team}\n").join(""))
+
+  var draws = small.valid_draws()
+  if draws.is_empty() {
+    expect result.exit_code == 1 and result.stdout == ""
+    return result
+  }
+
+  expect result.exit_code == 0 and result.stderr == ""
+  for team in teams {
+    first = draws.map(draw => draw[team]).min() else panic("a draw is left")
+    draws.retain(draw => draw[team] == first)
+    about_team = result.stdout.lines().filter(line => line.starts_with("T{team} "))
+    expect about_team.size == 1 and about_team[0].ends_with(" goes to group G{first}.")
+    expect skipped_by(team, result.stdout) == List.filled_by(first, group => Int(group))
+  }
+
+  for group, row in result.stdout.lines().last_items(small.groups) {
+    var expected = "G{group}"
+    for team, own in draws[0] {
+      if own == group { expected.add(" T{team}") }
+    }
+
+    expect row.words().list().join(" ") == expected
+  }
+
+  result
+}
+
+test "a draw matches a model that lists every valid draw" with scenarios {
+  set_time_limit(120s)
+  with_cup("", () => {
+    results = List.filled_by(2000, seed => check_against_model(seed))
+
+    // The comparison only means something if the tournaments reach each kind of outcome.
+    expect results.count(result => result.exit_code == 1) > 200
+    expect results.count(result => result.stdout.contains("and the rule is")) > 200
+    expect results.count(result => result.stdout.contains("couldn't")) > 200
   })
 }

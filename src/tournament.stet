@@ -189,7 +189,8 @@ pub fn Tournament.rules(self) -> Rules {
 
   // A limit has to hold whoever wins a play-off. So a team with several regions counts toward the
   // maximum of each, and toward the minimum of none.
-  for region, limit in @limits {
+  for at, limit in @limits {
+    region: Size = at
     name = @regions.all[region]
     if limit.most is some(most) {
       possible = @teams_where(entry => entry.regions.has(region))

@@ -1,0 +1,125 @@
+// A slow and obvious model of a small tournament, written from the spec. It lists every valid draw,
+// and uses none of the program's code. Team t is in pot t / groups.
+import random
+
+data Region { least: Int, most: Int }
+
+pub type Model {
+  pub groups: Size,
+  pub pots: Size,
+  regions: List<Region> = [],
+  regions_of: List<List<Int>> = [],
+  pub hosts: Map<Int, Int> = Map(),
+  day_of: List<Int> = [],
+  half_of: List<Int> = [],
+  different_days: List<List<Int>> = [],
+  opposite_halves: List<List<Int>> = [],
+}
+
+fn numbers(count: Size) -> List<Int> { List.filled_by(count, number => Int(number)) }
+
+// Gives each group one of the parts, and each part at least one group.
+fn divide(edit rng: random.Rng, groups: Size, parts: Int) -> List<Int> {
+  var part_of = numbers(groups).map(group => group % parts)
+  rng.shuffle(edit part_of)
+  part_of
+}
+
+pub fn Model.generate(edit rng: random.Rng) -> Model {
+  var model = Model {
+    groups: [1, 2, 3, 3, 3, 4, 4, 4][rng.below(8)],
+    pots: [1, 2, 2, 3][rng.below(4)],
+  }
+
+  teams = numbers(model.groups * model.pots)
+  for _ in 0..rng.between(model.pots + 1, model.pots + 2) {
+    model.regions.push(Region { least: Int(rng.chance(0.08)), most: 1 + Int(rng.chance(0.3)) })
+  }
+
+  for team in teams {
+    model.regions_of.push(rng.sample(numbers(model.regions.size), 1 + Int(rng.chance(0.1))))
+    if rng.chance(0.1) { model.hosts[team] = rng.below(model.groups) }
+  }
+
+  if model.groups >= 2 {
+    days = rng.between(2, model.groups)
+    model.day_of = divide(edit rng, model.groups, days)
+    model.half_of = divide(edit rng, model.groups, 2)
+    for _ in 0..rng.below(3) {
+      size = rng.between(2, days)
+      model.different_days.push(rng.sample(teams, size))
+    }
+
+    for _ in 0..rng.below(3) { model.opposite_halves.push(rng.sample(teams, 2)) }
+  }
+
+  model
+}
+
+fn names(prefix: Str, items: [Int]) -> Text { items.map(item => "{prefix}{item}").join(", ") }
+
+fn part_lines(keyword: Str, part_of: [Int]) -> Text {
+  var text = ""
+  for part in Set.of(part_of) {
+    members = numbers(part_of.size).filter(group => part_of[group] == part)
+    text.add("{keyword} {part}: {names("G", members)}\n")
+  }
+
+  text
+}
+
+pub fn Model.file(self) -> Text {
+  var text = "groups: {names("G", numbers(@groups))}\n"
+  for at, region in @regions { text.add("region R{at}: {region.least} to {region.most}\n") }
+  for team, regions in @regions_of {
+    if team % @groups == 0 { text.add("pot {team / @groups}:\n") }
+    text.add("T{team} ({names("R", regions)})\n")
+  }
+
+  for team, group in @hosts { text.add("host T{team}: G{group}\n") }
+  text.add(part_lines("day", @day_of) + part_lines("half", @half_of))
+  for teams in @different_days { text.add("different days: {names("T", teams)}\n") }
+  for teams in @opposite_halves { text.add("opposite halves: {names("T", teams)}\n") }
+  text
+}
+
+fn are_apart(teams: [Int], part_of: [Int], group_of: [Int]) -> Bool {
+  teams.all(a => teams.all(b => a == b or part_of[group_of[a]] != part_of[group_of[b]]))
+}
+
+fn Model.allows(self, group_of: [Int]) -> Bool {
+  if @hosts.any((team, group) => group_of[team] != group) { return false }
+  if not @different_days.all(teams => are_apart(teams, @day_of, group_of)) { return false }
+  if not @opposite_halves.all(teams => are_apart(teams, @half_of, group_of)) { return false }
+  for group in 0..@groups {
+    for region, limit in @regions {
+      var at_worst = 0, at_best = 0
+      for team, regions in @regions_of {
+        if group_of[team] != group or not regions.has(region) { continue }
+        at_best += 1
+        if regions.size == 1 { at_worst += 1 }
+      }
+
+      if at_worst < limit.least or at_best > limit.most { return false }
+    }
+  }
+
+  true
+}
+
+// Returns each team's group, in every draw that keeps the rules.
+pub fn Model.valid_draws(self) -> List<List<Int>> {
+  var draws: List<List<Int>> = [[]]
+  for team in 0..@groups * @pots {
+    var longer = List<List<Int>>()
+    for draw in draws {
+      for group in 0..@groups {
+        if not draw[team - team % @groups..].has(group) { longer.push(draw + [group]) }
+      }
+    }
+
+    draws = longer
+  }
+
+  draws.filter(draw => @allows(draw))
+}

@@ -1,0 +1,108 @@
+// Shows by counting that a draw can't finish, without trying any placements.
+//
+// Put a price on each zone of each rule, and charge each team for the zones that it ends up in. The
+// rules limit how many teams a zone has, and so how much can be collected. If the teams would pay
+// more than that even in their cheapest groups, there's no ending. A price of 1 on the last two
+// groups with room for Africa shows that three African teams don't fit, and other prices add up
+// such arguments over several pots, regions and pairings. Any prices at all are safe to try.
+part prices_proof
+
+import ./rules { Group, Places, Rule, Rules, Team }
+import ./rules {
+  are_options, count_in, endings_use_options, is_dead_end, is_ending, is_finished, is_in,
+}
+
+// A row for each rule, with a price for each of its zones. A price may be negative.
+pub type Prices = List<List<Int>>
+
+// `options` is `rules.options(places)`.
+pub fn rule_out(
+  rules: Rules,
+  options: [List<Bool>],
+  prices: Prices,
+  places: ProofOnly<Places>,
+) -> Bool {
+  proved require are_options(options, rules, places)
+  claim if result { is_dead_end(rules, places) }
+
+  var least_paid = 0
+  for team, is_option in options {
+    invariant every ending: Places {
+      if is_ending(rules, places, ending) {
+        least_paid <= range_list(0, team).sum(other => paid_by(rules, prices, ending, other))
+      }
+    }
+
+    prove every ending: Places {
+      if is_ending(rules, places, ending) {
+        ending[team] is some(group) and group < is_option.size and is_option[group]
+      }
+    } by {
+      endings_use_options(rules, places, ending, team)
+    }
+
+    least_paid += cheapest(bills(rules, prices, team), is_option) else return true
+  }
+
+  prove every ending: Places {
+    if is_ending(rules, places, ending) { least_paid <= income_limit(rules, prices) }
+  } by {
+    income_is_limited(rules, prices, ending)
+  }
+
+  least_paid > most_collected(rules, prices)
+}
+
+// Returns what the team would pay in each group.
+fn bills(rules: Rules, prices: Prices, team: Team) -> List<Int> {
+  claim result.size == rules.group_count
+  claim every group in 0..rules.group_count { result[group] == bill(rules, prices, team, group) }
+
+  var totals = List.filled(rules.group_count, 0)
+  for at, rule in rules.all {
+    invariant totals.size == rules.group_count
+    invariant every group in 0..rules.group_count {
+      totals[group] == range_list(0, at).sum(other => charge(rules, prices, other, team, group))
+    }
+
+    if not rule.teams.has(team) { continue }
+    for group, zone in rule.zone_of { totals[group] += prices[at][zone] }
+  }
+
+  totals
+}
+
+fn cheapest(totals: [Int], is_option: [Bool]) -> Int? {
+  require totals.size == is_option.size
+  claim every group in 0..totals.size {
+    if is_option[group] { result is some(lowest) and lowest <= totals[group] }
+  }
+
+  var lowest: Int? = none
+  for group, total in totals {
+    if is_option[group] { lowest = min(total, lowest else total) }
+  }
+
+  lowest
+}
+
+fn most_collected(rules: Rules, prices: Prices) -> Int {
+  claim result == income_limit(rules, prices)
+
+  var total = 0
+  for at, rule in rules.all {
+    invariant total == range_list(0, at).sum(other => rule_limit(rules, prices, other))
+
+    var from_rule = 0
+    for zone in 0..rule.zone_count {
+      invariant from_rule
+        == range_list(0, zone).sum(other => zone_limit(rule, price(prices, at, other)))
+
+      from_rule += prices[at][zone] * if prices[at][zone] > 0 { rule.most } else { rule.least }
+    }
+
+    total += from_rule
+  }
+
+  total
+}
