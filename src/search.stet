@@ -1,37 +1,70 @@
 // Looks ahead, for a way to place all the teams that are still waiting.
-import ./rules { Group, Places, Rules, Team, is_dead_end, is_ending, endings_use_options }
+//
+// It backtracks, and tries at each step to rule out the rest by counting. Since an unlucky early
+// choice can waste any amount of time, it starts again with more effort when an attempt runs
+// long, and then begins with the teams that gave it trouble.
+import ./prices
+import ./rules { Group, Places, Rules, Team, endings_use_options, is_dead_end, is_ending }
+import ./shares { Shares }
 
 pub type Outlook = ending(Places) | dead_end | unknown
 
-// Asks `may_go_on` before each step, and returns `unknown` as soon as it says no.
+// A team's `difficulty` grows with each dead end that it leads to, in any attempt. The current
+// attempt may spend `rounds` on the shares at each step, and meet `failures_left` more dead ends.
+type Effort { difficulty: List<Int>, rounds: Int = 0, failures_left: Int = 0 }
+
+// Asks `may_go_on` before each step, and only returns `unknown` after it says no.
 pub fn look_ahead(rules: Rules, places: [Group?], may_go_on: fn() -> Bool) -> Outlook {
   claim if result is :ending(ending) { is_ending(rules, places, ending) }
   claim if result is :dead_end { is_dead_end(rules, places) }
 
-  if not may_go_on() { return :unknown }
-  options = rules.options(places)
-  team = next_team(places, options) else {
-    return if rules.are_met_by(places) { :ending(copy places) } else { :dead_end }
+  var effort = Effort { difficulty: List.filled_by(places.size, team => limits_on(rules, team)) }
+  var attempt = 0
+  while may_go_on() {
+    effort.rounds = 4 + 4 * attempt
+    effort.failures_left = 8 << attempt
+    outlook = explore(rules, places, edit effort, may_go_on)
+    if outlook is not :unknown { return outlook }
+    attempt += 1
   }
 
-  var next = copy places
-  for group, is_option in options[team] {
-    invariant next.size == places.size
-      and every t in 0..places.size { t == team or next[t] == places[t] }
+  :unknown
+}
+
+// Counting is weakest on play-off winners and paired teams, which are under the most limits. So
+// those start out as the most difficult, and are placed while a mistake is still cheap.
+fn limits_on(rules: Rules, team: Team) -> Int {
+  rules.all.count(rule => rule.least == 0 and rule.teams.has(team))
+}
+
+fn explore(
+  rules: Rules,
+  places: [Group?],
+  edit effort: Effort,
+  may_go_on: fn() -> Bool,
+) -> Outlook {
+  claim if result is :ending(ending) { is_ending(rules, places, ending) }
+  claim if result is :dead_end { is_dead_end(rules, places) }
+
+  (team, groups) = match next_step(rules, places, effort, may_go_on) {
+    :stop(outlook) => return outlook
+    :branch(team, groups) => (team, groups)
+  }
+
+  for at, group in groups {
     invariant every ending: Places {
-      if is_ending(rules, places, ending) and ending[team] is some(own) { own >= group }
+      if is_ending(rules, places, ending) and ending[team] is some(own) {
+        not groups[..at].has(own)
+      }
     }
 
-    prove every ending: Places {
-      if is_ending(rules, places, ending) and ending[team] == group { is_option }
-    } by {
-      endings_use_options(rules, places, ending, team)
-    }
-
-    if not is_option { continue }
+    if effort.failures_left <= 0 { return :unknown }
+    var next = copy places
     next[team] = group
-    outlook = look_ahead(rules, next, may_go_on)
+    outlook = explore(rules, next, edit effort, may_go_on)
     if outlook is not :dead_end { return outlook }
+    effort.difficulty[team] += 1
+    effort.failures_left -= 1
     prove every ending: Places {
       if is_ending(rules, places, ending) and ending[team] == group {
         is_ending(rules, next, ending)
@@ -42,18 +75,52 @@ pub fn look_ahead(rules: Rules, places: [Group?], may_go_on: fn() -> Bool) -> Ou
   :dead_end
 }
 
-// Returns the waiting team that has the fewest options.
-fn next_team(places: [Group?], options: [List<Bool>]) -> Team? {
+// Either the answer, or a waiting team and the groups to try it in, with the most promising first.
+type Step = stop(Outlook) | branch(Team, List<Group>)
+
+// This is apart from `explore` so that its large tables are freed before the search goes deeper.
+fn next_step(rules: Rules, places: [Group?], effort: Effort, may_go_on: fn() -> Bool) -> Step {
+  claim if result is :stop(:ending(ending)) { is_ending(rules, places, ending) }
+  claim if result is :stop(:dead_end) { is_dead_end(rules, places) }
+  claim if result is :branch(team, groups) {
+    team < places.size and places[team] is none and every ending: Places {
+      if is_ending(rules, places, ending) { ending[team] is some(group) and groups.has(group) }
+    }
+  }
+
+  options = rules.options(places)
+  var shares = Shares(rules, places, options)
+  for _ in 0..effort.rounds {
+    if not may_go_on() { return :stop(:unknown) }
+    suggested = shares.run_round(rules)
+    if shares.is_settled { break }
+    if prices.rule_out(rules, options, suggested, proof_only(places)) { return :stop(:dead_end) }
+  }
+
+  team = next_team(places, shares, effort.difficulty)
+    else return :stop(if rules.are_met_by(places) { :ending(copy places) } else { :dead_end })
+
+  prove every ending: Places {
+    if is_ending(rules, places, ending) { ending[team] is some(group) and options[team][group] }
+  } by {
+    endings_use_options(rules, places, ending, team)
+  }
+
+  :branch(team, shares.ranking(team, rules.group_count).filter(group => options[team][group]))
+}
+
+// Prefers a team whose group is nearly certain, or that is difficult.
+fn next_team(places: [Group?], shares: Shares, difficulty: [Int]) -> Team? {
   claim if result is some(team) { team < places.size and places[team] is none }
   claim if result is none {
     every place in places { place is not none }
   }
 
-  var best: Team? = none, fewest = 0
+  var best: Team? = none, best_score = 0.0
   for team, place in places {
     if place is not none { continue }
-    count = options[team].count(is_option => is_option)
-    if best is none or count < fewest { (best, fewest) = (team, count) }
+    score = shares.certainty(team) * F64(1 + difficulty[team])
+    if best is none or score > best_score { (best, best_score) = (team, score) }
   }
 
   best

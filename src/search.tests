@@ -25,3 +25,50 @@ test "gives no verdict once it's told to stop" {
   rules = two_by_two(Rule.maximum("Asia", Set.of([0, 2]), 2, 1))
   expect look_ahead(rules, [0, none, none, none], () => false) == :unknown
 }
+
+fn teams_in(from: Size, to: Size) -> Set<Team> {
+  Set.of(List.filled_by(to - from, at => Size(from + at)))
+}
+
+// Sixteen groups and four pots, where team t is in pot t / 16.
+fn sixteen_by_four(others: List<Rule>) -> Rules {
+  pots = List.filled_by(4, pot => Rule.pot("{pot}", teams_in(16 * pot, 16 * pot + 16), 16))
+  Rules { group_count: 16, all: pots + others }
+}
+
+fn within_steps(steps: Int, rules: Rules, places: Places) -> Outlook {
+  var left = steps
+  look_ahead(rules, places, () => {
+    left -= 1
+    left >= 0
+  })
+}
+
+// Backtracking alone would try about 16! arrangements in each of the next three tests.
+test "sees at once that a region has one team too many" {
+  rules = sixteen_by_four([Rule.maximum("Africa", teams_in(24, 41), 16, 1)])
+  expect within_steps(20, rules, List.filled(64, none)) == :dead_end
+}
+
+test "sees at once that a region has one team too few" {
+  rules = sixteen_by_four([Rule.minimum("Europe", teams_in(24, 39), 16, 1)])
+  expect within_steps(20, rules, List.filled(64, none)) == :dead_end
+}
+
+test "sees at once that two regions need the same place" {
+  // The last pot is half African and half Asian, and its place in group 0 is open to neither.
+  africa = Rule.maximum("Africa", teams_in(48, 56).union(Set.of([0])), 16, 1)
+  asia = Rule.maximum("Asia", teams_in(56, 64).union(Set.of([16])), 16, 1)
+  var places: Places = List.filled(64, none)
+  (places[0], places[16]) = (0, 0)
+  expect within_steps(20, sixteen_by_four([africa, asia]), places) == :dead_end
+  places[16] = 1
+  expect within_steps(500, sixteen_by_four([africa, asia]), places) is :ending(_)
+}
+
+test "refutes a triangle of pairings, which counting can't" {
+  half_of = List.filled_by(16, group => Size(group / 8))
+  pairs: List<List<Team>> = [[20, 40], [40, 60], [60, 20], [1, 2], [3, 17]]
+  pairings = pairs.map(pair => Rule.pairing(:opposite_halves, Set.of(pair), half_of, 2))
+  expect within_steps(500, sixteen_by_four(pairings), List.filled(64, none)) == :dead_end
+}

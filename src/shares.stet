@@ -1,0 +1,123 @@
+// Guides the search, by spreading each waiting team over its options in fractions.
+//
+// A sweep scales the shares in each zone to fit that zone's rule, and then scales each team's
+// shares to add up to 1 (iterative proportional fitting). If some fractions keep all the rules, the
+// sweeps settle on them, and a large share marks a promising placement. If none do, the same zones
+// are scaled in every sweep, and the logarithms of those factors are prices that show the dead end.
+//
+// Nothing here has to be right. A poor guess or a rounding error can only slow the search down.
+import ./prices { Prices }
+import ./rules { Group, Rule, Rules, Team }
+
+const sweeps_in_a_round = 8
+
+// Keeps the numbers finite when a zone needs a team that can't reach it.
+const largest_factor = 16.0
+
+// No option's share falls below this, so that it can still grow back.
+const smallest_share = 1e-9
+
+// The shares have settled when the zones are off by less than this many teams in all.
+const tolerance = 0.05
+
+// Prices are whole numbers, so that they can be checked exactly.
+const price_unit = 1e6
+
+// One rule's waiting teams, and how many of them each zone needs and has room for.
+type Remainder { teams: List<Team>, needs: List<F64>, room: List<F64> }
+
+pub type Shares {
+  rows: List<List<F64>>,
+  remainders: List<Remainder>,
+  pub readonly is_settled: Bool = false,
+}
+
+// A placed team's row is empty.
+pub fn Shares.new(rules: Rules, places: [Group?], options: [List<Bool>]) -> Shares {
+  var rows = List<List<F64>>()
+  for team, place in places {
+    rows.push(if place is none { options[team].map(is_option => F64(Int(is_option))) } else { [] })
+  }
+
+  for edit row in rows { normalize(edit row) }
+  Shares { rows, remainders: rules.all.map(rule => remainder(rule, places)) }
+}
+
+fn remainder(rule: Rule, places: [Group?]) -> Remainder {
+  counts = rule.counts(places)
+  Remainder {
+    teams: rule.teams.keys().filter(team => places[team] is none),
+    needs: counts.map(count => F64(rule.least - count)),
+    room: counts.map(count => F64(rule.most - count)),
+  }
+}
+
+// Runs a few sweeps, and returns the prices that they suggest.
+pub fn Shares.run_round(edit self, rules: Rules) -> Prices {
+  var products = rules.all.map(rule => List.filled(rule.zone_count, 1.0))
+  for _ in 0..sweeps_in_a_round {
+    var error = 0.0
+    for at, rule in rules.all {
+      error += fit(edit @rows, rule, @remainders[at], edit products[at])
+    }
+
+    for edit row in @rows { normalize(edit row) }
+    @is_settled = error < tolerance
+    if @is_settled { break }
+  }
+
+  products.map(row => row.map(product => price_for(product)))
+}
+
+fn price_for(product: F64) -> Int {
+  (-product.ln() * price_unit).to_int() else panic("each factor is positive and finite")
+}
+
+// Scales the shares to fit one rule, multiplies `products` by the factors that it used, and returns
+// how many teams the zones were off by.
+fn fit(edit rows: [List<F64>], rule: Rule, remainder: Remainder, edit products: [F64]) -> F64 {
+  var totals = List.filled(rule.zone_count, 0.0)
+  for team in remainder.teams {
+    for group, share in rows[team] { totals[rule.zone_of[group]] += share }
+  }
+
+  var factors = List.filled(rule.zone_count, 1.0), error = 0.0
+  for zone, total in totals {
+    target = min(max(total, remainder.needs[zone]), remainder.room[zone])
+    error += (target - total).abs()
+    if target != total {
+      factors[zone] =
+        (target / max(total, smallest_share)).clamp(1.0 / largest_factor, largest_factor)
+      products[zone] *= factors[zone]
+    }
+  }
+
+  if error == 0.0 { return error }
+  for team in remainder.teams {
+    for group, zone in rule.zone_of { rows[team][group] *= factors[zone] }
+  }
+
+  error
+}
+
+fn normalize(edit row: [F64]) {
+  var total = 0.0
+  for share in row { total += share }
+  for edit share in row {
+    if share > 0.0 { share = max(share / total, smallest_share) }
+  }
+}
+
+// How sure the shares are of where a waiting team belongs, from 0 to 1.
+pub fn Shares.certainty(self, team: Team) -> F64 {
+  var largest = 0.0
+  for share in @rows[team] { largest = max(largest, share) }
+  largest
+}
+
+// Returns every group, with the most promising for a waiting team first.
+pub fn Shares.ranking(self, team: Team, group_count: Size) -> List<Group> {
+  claim every group in 0..group_count { result.has(group) }
+
+  List<Group>.filled_by(group_count, group => Size(group)).sorted_by(group => -@rows[team][group])
+}
