@@ -59,7 +59,8 @@ fn Ceremony.start(take tournament: Tournament, time_limit: Duration) -> Ceremony
     () => Clock.monotonic() < deadline,
   ) catch e {
     fail match e {
-      draw.Impossible(_) => stop(:impossible, "no draw can keep all the rules")
+      draw.Impossible(_) =>
+        stop(:impossible, report.impossible(tournament, () => Clock.monotonic() < deadline))
       draw.OutOfTime(_) => out_of_time(time_limit, "that the rules allow a draw")
     }
   }
@@ -75,7 +76,16 @@ fn Ceremony.place(edit self, team: Team) {
     fail out_of_time(@time_limit, "where {@tournament.teams.all[team]} can go")
   }
 
-  print(report.placement(@tournament, @draw.rules, before, team, placed))
+  print(
+    report.placement(
+      @tournament,
+      @draw.rules,
+      before,
+      team,
+      placed,
+      () => Clock.monotonic() < deadline,
+    )
+  )
 }
 
 // Someone at a terminal can try a mistyped name again. Other input stops there, since skipping the

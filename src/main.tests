@@ -53,7 +53,8 @@ test "a seed always gives the same draw" with scenarios {
 
 test "rules that allow no draw are refused before any team is drawn" with scenarios {
   with_cup(cup.replace("no limit", "at least 1"), () => {
-    expect run_command("cup --seed 1") == refusal(1, "no draw can keep all the rules")
+    expect run_command("cup --seed 1")
+      == refusal(1, "no draw of these pots can have at least 1 from America in each group")
   })
 }
 
@@ -134,7 +135,8 @@ test "a live order looks ahead, from a file or from standard input" with scenari
     Chile (pot 2, America) goes to group A.
     Ghana (pot 2, Africa) goes to group C.
       Skipped A: already filled from pot 2.
-      Skipped B: the draw couldn't finish.
+      Skipped B: the draw couldn't finish with at most 1 from Asia in a group.
+        Iran would have no group left.
     Iran (pot 2, Asia) goes to group B.
       Skipped A: already filled from pot 2.
 
@@ -148,6 +150,27 @@ test "a live order looks ahead, from a file or from standard input" with scenari
     scenarios.write_file("order", live_order)
     expect run_command("cup --order order") == CommandResult { stdout }
     expect run_command("cup --order -", input: live_order) == CommandResult { stdout }
+  })
+}
+
+test "a skip for a minimum names the groups that would go short" with scenarios {
+  text = cup.replace("no limit", "at least 1").replace("Ghana (Africa)", "Peru (America)")
+  with_cup(text, () => {
+    expect run_command("cup --order -", input: "Brazil\nChile").stdout.contains("""
+      Chile (pot 2, America) goes to group B.
+        Skipped A: the draw couldn't finish with at least 1 from America in each group.
+          B and C would still need a team from America, and only Peru could go there.
+      """)
+  })
+}
+
+test "a skip for a pairing names the groups that the pair would have left" with scenarios {
+  with_cup(cup + "\nhalf Top: A\nhalf Bottom: B, C\nopposite halves: Japan, Spain", () => {
+    expect run_command("cup --order -", input: "Brazil").stdout.starts_with("""
+      Brazil (pot 1, America) goes to group B.
+        Skipped A: the draw couldn't finish with opposite halves for Japan and Spain.
+          Japan and Spain would have only B and C left.
+      """)
   })
 }
 
@@ -239,7 +262,10 @@ fn check_against_model(seed: Int) -> CommandResult {
 
   var draws = small.valid_draws()
   if draws.is_empty() {
-    expect result.exit_code == 1 and result.stdout == ""
+    // Two hosts from one pot in one group are caught as the file is read.
+    seats = Set.of(small.hosts.map((team, group) => (team / small.groups, group)))
+    expect result.exit_code == (if seats.size < small.hosts.size { 2 } else { 1 })
+      and result.stdout == ""
     return result
   }
 

@@ -1,5 +1,6 @@
 // Puts a draw into words.
 import unicode
+import ./blame
 import ./draw { Placement }
 import ./rules { Group, Rule, Rules, Team }
 import ./tournament { Tournament }
@@ -21,6 +22,7 @@ pub fn placement(
   before: [Group?],
   team: Team,
   placed: Placement,
+  may_go_on: fn() -> Bool,
 ) -> Text {
   var filled = List<Group>(), reasons = ""
   for group, skip in placed.skipped {
@@ -28,7 +30,13 @@ pub fn placement(
     match skip {
       :barred(at) if rules.all[at].kind is :pot(_) => filled.push(group)
       :barred(at) => reasons.add("{skipped}: {clash(tournament, rules.all[at], before, group)}.\n")
-      :dead_end => reasons.add("{skipped}: the draw couldn't finish.\n")
+      :dead_end => {
+        var trial = copy before
+        trial[team] = group
+        culprits = blame.culprits(rules, trial, may_go_on)
+        reasons.add("{skipped}: the draw couldn't finish with {wordings(tournament, culprits)}.\n")
+        reasons.add(outlook(tournament, culprits, trial))
+      }
     }
   }
 
@@ -39,6 +47,72 @@ pub fn placement(
   }
 
   text + reasons
+}
+
+// Says why the draw can't start.
+pub fn impossible(tournament: Tournament, may_go_on: fn() -> Bool) -> Text {
+  places = tournament.hosts()
+  culprits = blame.culprits(tournament.rules(), places, may_go_on)
+  given = if places.any(place => place is not none) { "these pots and hosts" } else { "these pots" }
+  "no draw of {given} can have {wordings(tournament, culprits)}"
+}
+
+// Shows what the culprits would leave open, with the tightest squeeze first.
+fn outlook(tournament: Tournament, culprits: Rules, places: [Group?]) -> Text {
+  options = culprits.options(places)
+  var limited = Set<Team>(), shortages = ""
+  for rule in without_pots(culprits) {
+    if rule.kind is :region_minimum(region) {
+      shortages.add(shortage(tournament, region, rule, places, options))
+    } else {
+      limited.add_all(rule.teams)
+    }
+  }
+
+  var teams_by_groups = Map<List<Group>, List<Team>>(), text = ""
+  for team, place in places {
+    if place is none and limited.has(team) and options[team].has(false) {
+      teams_by_groups.get_or_insert(positions_where(options[team], it => it), []).push(team)
+    }
+  }
+
+  for open in teams_by_groups.keys().sorted_by(open => open.size) {
+    left = if open.is_empty() { copy "no group" } else { "only {tournament.groups.list(open)}" }
+    text.add("    {tournament.teams.list(teams_by_groups[open])} would have {left} left.\n")
+  }
+
+  text + shortages
+}
+
+// Names the groups that are below a region's minimum, and the teams that could make it up.
+fn shortage(
+  tournament: Tournament,
+  region: Str,
+  rule: Rule,
+  places: [Group?],
+  options: [List<Bool>],
+) -> Text {
+  short = positions_where(rule.counts(places), count => count < rule.least)
+  if short.is_empty() { return "" }
+  teams = rule.teams.keys()
+    .filter(team => places[team] is none and short.any(group => options[team][group]))
+  who = if teams.is_empty() { copy "none" } else { "only {tournament.teams.list(teams)}" }
+  "    {tournament.groups.list(short)} would still need a team from {region}, and {who} could go there.\n"
+}
+
+fn positions_where<T>(items: [T], is_wanted: fn(T) -> Bool) -> List<Size> {
+  var positions = List<Size>()
+  for at, item in items {
+    if is_wanted(item) { positions.push(at) }
+  }
+
+  positions
+}
+
+fn without_pots(rules: Rules) -> List<Rule> { rules.all.filter(rule => rule.kind is not :pot(_)) }
+
+fn wordings(tournament: Tournament, rules: Rules) -> Text {
+  without_pots(rules).map(rule => wording(tournament, rule)).join(", and ")
 }
 
 fn label(tournament: Tournament, team: Team) -> Text {
@@ -82,12 +156,7 @@ fn wording(tournament: Tournament, rule: Rule) -> Text {
 }
 
 pub fn waiting(tournament: Tournament, places: [Group?]) -> Text {
-  var teams = List<Team>()
-  for team, place in places {
-    if place is none { teams.push(team) }
-  }
-
-  "Still to be drawn: {tournament.teams.list(teams)}."
+  "Still to be drawn: {tournament.teams.list(positions_where(places, place => place is none))}."
 }
 
 // A table with a row for each group and a column for each pot. An empty place is a dash.

@@ -115,6 +115,13 @@ fn Tournament.add_host(edit self, team: Team, group: Group) {
     fail Mistake { message: "\"{@teams.all[team]}\" is already a host" }
   }
 
+  pot = @entries[team].pot
+  if @entries.any(entry => entry.pot == pot and entry.host_of == group) {
+    fail Mistake {
+      message: "group {@groups.all[group]} already has a host from pot {@pots.all[pot]}",
+    }
+  }
+
   @entries[team].host_of = group
 }
 

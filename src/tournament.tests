@@ -101,6 +101,8 @@ test "mistakes in hosts and pairings are refused" {
   expect mistake_in(sample + "\nhost Peru: A") == "line 12: no team is named \"Peru\""
   expect mistake_in(sample + "\nhost Spain: A\nhost Spain: B")
     == "line 13: \"Spain\" is already a host"
+  expect mistake_in(sample + "\nhost Spain: A\nhost Japan: A")
+    == "line 13: group A already has a host from pot 1"
   expect mistake_in(sample + "\ndifferent days: Spain, Italy")
     == "line 12: no line above says which groups are in each day"
   expect mistake_in(split_sample + "opposite halves: Spain")

@@ -1,0 +1,40 @@
+// Finds the few rules that cause a dead end, so that it can be explained.
+import ./rules { Group, Rules, is_dead_end }
+import ./search
+
+// A trial may take twice the steps that the dead end itself takes to show, and this many more.
+const spare_steps = 24
+
+// Drops each limit and pairing that the dead end doesn't need. The pots always stay, and so does a
+// rule whose trial takes too long, which only makes the explanation longer.
+pub fn culprits(rules: Rules, places: [Group?], may_go_on: fn() -> Bool) -> Rules {
+  claim if is_dead_end(rules, places) { is_dead_end(result, places) }
+  claim result.group_count == rules.group_count
+  claim every rule in result.all { rules.all.has(rule) }
+
+  var steps = 0
+  _ = search.look_ahead(rules, places, () => {
+    steps += 1
+    may_go_on()
+  })
+
+  var needed = copy rules
+  for at in reverse 0..rules.all.size {
+    invariant if is_dead_end(rules, places) { is_dead_end(needed, places) }
+    invariant needed.group_count == rules.group_count
+    invariant every rule in needed.all { rules.all.has(rule) }
+
+    if needed.all[at].kind is :pot(_) { continue }
+    var others = copy needed.all, steps_left = 2 * steps + spare_steps
+    _ = others.remove(at)
+    fewer = Rules { group_count: rules.group_count, all: others }
+    outlook = search.look_ahead(fewer, places, () => {
+      steps_left -= 1
+      steps_left >= 0 and may_go_on()
+    })
+
+    if outlook is :dead_end { needed = fewer }
+  }
+
+  needed
+}
