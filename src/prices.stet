@@ -86,19 +86,21 @@ fn cheapest(totals: [Int], is_option: [Bool]) -> Int? {
   lowest
 }
 
-fn most_collected(rules: Rules, prices: Prices) -> Int {
+// The organizers choose the limits, so a price times a limit may not fit in an Int.
+fn most_collected(rules: Rules, prices: Prices) -> i128 {
   claim result == income_limit(rules, prices)
 
-  var total = 0
+  var total: i128 = 0
   for at, rule in rules.all {
     invariant total == range_list(0, at).sum(other => rule_limit(rules, prices, other))
 
-    var from_rule = 0
+    var from_rule: i128 = 0
     for zone in 0..rule.zone_count {
       invariant from_rule
         == range_list(0, zone).sum(other => zone_limit(rule, price(prices, at, other)))
 
-      from_rule += prices[at][zone] * if prices[at][zone] > 0 { rule.most } else { rule.least }
+      limit = if prices[at][zone] > 0 { rule.most } else { rule.least }
+      from_rule += i128(prices[at][zone]) * i128(limit)
     }
 
     total += from_rule

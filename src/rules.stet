@@ -29,23 +29,54 @@ pub data Rule {
 pub data Rules { group_count: Size, all: List<Rule> }
   where every rule in all { rule.zone_of.size == group_count }
 
+pub spec fn is_member(teams: Set<Team>, places: [Group?], team: Int, group: Int) -> Bool {
+  0 <= team < places.size and teams.has(team) and places[team] is some(own) and own == group
+}
+
+// How many of these teams are in a group.
+pub spec fn in_group(teams: Set<Team>, places: [Group?], group: Int) -> Int {
+  range_list(0, places.size).count(team => is_member(teams, places, team, group))
+}
+
 // Each group gets exactly one of these teams.
 pub fn Rule.pot(name: Str, teams: Set<Team>, group_count: Size) -> Rule {
+  claim every places: Places {
+    keeps(result, places) == every group in 0..group_count { in_group(teams, places, group) == 1 }
+  }
+
   for_each_group(:pot(name), teams, group_count, 1, 1)
 }
 
 // No group gets more than `most` of these teams.
 pub fn Rule.maximum(region: Str, teams: Set<Team>, group_count: Size, most: Size) -> Rule {
+  claim every places: Places {
+    keeps(result, places)
+      == every group in 0..group_count { in_group(teams, places, group) <= most }
+  }
+
   for_each_group(:region_maximum(region), teams, group_count, 0, most)
 }
 
 // Each group gets at least `least` of these teams.
 pub fn Rule.minimum(region: Str, teams: Set<Team>, group_count: Size, least: Size) -> Rule {
+  claim every places: Places {
+    keeps(result, places)
+      == every group in 0..group_count { in_group(teams, places, group) >= least }
+  }
+
+  prove every places: Places {
+    every group in 0..group_count { in_group(teams, places, group) <= teams.size }
+  } by {
+    group_is_within_set(teams, places, group)
+  }
+
   for_each_group(:region_minimum(region), teams, group_count, least, teams.size)
 }
 
 // No two of these teams share a zone.
 pub fn Rule.pairing(kind: Kind, teams: Set<Team>, zone_of: List<Size>, zone_count: Size) -> Rule {
+  claim result.teams == teams and result.zone_of == zone_of and result.most == 1
+
   Rule { kind, teams, zone_of, zone_count, least: 0, most: 1 }
 }
 
@@ -56,6 +87,11 @@ fn for_each_group(
   least: Size,
   most: Size,
 ) -> Rule {
+  claim every places: Places {
+    keeps(result, places)
+      == every group in 0..group_count { least <= in_group(teams, places, group) <= most }
+  }
+
   zone_of = List<Size>.filled_by(group_count, group => Size(group))
   Rule { kind, teams, zone_of, zone_count: group_count, least, most }
 }
@@ -232,4 +268,24 @@ proof fn count_grows(rule: Rule, places: [Group?], ending: [Group?], team: Int, 
   )
   prove teams.count(t => is_in(rule, placed, t, zone))
     <= teams.count(t => is_in(rule, ending, t, zone))
+}
+
+proof fn group_is_within_set(teams: Set<Team>, places: [Group?], group: Int) {
+  claim in_group(teams, places, group) <= teams.size
+
+  members = range_list(0, places.size).filter(team => is_member(teams, places, team, group))
+  pigeonhole(members, team => team, teams.keys().map(team => Int(team)))
+}
+
+// Two teams from one pot never share a group, and two paired teams never share a day or a half.
+pub proof fn are_kept_apart(rule: Rule, places: [Group?], first: Team, second: Team, zone: Int) {
+  require keeps(rule, places), rule.most == 1, first != second
+  claim not (is_in(rule, places, first, zone) and is_in(rule, places, second, zone))
+
+  if is_in(rule, places, first, zone) and is_in(rule, places, second, zone) {
+    earlier = places.with_item_at(second, none)
+    count_grows(rule, earlier, places, second, zone)
+    prove is_in(rule, earlier, first, zone)
+    prove count_in(rule, earlier, zone) >= 1
+  }
 }

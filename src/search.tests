@@ -44,7 +44,7 @@ fn within_steps(steps: Int, rules: Rules, places: Places) -> Outlook {
   })
 }
 
-// Backtracking alone would try about 16! arrangements in each of the next three tests.
+// Backtracking alone would try about 16! arrangements in each of the next four tests.
 test "sees at once that a region has one team too many" {
   rules = sixteen_by_four([Rule.maximum("Africa", teams_in(24, 41), 16, 1)])
   expect within_steps(20, rules, List.filled(64, none)) == :dead_end
@@ -52,6 +52,12 @@ test "sees at once that a region has one team too many" {
 
 test "sees at once that a region has one team too few" {
   rules = sixteen_by_four([Rule.minimum("Europe", teams_in(24, 39), 16, 1)])
+  expect within_steps(20, rules, List.filled(64, none)) == :dead_end
+}
+
+test "sees at once that a minimum is out of reach, however far" {
+  teams = each(teams_in(0, 0), teams_in(0, 20))
+  rules = sixteen_by_four([Rule.minimum("Europe", teams, 16, each(2, 70_000_000_000_000_000))])
   expect within_steps(20, rules, List.filled(64, none)) == :dead_end
 }
 

@@ -83,7 +83,8 @@ fn fit(edit rows: [List<F64>], rule: Rule, remainder: Remainder, edit products: 
 
   var factors = List.filled(rule.zone_count, 1.0), error = 0.0
   for zone, total in totals {
-    target = min(max(total, remainder.needs[zone]), remainder.room[zone])
+    // A need comes first, so that it's priced even if the rule hasn't enough teams to meet it.
+    target = max(min(total, remainder.room[zone]), remainder.needs[zone])
     error += (target - total).abs()
     if target != total {
       factors[zone] =
