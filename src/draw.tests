@@ -1,3 +1,6 @@
+import random
+import ./order
+import ./tournament
 import ./rules { Rule }
 
 // Teams 0 to 2 are in the first pot, and 3 to 5 in the second. Teams 1 and 5 are from Asia.
@@ -31,4 +34,26 @@ test "a check that runs out of time places nobody, and can be tried again" {
 test "a draw that can't be finished doesn't start" {
   expect Draw.start(three_groups(), [none, 1, none, none, none, 1], () => true) fails Impossible {}
   expect Draw.start(three_groups(), List.filled(6, none), () => false) fails OutOfTime {}
+}
+
+const world_cup: [u8] = embed "../examples/world-cup-2026.txt"
+
+// Time is simulated here, so this counts steps. A thousand take a few milliseconds.
+test "no World Cup placement needs a long search, in pot order or in any other" {
+  set_time_limit(120s)
+  cup = tournament.parse(world_cup.utf8_lossy())
+  for seed in 0..20 {
+    var teams = order.from_seed(cup, u64(seed)), rng = random.new(seed)
+    if seed % 2 == 1 { rng.shuffle(edit teams) }
+    var draw = Draw.start(cup.rules(), cup.hosts(), () => true)
+    for team in teams {
+      var steps = 0
+      _ = draw.place(team, () => {
+        steps += 1
+        steps <= 1000
+      })
+    }
+
+    expect draw.is_complete()
+  }
 }

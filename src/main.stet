@@ -12,7 +12,7 @@ import ./tournament { Tournament }
 data Options {
   tournament: cli.File,
   seed: u64?,                   // draw at random, from this seed
-  order: cli.FileOrDash?,       // follow a live draw: one team on each line, or - to type them
+  order: cli.FileOrDash?,       // follow a live draw, with one team on each line
   time_limit: TimeLimit = 30s,  // how long to look ahead for each team
 } where (seed is none) != (order is none), "give either --seed or --order"
 

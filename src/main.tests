@@ -1,5 +1,6 @@
 // These tests run the real main on a simulated machine.
 import random
+import system
 import tasks
 import server/scenarios { CommandResult, becomes_true, run_command, start_command }
 import ./model { Model }
@@ -300,4 +301,18 @@ test "a draw matches a model that lists every valid draw" with scenarios {
     expect results.count(result => result.stdout.contains("and the rule is")) > 200
     expect results.count(result => result.stdout.contains("couldn't")) > 200
   })
+}
+
+test "a later check that runs out of time stops the draw, and places nobody"
+    with Stdout = system.FakeStdout.new() {
+  var ceremony = Ceremony.start(tournament.parse(cup), 1s)
+  ceremony.time_limit = 0s
+
+  // This team's group in the known ending isn't the first, so an earlier one has to be checked.
+  team = ceremony.draw.ending.find(2) else panic("a team ends up in group C")
+  name = copy ceremony.tournament.teams.all[team]
+  message = "ran out of time (0s) while checking where {name} can go. "
+    + "The draw has stopped. Run it again with a longer --time-limit."
+  expect ceremony.place(team) fails Stop { trouble: :out_of_time, message }
+  expect ceremony.draw.places.all(place => place is none)
 }

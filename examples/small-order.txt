@@ -1,0 +1,5 @@
+Brazil
+Japan
+Chile
+Ghana
+Iran

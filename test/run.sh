@@ -1,0 +1,58 @@
+#!/bin/sh
+# Runs the built program, $PROGRAM, on a real clock and with real pipes. It starts in an empty folder.
+set -eu
+examples=$(dirname "$0")/../examples
+
+# Runs a command, saves what it prints in the files out and err, and checks its exit code.
+expect_exit() {
+  expected_code=$1
+  shift
+  code=0
+  "$@" > out 2> err || code=$?
+  if [ "$code" != "$expected_code" ]; then
+    echo "$*: expected exit code $expected_code, but got $code: $(cat err)"
+    exit 1
+  fi
+}
+
+expect_text() {
+  grep -qF -- "$2" "$1" || { echo "expected '$2' in $1, but got: $(cat "$1")"; exit 1; }
+}
+
+expect_exit 0 "$PROGRAM" "$examples/small.txt" --order "$examples/small-order.txt"
+expect_text out 'Iran would have no group left.'
+
+# Replaying a seeded draw's order as a live draw gives the same output.
+expect_exit 0 "$PROGRAM" "$examples/world-cup-2026.txt" --seed 2026
+mv out seeded
+sed -n 's/ (pot .*) goes to group .*//p' seeded > order
+expect_exit 0 "$PROGRAM" "$examples/world-cup-2026.txt" --order - < order
+diff seeded out
+
+# A team that comes down a pipe is answered while the pipe is still open.
+mkfifo balls answers
+"$PROGRAM" "$examples/small.txt" --order - < balls > answers 2> err &
+exec 3> balls 4< answers
+echo Brazil >&3
+timeout 20 head -n 2 <&4 > out
+expect_text out 'Brazil (pot 1, America) goes to group B.'
+exec 3>&-
+code=0
+wait $! || code=$?
+[ "$code" = 4 ]
+
+# 192 teams, far more than any real draw. Every group needs exactly one team from each region.
+awk 'BEGIN {
+  printf "groups: G0"
+  for (group = 1; group < 32; group++) printf ", G%d", group
+  print "\nregion R0, R1, R2, R3, R4, R5: exactly 1"
+  for (pot = 0; pot < 6; pot++) {
+    print "pot " pot ":"
+    for (group = 0; group < 32; group++) print "T" pot "-" group " (R" (pot + group * group) % 6 ")"
+  }
+}' > large
+expect_exit 0 "$PROGRAM" large --seed 1
+[ "$(grep -c 'goes to group' out)" = 192 ]
+
+expect_exit 3 "$PROGRAM" large --seed 1 --time-limit 100us
+expect_text err 'ran out of time'
