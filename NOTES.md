@@ -22,3 +22,21 @@
 5. A team that has been placed is never moved.
 6. If the check runs out of time, the draw stops and says so. It never guesses.
 7. The same tournament, with the same seed or the same order, always gives the same groups.
+
+## Other rules that a user would notice
+
+- A play-off winner counts toward the maximum of each of its regions and toward no minimum, so the
+  limits hold whoever wins.
+- If a tournament has regions, every team needs one, so that a forgotten region can't dodge a limit.
+- Hosts are placed before any team is drawn. Naming one in an order changes nothing.
+- A seeded draw empties the pots in the file's order, and depends on the order of the teams in each.
+  Every order of balls is equally likely, but as in real draws, every set of groups is not.
+- In an order, an unknown or repeated name stops the draw. At a terminal it's asked for again.
+- Blank lines, and lines that begin with #, are ignored in both kinds of file.
+- An order is read to its end, except at a terminal, where the last team ends the draw.
+- Once a draw has started, the groups so far are printed even if it stops, with - for an empty place.
+- A group that several rules bar is explained by the first: the pot, then regions, then pairings.
+- The first check, that the rules allow a draw, has a time limit of its own. Waiting for the next
+  name of a live draw doesn't count.
+- Explaining a dead end uses what's left of that team's time. If that isn't enough, the explanation
+  names more rules than it needs to, and the draw goes on.
