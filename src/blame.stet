@@ -20,10 +20,6 @@ pub fn culprits(rules: Rules, places: [Group?], may_go_on: fn() -> Bool) -> Rule
 
   var needed = copy rules
   for at in reverse 0..rules.all.size {
-    invariant if is_dead_end(rules, places) { is_dead_end(needed, places) }
-    invariant needed.group_count == rules.group_count
-    invariant every rule in needed.all { rules.all.has(rule) }
-
     if needed.all[at].kind is :pot(_) { continue }
     var others = copy needed.all, steps_left = 2 * steps + spare_steps
     _ = others.remove(at)

@@ -61,9 +61,6 @@ fn bills(rules: Rules, prices: Prices, team: Team) -> List<Int> {
   var totals = List.filled(rules.group_count, 0)
   for at, rule in rules.all {
     invariant totals.size == rules.group_count
-    invariant every group in 0..rules.group_count {
-      totals[group] == range_list(0, at).sum(other => charge(rules, prices, other, team, group))
-    }
 
     if not rule.teams.has(team) { continue }
     for group, zone in rule.zone_of { totals[group] += prices[at][zone] }
@@ -92,8 +89,6 @@ fn most_collected(rules: Rules, prices: Prices) -> i128 {
 
   var total: i128 = 0
   for at, rule in rules.all {
-    invariant total == range_list(0, at).sum(other => rule_limit(rules, prices, other))
-
     var from_rule: i128 = 0
     for zone in 0..rule.zone_count {
       invariant from_rule

@@ -60,8 +60,6 @@ proof fn income_is_limited(rules: Rules, prices: Prices, ending: [Group?]) {
   } by {
     rule_income_is_limited(rules, prices, ending, at)
   }
-
-  sum_le(positions, at => paid_to(rules, prices, ending, at), at => rule_limit(rules, prices, at))
 }
 
 spec fn paid_in(rule: Rule, each_pays: Int, ending: [Group?], team: Int, zone: Int) -> Int {

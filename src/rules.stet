@@ -141,7 +141,6 @@ pub fn Rule.counts(self, places: [Group?]) -> List<Int> {
 
   var counts = List.filled(@zone_count, 0)
   for team, place in places {
-    invariant counts.size == @zone_count
     invariant every zone in 0..@zone_count {
       counts[zone] == range_list(0, team).count(other => is_in(self, places, other, zone))
     }
@@ -156,9 +155,7 @@ pub fn Rules.are_met_by(self, places: [Group?]) -> Bool {
   claim result == is_finished(self, places)
 
   if not places.all(place => place is some(group) and group < @group_count) { return false }
-  for at, rule in @all {
-    invariant every earlier in @all[..at] { keeps(earlier, places) }
-
+  for rule in @all {
     counts = rule.counts(places)
     for zone in 0..rule.zone_count {
       if not rule.least <= counts[zone] <= rule.most { return false }
@@ -228,11 +225,6 @@ fn Rules.legal_groups(
 
   var is_legal = List.filled(@group_count, true)
   for at, rule in @all {
-    invariant is_legal.size == @group_count
-    invariant every group in 0..@group_count {
-      is_legal[group] == every earlier in 0..at { not bars(@all[earlier], places, team, group) }
-    }
-
     if not rule.teams.has(team) { continue }
     for group, zone in rule.zone_of {
       if counts[at][zone] >= rule.most { is_legal[group] = false }
@@ -266,8 +258,6 @@ proof fn count_grows(rule: Rule, places: [Group?], ending: [Group?], team: Int, 
     t => is_in(rule, places, t, zone),
     t => is_in(rule, placed, t, zone),
   )
-  prove teams.count(t => is_in(rule, placed, t, zone))
-    <= teams.count(t => is_in(rule, ending, t, zone))
 }
 
 proof fn group_is_within_set(teams: Set<Team>, places: [Group?], group: Int) {

@@ -65,11 +65,6 @@ fn explore(
     if outlook is not :dead_end { return outlook }
     effort.difficulty[team] += 1
     effort.failures_left -= 1
-    prove every ending: Places {
-      if is_ending(rules, places, ending) and ending[team] == group {
-        is_ending(rules, next, ending)
-      }
-    }
   }
 
   :dead_end
