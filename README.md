@@ -93,7 +93,7 @@ These are only tested:
 
 - Reading the files into rules and teams, and putting the results into words and a table. Whole runs
   are compared with a model that lists every valid draw, on 2,000 small tournaments.
-- That the look-ahead answers in good time, and gives up only at its time limit.
+- That the look-ahead answers in good time, gives up only at its time limit, and doesn't crash.
 - That an explanation leaves out the rules it doesn't need.
 - That a seed always gives the same order, and that all orders are about equally likely.
 

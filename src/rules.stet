@@ -75,7 +75,8 @@ pub fn Rule.minimum(region: Str, teams: Set<Team>, group_count: Size, least: Siz
 
 // No two of these teams share a zone.
 pub fn Rule.pairing(kind: Kind, teams: Set<Team>, zone_of: List<Size>, zone_count: Size) -> Rule {
-  claim result.teams == teams and result.zone_of == zone_of and result.most == 1
+  claim result.teams == teams and result.zone_of == zone_of
+  claim result.least == 0 and result.most == 1
 
   Rule { kind, teams, zone_of, zone_count, least: 0, most: 1 }
 }
