@@ -165,6 +165,34 @@ test "a skip for a minimum names the groups that would go short" with scenarios 
   })
 }
 
+test "a skip for a minimum says how many teams are needed, and which share a pot" with scenarios {
+  text = "groups: A, B\nregion E: at least 2\nregion X: no limit\n"
+    + "pot 1:\na (E)\nb (X)\npot 2:\nc (E)\nd (X)\npot 3:\ne (E)\nf (E)"
+  with_cup(text, () => {
+    expect run_command("cup --order -", input: "a\nc").stdout.contains("""
+      c (pot 2, E) goes to group B.
+        Skipped A: the draw couldn't finish with at least 2 from E in each group.
+          B would still need 2 teams from E, and only e and f could go there, but e and f share pot 3.
+
+      """)
+  })
+}
+
+test "a skip for a minimum doesn't offer a group teams that only another could take"
+    with scenarios {
+  text = "groups: A, B, C\nregion E: at least 1\nregion X: no limit\n"
+    + "pot 1:\na (X)\nb (E)\nc (E)\npot 2:\nd (X)\ne (E)\nf (E)"
+  with_cup(text, () => {
+    expect run_command("cup --order -", input: "a\nd").stdout.contains("""
+      d (pot 2, X) goes to group B.
+        Skipped A: the draw couldn't finish with at least 1 from E in each group.
+          A would still need a team from E, and none could go there.
+          B and C would still need a team from E, and only b, c, e and f could go there.
+
+      """)
+  })
+}
+
 test "a skip for a pairing names the groups that the pair would have left" with scenarios {
   with_cup(cup + "\nhalf Top: A\nhalf Bottom: B, C\nopposite halves: Japan, Spain", () => {
     expect run_command("cup --order -", input: "Brazil").stdout.starts_with("""

@@ -84,7 +84,11 @@ fn outlook(tournament: Tournament, culprits: Rules, places: [Group?]) -> Text {
   text + shortages
 }
 
-// Names the groups that are below a region's minimum, and the teams that could make it up.
+// How many more teams a group needs from a region, and the waiting teams that could go there.
+data Need { count: Int, candidates: List<Team> }
+
+// Names the groups that are below a region's minimum, and the teams that could make it up. Groups
+// only share a line if they have the same need, or one with teams to spare could hide one without.
 fn shortage(
   tournament: Tournament,
   region: Str,
@@ -92,12 +96,39 @@ fn shortage(
   places: [Group?],
   options: [List<Bool>],
 ) -> Text {
-  short = positions_where(rule.counts(places), count => count < rule.least)
-  if short.is_empty() { return "" }
-  teams = rule.teams.keys()
-    .filter(team => places[team] is none and short.any(group => options[team][group]))
-  who = if teams.is_empty() { copy "none" } else { "only {tournament.teams.list(teams)}" }
-  "    {tournament.groups.list(short)} would still need a team from {region}, and {who} could go there.\n"
+  var groups_by_need = Map<Need, List<Group>>(), text = ""
+  for group, count in rule.counts(places) {
+    if count >= rule.least { continue }
+    candidates = rule.teams.keys().filter(team => places[team] is none and options[team][group])
+    groups_by_need.get_or_insert(Need { count: rule.least - count, candidates }, []).push(group)
+  }
+
+  for need in groups_by_need.keys().sorted_by(need => need.candidates.size - need.count) {
+    short = groups_by_need[need]
+    var wanted = copy "a team", who = copy "none", caveat = ""
+    if not need.candidates.is_empty() { who = "only {tournament.teams.list(need.candidates)}" }
+    if need.count > 1 {
+      wanted = if short.size > 1 { "{need.count} teams each" } else { "{need.count} teams" }
+      caveat = shared_pots(tournament, need.candidates)
+    }
+
+    text.add("    {tournament.groups.list(short)} would still need {wanted} from {region}, ")
+    text.add("and {who} could go there{caveat}.\n")
+  }
+
+  text
+}
+
+// A group can't take two teams from one pot, so a list of candidates may be shorter than it looks.
+fn shared_pots(tournament: Tournament, teams: [Team]) -> Text {
+  var clauses = List<Text>()
+  for pot, rivals in teams.group_by(team => tournament.entries[team].pot) {
+    if rivals.size > 1 {
+      clauses.push("{tournament.teams.list(rivals)} share pot {tournament.pots.all[pot]}")
+    }
+  }
+
+  if clauses.is_empty() { "" } else { ", but {clauses.join(", and ")}" }
 }
 
 fn positions_where<T>(items: [T], is_wanted: fn(T) -> Bool) -> List<Size> {
