@@ -3,7 +3,7 @@ import ./rules { Group, Rules, is_dead_end }
 import ./search
 
 // A trial may take twice the steps that the dead end itself takes to show, and this many more.
-const spare_steps = 24
+const spare_steps = 100
 
 // Drops each limit and pairing that the dead end doesn't need. The pots always stay, and so does a
 // rule whose trial takes too long, which only makes the explanation longer.

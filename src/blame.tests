@@ -22,3 +22,11 @@ test "keeps every rule if there's no time to try fewer" {
   expect culprits(rules, places, () => true) == with_limits([limit("Asia", [0, 1, 4])])
   expect culprits(rules, places, () => false) == rules
 }
+
+test "drops a rule that only makes the dead end quicker to show" {
+  asia = limit("Asia", [2, 4, 5])
+  days = Rule.pairing(:different_days, Set.of([4, 1, 0]), [0, 1, 2], 3)
+  halves = Rule.pairing(:opposite_halves, Set.of([5, 4]), [0, 1, 1], 2)
+  expect culprits(with_limits([asia, days, halves]), List.filled(6, none), () => true)
+    == with_limits([asia, days])
+}

@@ -3,6 +3,7 @@ import random
 import system
 import tasks
 import server/scenarios { CommandResult, becomes_true, run_command, start_command }
+import ./audit { Audit }
 import ./model { Model }
 
 const cup = """
@@ -263,23 +264,6 @@ test "at a terminal, each team is answered at once, and a typo can be retried" w
   })
 }
 
-// Returns the groups that the output says this team skipped.
-fn skipped_by(team: Int, stdout: Str) -> List<Int> {
-  var groups = List<Int>(), is_about_team = false
-  for line in stdout.lines() {
-    if not line.starts_with(" ") { is_about_team = line.starts_with("T{team} ") }
-    if is_about_team and line.strip_prefix("  Skipped ") is some(rest) {
-      groups.append(
-        rest.cut(':').0.words().filter_map(word => word.trim_chars(group_marks).to_int())
-      )
-    }
-  }
-
-  groups.sorted()
-}
-
-const group_marks = ascii_set("G,")
-
 fn check_against_model(seed: Int) -> CommandResult {
   var rng = random.new(seed)
   small = Model.generate(edit rng)
@@ -289,37 +273,23 @@ fn check_against_model(seed: Int) -> CommandResult {
   scenarios.write_file("cup", small.file())
   result = run_command("cup --order -", input: teams.map(team => "T{team}\n").join(""))
 
-  var draws = small.valid_draws()
-  if draws.is_empty() {
-    // Two hosts from one pot in one group are caught as the file is read.
-    seats = Set.of(small.hosts.map((team, group) => (team / small.groups, group)))
-    expect result.exit_code == (if seats.size < small.hosts.size { 2 } else { 1 })
-      and result.stdout == ""
-    return result
-  }
-
-  expect result.exit_code == 0 and result.stderr == ""
-  for team in teams {
-    first = draws.map(draw => draw[team]).min() else panic("a draw is left")
-    draws.retain(draw => draw[team] == first)
-    about_team = result.stdout.lines().filter(line => line.starts_with("T{team} "))
-    expect about_team.size == 1 and about_team[0].ends_with(" goes to group G{first}.")
-    expect skipped_by(team, result.stdout) == List.filled_by(first, group => Int(group))
-  }
-
-  for group, row in result.stdout.lines().last_items(small.groups) {
-    var expected = "G{group}"
-    for team, own in draws[0] {
-      if own == group { expected.add(" T{team}") }
-    }
-
-    expect row.words().list().join(" ") == expected
+  // Two hosts from one pot in one group are caught as the file is read.
+  seats = Set.of(small.hosts.map((team, group) => (team / small.groups, group)))
+  var audit = Audit(small, result.stdout)
+  if seats.size < small.hosts.size {
+    expect result.exit_code == 2 and result.stdout == ""
+  } else if audit.is_possible() {
+    expect result.exit_code == 0 and result.stderr == ""
+    audit.check_draw(teams)
+  } else {
+    expect result.exit_code == 1 and result.stdout == ""
+    audit.check_refusal(result.stderr)
   }
 
   result
 }
 
-test "a draw matches a model that lists every valid draw" with scenarios {
+test "a draw and its reasons match a model that lists every draw" with scenarios {
   set_time_limit(120s)
   with_cup("", () => {
     results = List.filled_by(2000, seed => check_against_model(seed))

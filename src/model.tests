@@ -1,4 +1,4 @@
-// A slow and obvious model of a small tournament, written from the spec. It lists every valid draw,
+// A slow and obvious model of a small tournament, written from the spec. It lists every draw,
 // and uses none of the program's code. Team t is in pot t / groups.
 import random
 
@@ -8,15 +8,15 @@ pub type Model {
   pub groups: Size,
   pub pots: Size,
   regions: List<Region> = [],
-  regions_of: List<List<Int>> = [],
+  pub regions_of: List<List<Int>> = [],
   pub hosts: Map<Int, Int> = Map(),
-  day_of: List<Int> = [],
-  half_of: List<Int> = [],
+  pub day_of: List<Int> = [],
+  pub half_of: List<Int> = [],
   different_days: List<List<Int>> = [],
   opposite_halves: List<List<Int>> = [],
 }
 
-fn numbers(count: Size) -> List<Int> { List.filled_by(count, number => Int(number)) }
+pub fn numbers(count: Size) -> List<Int> { List.filled_by(count, number => Int(number)) }
 
 // Gives each group one of the parts, and each part at least one group.
 fn divide(edit rng: random.Rng, groups: Size, parts: Int) -> List<Int> {
@@ -83,37 +83,65 @@ pub fn Model.file(self) -> Text {
   text
 }
 
+// A limit holds a region and a number of teams.
+pub type Rule =
+  | at_most(Int, Int)
+  | at_least(Int, Int)
+  | different_days(List<Int>)
+  | opposite_halves(List<Int>)
+
+// Returns the limits and pairings, in the file's order.
+pub fn Model.rules(self) -> List<Rule> {
+  var rules = List<Rule>()
+  for region, limit in @regions {
+    rules.push(:at_most(region, limit.most))
+    if limit.least > 0 { rules.push(:at_least(region, limit.least)) }
+  }
+
+  for teams in @different_days { rules.push(:different_days(teams)) }
+  for teams in @opposite_halves { rules.push(:opposite_halves(teams)) }
+  rules
+}
+
+pub fn Model.is_under(self, rule: Rule, team: Int) -> Bool {
+  match rule {
+    :at_most(region, _) => @regions_of[team].has(region)
+    :at_least(region, _) => @regions_of[team].all(own => own == region)
+    :different_days(teams) | :opposite_halves(teams) => teams.has(team)
+  }
+}
+
 fn are_apart(teams: [Int], part_of: [Int], group_of: [Int]) -> Bool {
   teams.all(a => teams.all(b => a == b or part_of[group_of[a]] != part_of[group_of[b]]))
 }
 
-fn Model.allows(self, group_of: [Int]) -> Bool {
-  if @hosts.any((team, group) => group_of[team] != group) { return false }
-  if not @different_days.all(teams => are_apart(teams, @day_of, group_of)) { return false }
-  if not @opposite_halves.all(teams => are_apart(teams, @half_of, group_of)) { return false }
-  for group in 0..@groups {
-    for region, limit in @regions {
-      var at_worst = 0, at_best = 0
-      for team, regions in @regions_of {
-        if group_of[team] != group or not regions.has(region) { continue }
-        at_best += 1
-        if regions.size == 1 { at_worst += 1 }
-      }
-
-      if at_worst < limit.least or at_best > limit.most { return false }
-    }
+fn Model.count_under(self, rule: Rule, group_of: [Int], group: Int) -> Int {
+  var count = 0
+  for team, own in group_of {
+    if own == group and @is_under(rule, team) { count += 1 }
   }
 
-  true
+  count
 }
 
-// Returns each team's group, in every draw that keeps the rules.
-pub fn Model.valid_draws(self) -> List<List<Int>> {
+pub fn Model.keeps(self, rules: [Rule], group_of: [Int]) -> Bool {
+  groups = group_of[..@groups]  // The first pot has a team in every group.
+  rules.all(rule => match rule {
+    :at_most(_, most) => groups.all(group => @count_under(rule, group_of, group) <= most)
+    :at_least(_, least) => groups.all(group => @count_under(rule, group_of, group) >= least)
+    :different_days(teams) => are_apart(teams, @day_of, group_of)
+    :opposite_halves(teams) => are_apart(teams, @half_of, group_of)
+  })
+}
+
+// Returns each team's group, in every draw that keeps to the pots and the hosts.
+pub fn Model.all_draws(self) -> List<List<Int>> {
   var draws: List<List<Int>> = [[]]
   for team in 0..@groups * @pots {
     var longer = List<List<Int>>()
-    for draw in draws {
-      for group in 0..@groups {
+    for group in 0..@groups {
+      if @hosts.get(team) is some(own) and own != group { continue }
+      for draw in draws {
         if not draw[team - team % @groups..].has(group) { longer.push(draw + [group]) }
       }
     }
@@ -121,5 +149,5 @@ pub fn Model.valid_draws(self) -> List<List<Int>> {
     draws = longer
   }
 
-  draws.filter(draw => @allows(draw))
+  draws
 }

@@ -1,0 +1,209 @@
+// Checks every line that a draw prints against the model. All that it takes from the program is the
+// choice of rules to blame for a dead end, and it checks that those are enough and are all needed.
+import ./model { Model, Rule, numbers }
+
+// `draws` are those that agree with `places`, whether or not they keep the limits and pairings.
+pub type Audit { model: Model, places: Map<Int, Int>, draws: List<List<Int>>, unread: List<Text> }
+
+pub fn Audit.new(model: Model, stdout: Str) -> Audit {
+  unread = stdout.lines().map(line => copy line)
+  Audit { model, places: model.hosts, draws: model.all_draws(), unread }
+}
+
+pub fn Audit.is_possible(self) -> Bool { @can_keep(@model.rules(), @draws) }
+
+pub fn Audit.check_refusal(self, stderr: Str) {
+  given = if @places.is_empty() { "pots" } else { "pots and hosts" }
+  _ = @check_blame(stderr, "draw: no draw of these {given} can have ", "\n", @draws)
+}
+
+// Checks the output of a draw that placed these teams, and no more.
+pub fn Audit.check_draw(edit self, order: [Int]) {
+  for team in @places.keys().sorted() {
+    expect @next_line() == "{@label(team)} is a host, in group G{@places[team]}."
+  }
+
+  for team in order { @check_placement(team) }
+  expect @next_line() == ""
+  heading = "Group " + numbers(@model.pots).map(pot => "Pot {pot}").join(" ")
+  expect @unread.map(line => line.words().list().join(" "))
+    == [heading] + numbers(@model.groups).map(group => @row(group))
+}
+
+fn Audit.check_placement(edit self, team: Int) {
+  rules = @model.rules()
+  first = numbers(@model.groups).find_where(group => @can_keep(rules, @draws_with(team, group)))
+    else panic("a draw is left")
+  expect @next_line() == "{@label(team)} goes to group G{first}."
+
+  pot = @pot_of(team)
+  filled = numbers(first).filter(group => @holder(pot, group) is not none)
+  if not filled.is_empty() {
+    expect @next_line() == "  Skipped {listed("G", filled)}: already filled from pot {pot}."
+  }
+
+  for group in 0..first {
+    if filled.has(group) { continue }
+    if rules.first_where(rule => @bars(rule, team, group)) is some(rule) {
+      expect @next_line() == "  Skipped G{group}: {@clash(rule, group)}."
+    } else {
+      @check_dead_end(team, group)
+    }
+  }
+
+  @places[team] = first
+  @draws = @draws_with(team, first)
+}
+
+fn Audit.check_dead_end(edit self, team: Int, group: Int) {
+  line = @next_line()
+  opening = "  Skipped G{group}: the draw couldn't finish with "
+  blamed = @check_blame(line, opening, ".", @draws_with(team, group))
+
+  var details = List<Text>()
+  while @unread.first() is some(next) and next.starts_with("    ") { details.push(@next_line()) }
+  @places[team] = group
+  expected = @groups_left(blamed) + blamed.flat_map(rule => @shortages(rule, blamed))
+  _ = @places.swap_remove(team)
+  expect details.sorted() == expected.sorted()
+}
+
+// Returns the rules that the line names. No draw keeps them all, but without any one, some draw
+// does.
+fn Audit.check_blame(self, line: Str, opening: Str, ending: Str, draws: [List<Int>]) -> List<Rule> {
+  expect line.starts_with(opening) and line.ends_with(ending)
+  rules = Map.of(@model.rules(), rule => (wording(rule), rule))
+  var blamed = List<Rule>()
+  for named in line.trim_prefix(opening).trim_suffix(ending).split_text(", and ") {
+    expect rules.has(named)
+    blamed.push(rules[named])
+  }
+
+  expect not @can_keep(blamed, draws)
+  for at in 0..blamed.size { expect @can_keep(blamed[..at] + blamed[at + 1..], draws) }
+  blamed
+}
+
+// The lines for the waiting teams that are under a blamed maximum or pairing, and have lost a
+// group.
+fn Audit.groups_left(self, blamed: [Rule]) -> List<Text> {
+  limited = @waiting()
+    .filter(team => blamed.any(rule => rule is not :at_least(_, _) and @model.is_under(rule, team)))
+  groups = numbers(@model.groups)
+  var lines = List<Text>()
+  for open, teams in limited.group_by(team => groups.filter(it => @is_open(blamed, team, it))) {
+    left = if open.is_empty() { copy "no group" } else { "only {listed("G", open)}" }
+    if open != groups {
+      lines.push("    {listed("T", teams)} would have {left} left.")
+    }
+  }
+
+  lines
+}
+
+// The lines for the groups that are below this rule's minimum.
+fn Audit.shortages(self, rule: Rule, blamed: [Rule]) -> List<Text> {
+  :at_least(region, least) = rule else return []
+  waiting = @waiting().filter(team => @model.is_under(rule, team))
+  needs = numbers(@model.groups).group_by(group => {
+    (least - @present(rule, group).size, waiting.filter(team => @is_open(blamed, team, group)))
+  })
+
+  var lines = List<Text>()
+  for (count, teams), groups in needs {
+    if count <= 0 { continue }
+    apiece = if groups.size > 1 { " each" } else { "" }
+    wanted = if count == 1 { copy "a team" } else { "{count} teams{apiece}" }
+    who = if teams.is_empty() { copy "none" } else { "only {listed("T", teams)}" }
+    sharing = teams
+      .group_by(team => @pot_of(team))
+      .filter((_, rivals) => count > 1 and rivals.size > 1)
+      .map((pot, rivals) => "{listed("T", rivals)} share pot {pot}")
+    but = if sharing.is_empty() { copy "" } else { ", but {sharing.join(", and ")}" }
+    need = "{listed("G", groups)} would still need {wanted} from R{region}"
+    lines.push("    {need}, and {who} could go there{but}.")
+  }
+
+  lines
+}
+
+fn Audit.can_keep(self, rules: [Rule], draws: [List<Int>]) -> Bool {
+  draws.any(draw => @model.keeps(rules, draw))
+}
+
+fn Audit.draws_with(self, team: Int, group: Int) -> List<List<Int>> {
+  @draws.filter(draw => draw[team] == group)
+}
+
+fn Audit.pot_of(self, team: Int) -> Int { team / @model.groups }
+
+fn Audit.teams(self) -> List<Int> { numbers(@model.regions_of.size) }
+
+fn Audit.waiting(self) -> List<Int> { @teams().filter(team => not @places.has(team)) }
+
+fn Audit.holder(self, pot: Int, group: Int) -> Int? {
+  @teams().find_where(team => @pot_of(team) == pot and @places.get(team) == group)
+}
+
+// Returns the rule's teams that are already in this group, or for a pairing, in its day or half.
+fn Audit.present(self, rule: Rule, group: Int) -> List<Int> {
+  (teams, part_of) = match rule {
+    :at_most(_, _) | :at_least(_, _) =>
+      (@teams().filter(team => @model.is_under(rule, team)), numbers(@model.groups))
+    :different_days(paired) => (paired, @model.day_of)
+    :opposite_halves(paired) => (paired, @model.half_of)
+  }
+
+  teams.filter(team => @places.get(team) is some(own) and part_of[own] == part_of[group])
+}
+
+fn Audit.bars(self, rule: Rule, team: Int, group: Int) -> Bool {
+  @model.is_under(rule, team) and match rule {
+    :at_most(_, most) => @present(rule, group).size >= most
+    :at_least(_, _) => false
+    :different_days(_) | :opposite_halves(_) => not @present(rule, group).is_empty()
+  }
+}
+
+fn Audit.is_open(self, rules: [Rule], team: Int, group: Int) -> Bool {
+  @holder(@pot_of(team), group) is none and not rules.any(rule => @bars(rule, team, group))
+}
+
+fn Audit.next_line(edit self) -> Text {
+  expect not @unread.is_empty()
+  @unread.remove(0)
+}
+
+fn Audit.label(self, team: Int) -> Text {
+  "T{team} (pot {@pot_of(team)}, {@model.regions_of[team].map(region => "R{region}").join("/")})"
+}
+
+fn Audit.clash(self, rule: Rule, group: Int) -> Text {
+  holder = match rule {
+    :at_most(_, _) | :at_least(_, _) => copy "it"
+    :different_days(_) => "its day ({@model.day_of[group]})"
+    :opposite_halves(_) => "its half ({@model.half_of[group]})"
+  }
+
+  "{holder} has {listed("T", @present(rule, group))}, and the rule is {wording(rule)}"
+}
+
+fn Audit.row(self, group: Int) -> Text {
+  cells = numbers(@model.pots).map(pot => @holder(pot, group).map(team => "T{team}") else "-")
+  "G{group} {cells.join(" ")}"
+}
+
+fn wording(rule: Rule) -> Text {
+  match rule {
+    :at_most(region, most) => "at most {most} from R{region} in a group"
+    :at_least(region, least) => "at least {least} from R{region} in each group"
+    :different_days(teams) => "different days for {listed("T", teams)}"
+    :opposite_halves(teams) => "opposite halves for {listed("T", teams)}"
+  }
+}
+
+fn listed(prefix: Str, items: [Int]) -> Text {
+  var names = items.map(item => "{prefix}{item}")
+  last = names.pop() else panic("a list names something")
+  if names.is_empty() { last } else { "{names.join(", ")} and {last}" }
+}
