@@ -2,8 +2,11 @@
 import ./rules { Group, Rules, is_dead_end }
 import ./search
 
-// A trial may take twice the steps that the dead end itself takes to show, and this many more.
-const spare_steps = 100
+// A trial may take twice the steps that the dead end itself takes to show, and this many more. A
+// step visits each team in each group, so a small tournament can afford hundreds.
+fn spare_steps(team_count: Size, group_count: Size) -> Int {
+  max(24, 20_000 / (1 + team_count * group_count))
+}
 
 // Drops each limit and pairing that the dead end doesn't need. The pots always stay, and so does a
 // rule whose trial takes too long, which only makes the explanation longer.
@@ -21,7 +24,8 @@ pub fn culprits(rules: Rules, places: [Group?], may_go_on: fn() -> Bool) -> Rule
   var needed = copy rules
   for at in reverse 0..rules.all.size {
     if needed.all[at].kind is :pot(_) { continue }
-    var others = copy needed.all, steps_left = 2 * steps + spare_steps
+    var others = copy needed.all
+    var steps_left = 2 * steps + spare_steps(places.size, rules.group_count)
     _ = others.remove(at)
     fewer = Rules { group_count: rules.group_count, all: others }
     outlook = search.look_ahead(fewer, places, () => {

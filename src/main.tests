@@ -179,6 +179,16 @@ test "a skip for a minimum says how many teams are needed, and which share a pot
   })
 }
 
+test "groups that each need several of the same teams share a line" with scenarios {
+  text = "groups: A, B, C\nregion E: at least 2\nregion X: no limit\n"
+    + "pot 1:\na (E)\nb (X)\nc (X)\npot 2:\nd (E)\ne (E)\nf (X)\npot 3:\ng (E)\nh (E)\ni (E)"
+  line = "B and C would still need 2 teams each from E, "
+    + "and only e, g, h and i could go there, but g, h and i share pot 3."
+  with_cup(text, () => {
+    expect run_command("cup --order -", input: "a\nd").stdout.contains(line)
+  })
+}
+
 test "a skip for a minimum doesn't offer a group teams that only another could take"
     with scenarios {
   text = "groups: A, B, C\nregion E: at least 1\nregion X: no limit\n"
@@ -264,9 +274,9 @@ test "at a terminal, each team is answered at once, and a typo can be retried" w
   })
 }
 
-fn check_against_model(seed: Int) -> CommandResult {
+fn check_against_model(seed: Int, generate: fn(edit random.Rng) -> Model) -> CommandResult {
   var rng = random.new(seed)
-  small = Model.generate(edit rng)
+  small = generate(edit rng)
   var teams = List.filled_by(small.groups * small.pots, team => Int(team))
   teams.retain(team => not small.hosts.has(team))
   rng.shuffle(edit teams)
@@ -292,12 +302,30 @@ fn check_against_model(seed: Int) -> CommandResult {
 test "a draw and its reasons match a model that lists every draw" with scenarios {
   set_time_limit(120s)
   with_cup("", () => {
-    results = List.filled_by(2000, seed => check_against_model(seed))
+    results = List.filled_by(2000, seed => check_against_model(seed, Model.generate))
 
     // The comparison only means something if the tournaments reach each kind of outcome.
     expect results.count(result => result.exit_code == 1) > 200
     expect results.count(result => result.stdout.contains("and the rule is")) > 200
     expect results.count(result => result.stdout.contains("couldn't")) > 200
+  })
+}
+
+test "a draw with high minimums and no slack matches the model too" with scenarios {
+  set_time_limit(120s)
+  with_cup("", () => {
+    results = List.filled_by(2000, seed => check_against_model(seed, Model.generate_tight))
+    for phrase in [
+      "at least 2",
+      "at least 3",
+      "at most 3",
+      "need 2 teams",
+      "share pot",
+      "none could go there",
+      "no group left",
+    ] {
+      expect results.count(result => result.stdout.contains(phrase)) > 10
+    }
   })
 }
 

@@ -2,7 +2,7 @@
 // and uses none of the program's code. Team t is in pot t / groups.
 import random
 
-data Region { least: Int, most: Int }
+data Region { least: Int, most: Int? }
 
 pub type Model {
   pub groups: Size,
@@ -41,19 +41,60 @@ pub fn Model.generate(edit rng: random.Rng) -> Model {
     if rng.chance(0.1) { model.hosts[team] = rng.below(model.groups) }
   }
 
-  if model.groups >= 2 {
-    days = rng.between(2, model.groups)
-    model.day_of = divide(edit rng, model.groups, days)
-    model.half_of = divide(edit rng, model.groups, 2)
-    for _ in 0..rng.below(3) {
-      size = rng.between(2, days)
-      model.different_days.push(rng.sample(teams, size))
+  model.add_pairings(edit rng)
+  model
+}
+
+// Makes a tournament whose limits only just fit one hidden draw, so that a minimum can be as high
+// as the number of pots, and a maximum as low as 0. Its pairings and hosts may still rule it out.
+pub fn Model.generate_tight(edit rng: random.Rng) -> Model {
+  shapes: List<(Size, Size)> = [(2, 3), (2, 4), (2, 6), (3, 2), (3, 3), (3, 4), (4, 2)]
+  (groups, pots) = shapes[rng.below(shapes.size)]
+  var model = Model { groups, pots }, hidden = List<Int>()
+  for _ in 0..pots { hidden.append(divide(edit rng, groups, groups)) }
+  for team in 0..groups * pots {
+    if rng.chance(0.1) {
+      size = rng.between(2, 3)
+      model.regions_of.push(rng.sample(numbers(3), size))
+    } else {
+      model.regions_of.push([[0, 0, 0, 0, 0, 1, 1, 2][rng.below(8)]])
     }
 
-    for _ in 0..rng.below(3) { model.opposite_halves.push(rng.sample(teams, 2)) }
+    if rng.chance(0.05) { model.hosts[team] = rng.below(groups) }
   }
 
+  for region in 0..3 {
+    certain = numbers(groups).map(group => model.count_under(:at_least(region, 0), hidden, group))
+    possible = numbers(groups).map(group => model.count_under(:at_most(region, 0), hidden, group))
+    least = if rng.chance(0.7) { certain.min() else panic("there's a group") } else { 0 }
+    model.regions.push(Region { least, most: if rng.chance(0.5) { possible.max() } else { none } })
+  }
+
+  if rng.chance(0.5) { model.add_pairings(edit rng) }
   model
+}
+
+fn Model.add_pairings(edit self, edit rng: random.Rng) {
+  if @groups < 2 { return }
+  teams = numbers(@groups * @pots)
+  days = rng.between(2, @groups)
+  @day_of = divide(edit rng, @groups, days)
+  @half_of = divide(edit rng, @groups, 2)
+  for _ in 0..rng.below(3) {
+    size = rng.between(2, days)
+    @different_days.push(rng.sample(teams, size))
+  }
+
+  for _ in 0..rng.below(3) { @opposite_halves.push(rng.sample(teams, 2)) }
+}
+
+fn Region.wording(self) -> Text {
+  match (@least, @most) {
+    (0, none) => "no limit"
+    (least, none) => "at least {least}"
+    (0, some(most)) => "at most {most}"
+    (least, some(most)) => if least == most { "exactly {most}" } else { "{least} to {most}" }
+  }
 }
 
 fn names(prefix: Str, items: [Int]) -> Text { items.map(item => "{prefix}{item}").join(", ") }
@@ -70,7 +111,7 @@ fn part_lines(keyword: Str, part_of: [Int]) -> Text {
 
 pub fn Model.file(self) -> Text {
   var text = "groups: {names("G", numbers(@groups))}\n"
-  for at, region in @regions { text.add("region R{at}: {region.least} to {region.most}\n") }
+  for at, region in @regions { text.add("region R{at}: {region.wording()}\n") }
   for team, regions in @regions_of {
     if team % @groups == 0 { text.add("pot {team / @groups}:\n") }
     text.add("T{team} ({names("R", regions)})\n")
@@ -94,7 +135,7 @@ pub type Rule =
 pub fn Model.rules(self) -> List<Rule> {
   var rules = List<Rule>()
   for region, limit in @regions {
-    rules.push(:at_most(region, limit.most))
+    if limit.most is some(most) { rules.push(:at_most(region, most)) }
     if limit.least > 0 { rules.push(:at_least(region, limit.least)) }
   }
 
