@@ -3,11 +3,18 @@
 import ./model { Model, Rule, numbers }
 
 // `draws` are those that agree with `places`, whether or not they keep the limits and pairings.
-pub type Audit { model: Model, places: Map<Int, Int>, draws: List<List<Int>>, unread: List<Text> }
+pub type Audit {
+  model: Model,
+  places: Map<Int, Int>,
+  draws: List<List<Int>>,
+  unread: List<Text>,
+  was_hurried: Bool,
+}
 
-pub fn Audit.new(model: Model, stdout: Str) -> Audit {
+// An explanation that `was_hurried` by the time limit may blame more rules than it needs to.
+pub fn Audit.new(model: Model, stdout: Str, was_hurried: Bool = false) -> Audit {
   unread = stdout.lines().map(line => copy line)
-  Audit { model, places: model.hosts, draws: model.all_draws(), unread }
+  Audit { model, places: model.hosts, draws: model.all_draws(), unread, was_hurried }
 }
 
 pub fn Audit.is_possible(self) -> Bool { @can_keep(@model.rules(), @draws) }
@@ -80,7 +87,10 @@ fn Audit.check_blame(self, line: Str, opening: Str, ending: Str, draws: [List<In
   }
 
   expect not @can_keep(blamed, draws)
-  for at in 0..blamed.size { expect @can_keep(blamed[..at] + blamed[at + 1..], draws) }
+  for at in 0..blamed.size {
+    expect @was_hurried or @can_keep(blamed[..at] + blamed[at + 1..], draws)
+  }
+
   blamed
 }
 

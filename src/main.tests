@@ -67,6 +67,23 @@ test "bad input is refused" with scenarios {
   })
 }
 
+test "an order that can't be read stops the draw" with scenarios {
+  with_cup(cup, () => {
+    stdout = run_command("cup --order -").stdout
+    expect run_command("cup --order other")
+      == CommandResult { ..refusal(2, "other: no such file or folder"), stdout }
+  })
+}
+
+test "a draw stops if its output is lost" with scenarios {
+  with_cup(cup, () => {
+    live = start_command("cup --order -", piped_input: "Spain\n", has_piped_output: true)
+    live.close_output()
+    expect live.wait_for_exit(1s) == 5
+    expect live.stderr().starts_with("draw: output was lost")
+  })
+}
+
 test "a bad command line is refused" with scenarios {
   with_cup(cup, () => {
     for arguments in [
@@ -274,14 +291,14 @@ test "at a terminal, each team is answered at once, and a typo can be retried" w
   })
 }
 
+fn order_file(teams: [Int]) -> Text { teams.map(team => "T{team}\n").join("") }
+
 fn check_against_model(seed: Int, generate: fn(edit random.Rng) -> Model) -> CommandResult {
   var rng = random.new(seed)
   small = generate(edit rng)
-  var teams = List.filled_by(small.groups * small.pots, team => Int(team))
-  teams.retain(team => not small.hosts.has(team))
-  rng.shuffle(edit teams)
+  teams = small.random_order(edit rng)
   scenarios.write_file("cup", small.file())
-  result = run_command("cup --order -", input: teams.map(team => "T{team}\n").join(""))
+  result = run_command("cup --order -", input: order_file(teams))
 
   // Two hosts from one pot in one group are caught as the file is read.
   seats = Set.of(small.hosts.map((team, group) => (team / small.groups, group)))
@@ -341,4 +358,104 @@ test "a later check that runs out of time stops the draw, and places nobody"
     + "The draw has stopped. Run it again with a longer --time-limit."
   expect ceremony.place(team) fails Stop { trouble: :out_of_time, message }
   expect ceremony.draw.places.all(place => place is none)
+}
+
+// A search takes no simulated time, so this clock jumps ahead once it has been read often enough.
+shared type StallingClock { readings_left: Int, stall: Duration }
+
+StallingClock is Clock {
+  forward now, monotonic_micros
+
+  fn monotonic(edit self) -> MonotonicTime {
+    @readings_left -= 1
+    Clock.monotonic() + if @readings_left < 0 { @stall } else { 0s }
+  }
+}
+
+fn stalling_main() -> u8 {
+  readings_left = Env.get("READINGS")?.to_int() else 0
+  with Clock = StallingClock { readings_left, stall: 30s } { main() }
+}
+
+// Here a command that begins with READINGS=n loses 30 seconds after its first n looks at the clock.
+fn with_stalling_cup(text: Str, scene: fn()) {
+  scenarios.run(stalling_main, autostart: false, files: [("cup", text)], scene)
+}
+
+fn timeout(question: Str, stdout: Str) -> CommandResult {
+  message = "ran out of time (30s) while checking {question}. "
+    + "The draw has stopped. Run it again with a longer --time-limit."
+  CommandResult { ..refusal(3, message), stdout }
+}
+
+test "a draw that runs out of time midway exits with 3 and prints the groups so far"
+    with scenarios {
+  stdout = """
+    Spain (pot 1, Europe) goes to group A.
+    Brazil (pot 1, America) goes to group B.
+      Skipped A: already filled from pot 1.
+    Japan (pot 1, Asia) goes to group C.
+      Skipped A and B: already filled from pot 1.
+    Chile (pot 2, America) goes to group A.
+
+    Group  Pot 1   Pot 2
+    A      Spain   Chile
+    B      Brazil  -
+    C      Japan   -
+
+    """
+  with_stalling_cup(cup, () => {
+    scenarios.write_file("order", live_order)
+    commands = List
+      .filled_by(60, readings => "READINGS={readings} cup --order order")
+      .filter(command => run_command(command).stderr.contains("Ghana"))
+    expect not commands.is_empty()
+    for command in commands {
+      expect run_command(command) == timeout("where Ghana can go", stdout)
+      expect run_command("{command} --time-limit 31s") == run_command("cup --order order")
+    }
+  })
+}
+
+test "whenever the time runs out, all that was printed matches the model" with scenarios {
+  set_time_limit(120s)
+  is_seeded = each(false, true)
+  with_stalling_cup("", () => {
+    var midway_stops = 0, longer_explanations = 0
+    for seed in 0..30 {
+      var rng = random.new(seed)
+      small = Model.generate_tight(edit rng)
+      if not Audit(small, "").is_possible() { continue }
+      (teams, source) = if is_seeded {
+        drawn = order.from_seed(tournament.parse(small.file()), u64(seed))
+        (drawn.map(team => Int(team)), "--seed {seed}")
+      } else {
+        (small.random_order(edit rng), copy "--order order")
+      }
+
+      scenarios.write_file("cup", small.file())
+      scenarios.write_file("order", order_file(teams))
+      unhurried = run_command("cup {source}")
+      for readings in 1..100 {
+        result = run_command("READINGS={readings} cup {source}")
+        placed = result.stdout.count(" goes to group ")
+        var audit = Audit(small, result.stdout, was_hurried: placed == teams.size)
+        if result.stdout == "" {
+          expect result == timeout("that the rules allow a draw", "")
+          continue
+        }
+
+        audit.check_draw(teams[..placed])
+        if teams.get(placed) is some(next) {
+          expect result == timeout("where T{next} can go", result.stdout)
+          midway_stops += 1
+        } else {
+          expect result.exit_code == 0 and result.stderr == ""
+          if result != unhurried { longer_explanations += 1 }
+        }
+      }
+    }
+
+    expect midway_stops > 200 and longer_explanations > 20
+  })
 }

@@ -88,6 +88,13 @@ fn Model.add_pairings(edit self, edit rng: random.Rng) {
   for _ in 0..rng.below(3) { @opposite_halves.push(rng.sample(teams, 2)) }
 }
 
+// Returns every team but the hosts, in a random order that may mix the pots.
+pub fn Model.random_order(self, edit rng: random.Rng) -> List<Int> {
+  var teams = numbers(@groups * @pots).filter(team => not @hosts.has(team))
+  rng.shuffle(edit teams)
+  teams
+}
+
 fn Region.wording(self) -> Text {
   match (@least, @most) {
     (0, none) => "no limit"
