@@ -280,3 +280,42 @@ pub proof fn are_kept_apart(rule: Rule, places: [Group?], first: Team, second: T
     prove count_in(rule, earlier, zone) >= 1
   }
 }
+
+// A pairing is kept exactly when no two of its teams share a zone.
+pub proof fn pairing_means_apart(rule: Rule, places: Places) {
+  require rule.least == 0, rule.most == 1
+  claim keeps(rule, places) == every first: Team {
+    every second: Team {
+      first == second or not share_zone(rule, places, first, second)
+    }
+  }
+
+  if keeps(rule, places) {
+    prove every first: Team {
+      every second: Team {
+        first == second or not share_zone(rule, places, first, second)
+      }
+    } by {
+      if first != second
+          and first < places.size
+          and places[first] is some(group)
+          and group < rule.zone_of.size {
+        are_kept_apart(rule, places, first, second, rule.zone_of[group])
+      }
+    }
+  } else if range_list(0, rule.zone_count).find_where(zone => count_in(rule, places, zone) > 1)
+      is some(zone) {
+    present = range_list(0, places.size).filter(team => is_in(rule, places, team, zone))
+    prove present.size > 1
+    prove present[0] != present[1]
+    prove share_zone(rule, places, present[0], present[1])
+  }
+}
+
+pub spec fn share_zone(rule: Rule, places: [Group?], first: Int, second: Int) -> Bool {
+  0 <= first < places.size
+    and rule.teams.has(first)
+    and places[first] is some(group)
+    and group < rule.zone_of.size
+    and is_in(rule, places, second, rule.zone_of[group])
+}

@@ -2,7 +2,7 @@
 import ./names { Mistake, Names }
 import ./rules { Group }
 
-pub type Split { pub readonly parts: Names, part_of: Map<Group, Size> = Map() }
+pub type Split { pub readonly parts: Names, pub readonly part_of: Map<Group, Size> = Map() }
 
 pub fn Split.new(noun: Str) -> Split { Split { parts: Names(noun) } }
 
@@ -30,5 +30,10 @@ pub fn Split.check_covers(self, groups: Names) {
 
 // Returns the part that each group is in.
 pub fn Split.zones(self, group_count: Size) -> List<Size> {
+  claim result.size == group_count
+  claim every group: Group {
+    if group < group_count { @part_of.get(group) == result[group] }
+  }
+
   List.filled_by(group_count, group => @part_of.get(group) else panic("every group has a part"))
 }

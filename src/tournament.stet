@@ -1,11 +1,15 @@
 // Reads a tournament file, whose form README.md describes, and turns it into rules.
+part tournament_spec
+
 import unicode
 import ./names { Mistake, Names }
 import ./split { Split }
 import ./rules { Group, Kind, Places, Rule, Rules, Team }
+import ./rules { follows, in_group, is_ending, is_finished, keeps, pairing_means_apart, share_zone }
 
 // A play-off winner that isn't known yet has every region that it may come from.
 pub data Entry { pot: Size, regions: List<Size>, host_of: Group? = none }
+  where every at, region in regions { not regions[..at].has(region) }
 
 type Limit { least: Size = 0, most: Size? = none }
 
@@ -175,9 +179,17 @@ pub fn Tournament.teams_in(self, pot: Size) -> List<Team> {
 }
 
 // The places before any team is drawn.
-pub fn Tournament.hosts(self) -> Places { @entries.map(entry => entry.host_of) }
+pub fn Tournament.hosts(self) -> Places {
+  claim every places: Places { follows(places, result) == @keeps_hosts(places) }
+
+  @entries.map(entry => entry.host_of)
+}
 
 fn Tournament.teams_where(self, is_wanted: fn(Entry) -> Bool) -> List<Team> {
+  claim every team: Team {
+    result.has(team) == (team < @entries.size and is_wanted(@entries[team]))
+  }
+
   var teams = List<Team>()
   for team, entry in @entries {
     if is_wanted(entry) { teams.push(team) }
@@ -188,33 +200,118 @@ fn Tournament.teams_where(self, is_wanted: fn(Entry) -> Bool) -> List<Team> {
 
 // The pots come first, so that a group that's already filled is skipped for that reason.
 pub fn Tournament.rules(self) -> Rules {
-  group_count = @group_count()
+  // Together with the hosts, these ask for all that the tournament does, and for nothing more.
+  claim every places: Places {
+    (@keeps_hosts(places) and is_finished(result, places)) == @is_valid_draw(places)
+  }
+
+  Rules { group_count: @group_count(), all: @pot_rules() + @limit_rules() + @pairing_rules() }
+}
+
+spec fn keeps_all(all: [Rule], places: [Group?]) -> Bool {
+  every rule in all { keeps(rule, places) }
+}
+
+fn Tournament.pot_rules(self) -> List<Rule> {
+  claim every places: Places { keeps_all(result, places) == @keeps_pots(places) }
+
   var all = List<Rule>()
-  for pot, name in @pots.all {
-    all.push(Rule.pot(name, Set.of(@teams_in(pot)), group_count))
-  }
-
-  // A limit has to hold whoever wins a play-off. So a team with several regions counts toward the
-  // maximum of each, and toward the minimum of none.
-  for at, limit in @limits {
-    region: Size = at
-    name = @regions.all[region]
-    if limit.most is some(most) {
-      possible = @teams_where(entry => entry.regions.has(region))
-      all.push(Rule.maximum(name, Set.of(possible), group_count, most))
+  for pot in 0..@pots.all.size {
+    invariant every places: Places {
+      keeps_all(all, places) == every done in 0..pot { @keeps_pot(places, done) }
     }
 
-    if limit.least > 0 {
-      certain = @teams_where(entry => entry.regions == [region])
-      all.push(Rule.minimum(name, Set.of(certain), group_count, limit.least))
+    all.push(@pot_rule(pot))
+  }
+
+  all
+}
+
+fn Tournament.limit_rules(self) -> List<Rule> {
+  claim every places: Places { keeps_all(result, places) == @keeps_limits(places) }
+
+  var all = List<Rule>()
+  for region, limit in @limits {
+    invariant every places: Places {
+      keeps_all(all, places) == every done in 0..region {
+        @keeps_maximum(places, done, @limits[done]) and @keeps_minimum(places, done, @limits[done])
+      }
+    }
+
+    if limit.most is some(most) { all.push(@maximum_rule(region, most)) }
+    if limit.least > 0 { all.push(@minimum_rule(region, limit.least)) }
+  }
+
+  all
+}
+
+fn Tournament.pairing_rules(self) -> List<Rule> {
+  claim every places: Places {
+    if @places_everyone(places) { keeps_all(result, places) == @keeps_pairings(places) }
+  }
+
+  @pairings.map(pairing => @pairing_rule(pairing))
+}
+
+fn Tournament.pot_rule(self, pot: Size) -> Rule {
+  claim every places: Places { keeps(result, places) == @keeps_pot(places, pot) }
+
+  teams = Set.of(@teams_in(pot))
+  prove every places: Places {
+    every group in 0..@groups.all.size {
+      in_group(teams, places, group) == @from_pot(places, pot, group)
     }
   }
 
-  for pairing in @pairings {
-    split = @split_for(pairing.kind)
-    zone_of = split.zones(group_count)
-    all.push(Rule.pairing(pairing.kind, Set.of(pairing.teams), zone_of, split.parts.all.size))
+  Rule.pot(@pots.all[pot], teams, @group_count())
+}
+
+// A limit has to hold whoever wins a play-off. So a team with several regions counts toward the
+// maximum of each, and toward the minimum of none.
+fn Tournament.maximum_rule(self, region: Size, most: Size) -> Rule {
+  claim every places: Places {
+    keeps(result, places)
+      == every group in 0..@groups.all.size { @possibly_from(places, region, group) <= most }
   }
 
-  Rules { group_count, all }
+  possible = Set.of(@teams_where(entry => entry.regions.has(region)))
+  prove every places: Places {
+    every group in 0..@groups.all.size {
+      in_group(possible, places, group) == @possibly_from(places, region, group)
+    }
+  }
+
+  Rule.maximum(@regions.all[region], possible, @group_count(), most)
+}
+
+fn Tournament.minimum_rule(self, region: Size, least: Size) -> Rule {
+  claim every places: Places {
+    keeps(result, places)
+      == every group in 0..@groups.all.size { @certainly_from(places, region, group) >= least }
+  }
+
+  certain = Set.of(@teams_where(entry => entry.regions == [region]))
+  prove every places: Places {
+    every group in 0..@groups.all.size {
+      in_group(certain, places, group) == @certainly_from(places, region, group)
+    }
+  }
+
+  Rule.minimum(@regions.all[region], certain, @group_count(), least)
+}
+
+fn Tournament.pairing_rule(self, pairing: Pairing) -> Rule {
+  claim every places: Places {
+    if @places_everyone(places) { keeps(result, places) == @keeps_pairing(places, pairing) }
+  } by {
+    pairing_means_apart(result, places)
+  }
+
+  split = @split_for(pairing.kind)
+  Rule.pairing(
+    pairing.kind,
+    Set.of(pairing.teams),
+    split.zones(@group_count()),
+    split.parts.all.size,
+  )
 }

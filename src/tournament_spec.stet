@@ -1,0 +1,99 @@
+// What a valid draw is, in the organizers' terms. Only claims use this. It says nothing of rules
+// and zones, and must share no helper with `Tournament.rules`, which is proved against it.
+part of tournament
+
+pub spec fn Tournament.is_valid_draw(self, places: [Group?]) -> Bool {
+  @keeps_hosts(places)
+    and @places_everyone(places)
+    and @keeps_pots(places)
+    and @keeps_limits(places)
+    and @keeps_pairings(places)
+}
+
+pub spec fn Tournament.keeps_hosts(self, places: [Group?]) -> Bool {
+  places.size == @entries.size
+    and every team, entry in @entries { entry.host_of is none or places[team] == entry.host_of }
+}
+
+spec fn Tournament.places_everyone(self, places: [Group?]) -> Bool {
+  every place in places { place is some(group) and group < @groups.all.size }
+}
+
+spec fn Tournament.keeps_pots(self, places: [Group?]) -> Bool {
+  every pot in 0..@pots.all.size { @keeps_pot(places, pot) }
+}
+
+spec fn Tournament.keeps_limits(self, places: [Group?]) -> Bool {
+  every region, limit in @limits {
+    @keeps_maximum(places, region, limit) and @keeps_minimum(places, region, limit)
+  }
+}
+
+spec fn Tournament.keeps_pairings(self, places: [Group?]) -> Bool {
+  every pairing in @pairings { @keeps_pairing(places, pairing) }
+}
+
+spec fn Tournament.keeps_pot(self, places: [Group?], pot: Int) -> Bool {
+  every group in 0..@groups.all.size { @from_pot(places, pot, group) == 1 }
+}
+
+spec fn Tournament.from_pot(self, places: [Group?], pot: Int, group: Int) -> Int {
+  range_list(0, places.size)
+    .count(team => @member(places, team, group) is some(entry) and entry.pot == pot)
+}
+
+spec fn Tournament.keeps_maximum(self, places: [Group?], region: Int, limit: Limit) -> Bool {
+  most = limit.most else return true
+  every group in 0..@groups.all.size { @possibly_from(places, region, group) <= most }
+}
+
+spec fn Tournament.keeps_minimum(self, places: [Group?], region: Int, limit: Limit) -> Bool {
+  every group in 0..@groups.all.size { @certainly_from(places, region, group) >= limit.least }
+}
+
+spec fn Tournament.possibly_from(self, places: [Group?], region: Int, group: Int) -> Int {
+  range_list(0, places.size)
+    .count(team => @member(places, team, group) is some(entry) and may_be_from(entry, region))
+}
+
+spec fn Tournament.certainly_from(self, places: [Group?], region: Int, group: Int) -> Int {
+  range_list(0, places.size)
+    .count(team => @member(places, team, group) is some(entry) and must_be_from(entry, region))
+}
+
+spec fn may_be_from(entry: Entry, region: Int) -> Bool {
+  any own in entry.regions { own == region }
+}
+
+spec fn must_be_from(entry: Entry, region: Int) -> Bool {
+  entry.regions.size > 0 and every own in entry.regions { own == region }
+}
+
+// The team's entry, if it's in this group.
+spec fn Tournament.member(self, places: [Group?], team: Int, group: Int) -> Entry? {
+  if 0 <= team < places.size
+      and team < @entries.size
+      and places[team] is some(own)
+      and own == group {
+    @entries[team]
+  } else {
+    none
+  }
+}
+
+spec fn Tournament.keeps_pairing(self, places: [Group?], pairing: Pairing) -> Bool {
+  part_of = if pairing.kind is :different_days { @days.part_of } else { @halves.part_of }
+  every first in pairing.teams {
+    every second in pairing.teams {
+      first == second or not share_part(part_of, places, first, second)
+    }
+  }
+}
+
+spec fn share_part(part_of: Map<Group, Size>, places: [Group?], first: Team, second: Team) -> Bool {
+  first < places.size
+    and second < places.size
+    and places[first] is some(one)
+    and places[second] is some(other)
+    and part_of.get(one) == part_of.get(other)
+}
