@@ -1,5 +1,5 @@
 // Reads a tournament file, whose form README.md describes, and turns it into rules.
-part tournament_spec
+part tournament_spec, play_offs_proof
 
 import unicode
 import ./names { Mistake, Names }
