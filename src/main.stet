@@ -5,7 +5,7 @@ import system
 import ./draw { Draw }
 import ./order
 import ./report
-import ./rules { Team }
+import ./rules { Places, Team, follows, is_ending }
 import ./tournament { Tournament }
 
 // Draws teams into groups, and explains every group that a team skips.
@@ -50,8 +50,24 @@ fn read_tournament(file: cli.File) -> Tournament {
 }
 
 type Ceremony { tournament: Tournament, draw: Draw, time_limit: Duration }
+  // The ways to finish are exactly the tournament's valid draws that move nobody who's been placed.
+  claim every ending: Places {
+    is_ending(@draw.rules, @draw.places, ending) == can_become(@tournament, @draw.places, ending)
+  }
+
+spec fn can_become(tournament: Tournament, places: Places, ending: Places) -> Bool {
+  follows(ending, places) and tournament.is_valid_draw(ending)
+}
 
 fn Ceremony.start(take tournament: Tournament, time_limit: Duration) -> Ceremony {
+  claim if succeeds {
+    identical(result.tournament, tournament) and result.draw.places == tournament.hosts()
+  }
+
+  claim if fails Stop { trouble: :impossible, .. } {
+    every places: Places { not tournament.is_valid_draw(places) }
+  }
+
   deadline = Clock.monotonic() + time_limit
   started = Draw.start(
     tournament.rules(),
@@ -70,6 +86,17 @@ fn Ceremony.start(take tournament: Tournament, time_limit: Duration) -> Ceremony
 }
 
 fn Ceremony.place(edit self, team: Team) {
+  claim identical(@tournament, old @tournament) and follows(@draw.places, old @draw.places)
+
+  // What's announced is what was done.
+  claim if succeeds { report.placement returned _ }
+  claim every report.placement(shown, _, places, named, placed, _) returned _ {
+    identical(shown, @tournament)
+      and places == old @draw.places
+      and named == team
+      and @draw.places == places.with_item_at(team, placed.group)
+  }
+
   deadline = Clock.monotonic() + @time_limit
   before = copy @draw.places
   placed = @draw.place(team, () => Clock.monotonic() < deadline) catch draw.OutOfTime(_) {
@@ -91,6 +118,8 @@ fn Ceremony.place(edit self, team: Team) {
 // Someone at a terminal can try a mistyped name again. Other input stops there, since skipping the
 // line would change the order of the draw.
 fn Ceremony.follow(edit self, source: cli.FileOrDash) {
+  claim identical(@tournament, old @tournament) and follows(@draw.places, old @draw.places)
+
   is_typed = source.file() is none and Terminal.is_terminal(:input)
   name = source.file()?.text() else "standard input"
   if is_typed { log("type each team's name as it's drawn") }
@@ -115,6 +144,9 @@ fn Ceremony.follow(edit self, source: cli.FileOrDash) {
 }
 
 fn Ceremony.draw_teams(edit self, options: Options) {
+  claim identical(@tournament, old @tournament) and follows(@draw.places, old @draw.places)
+  claim if succeeds { @tournament.is_valid_draw(@draw.places) }
+
   if options.seed is some(seed) {
     for team in order.from_seed(@tournament, seed) { @place(team) }
   }
@@ -127,6 +159,32 @@ fn Ceremony.draw_teams(edit self, options: Options) {
 
 // Once the draw has started, the groups are printed however it ends.
 fn run(options: Options) {
+  // The group that's announced for a team is the first that it has in any valid draw still open.
+  claim before report.placement(shown, _, places, team, placed, _) {
+    (any ending: Places {
+      can_become(shown, places, ending)
+        and ending.get(team) is some(some(group))
+        and group == placed.group
+    })
+      and every ending: Places {
+        if can_become(shown, places, ending) and ending.get(team) is some(some(group)) {
+          placed.group <= group
+        }
+      }
+  }
+
+  // The groups that are shown can become a valid draw of the tournament that was read.
+  claim before report.groups(shown, places) {
+    last read_tournament returned given
+      and identical(shown, given)
+      and any ending: Places { can_become(shown, places, ending) }
+  }
+
+  // If the command succeeds, they already are one.
+  claim if succeeds {
+    any report.groups(shown, places) returned _ { shown.is_valid_draw(places) }
+  }
+
   var ceremony = Ceremony.start(read_tournament(options.tournament), options.time_limit)
   var stopped: Stop? = none
   ceremony.draw_teams(options) catch e { stopped = e }
