@@ -59,6 +59,13 @@ spec fn can_become(tournament: Tournament, places: Places, ending: Places) -> Bo
   follows(ending, places) and tournament.is_valid_draw(ending)
 }
 
+// The clock has moved on by at least this much during the call.
+spec fn has_taken(time: Duration) -> Bool {
+  any Clock.monotonic returned start {
+    any Clock.monotonic returned now { now >= start + time }
+  }
+}
+
 fn Ceremony.start(take tournament: Tournament, time_limit: Duration) -> Ceremony {
   claim if succeeds {
     identical(result.tournament, tournament) and result.draw.places == tournament.hosts()
@@ -67,6 +74,8 @@ fn Ceremony.start(take tournament: Tournament, time_limit: Duration) -> Ceremony
   claim if fails Stop { trouble: :impossible, .. } {
     every places: Places { not tournament.is_valid_draw(places) }
   }
+
+  claim if fails Stop { trouble: :out_of_time, .. } { has_taken(time_limit) }
 
   deadline = Clock.monotonic() + time_limit
   started = Draw.start(
@@ -96,6 +105,8 @@ fn Ceremony.place(edit self, team: Team) {
       and named == team
       and @draw.places == places.with_item_at(team, placed.group)
   }
+
+  claim if fails Stop { trouble: :out_of_time, .. } { has_taken(@time_limit) }
 
   deadline = Clock.monotonic() + @time_limit
   before = copy @draw.places
@@ -184,6 +195,15 @@ fn run(options: Options) {
   claim if succeeds {
     any report.groups(shown, places) returned _ { shown.is_valid_draw(places) }
   }
+
+  // Each check is given all the time that was asked for, and none follows one that ran out.
+  claim before Ceremony.start(_, time_limit) { time_limit == options.time_limit }
+  claim before Ceremony.place(placing, _) {
+    placing.time_limit == options.time_limit and Ceremony.place never failed
+  }
+
+  claim if succeeds { Ceremony.place never failed }
+  claim if fails Stop { trouble: :out_of_time, .. } { has_taken(options.time_limit) }
 
   var ceremony = Ceremony.start(read_tournament(options.tournament), options.time_limit)
   var stopped: Stop? = none
