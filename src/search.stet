@@ -3,6 +3,8 @@
 // It backtracks, and tries at each step to rule out the rest by counting. Since an unlucky early
 // choice can waste any amount of time, it starts again with more effort when an attempt runs
 // long, and then begins with the teams that gave it trouble.
+part search_proof
+
 import ./prices
 import ./rules { Group, Places, Rules, Team, endings_use_options, is_dead_end, is_ending }
 import ./shares { Shares }
@@ -17,10 +19,15 @@ type Effort { difficulty: List<Int>, rounds: Int = 0, failures_left: Int = 0 }
 pub fn look_ahead(rules: Rules, places: [Group?], may_go_on: fn() -> Bool) -> Outlook {
   claim if result is :ending(ending) { is_ending(rules, places, ending) }
   claim if result is :dead_end { is_dead_end(rules, places) }
+  claim if result is :unknown { has_time returned false }
 
   var effort = Effort { difficulty: List.filled_by(places.size, team => limits_on(rules, team)) }
   var attempt = 0
-  while may_go_on() {
+  while has_time(may_go_on) {
+    // An attempt that may fail more often than there are placements to try is the last.
+    invariant has_time returned false
+      or attempt <= tree_size(rules.group_count, waiting_count(places))
+
     effort.rounds = 4 + 4 * attempt
     effort.failures_left = 8 << attempt
     outlook = explore(rules, places, edit effort, may_go_on)
@@ -30,6 +37,9 @@ pub fn look_ahead(rules: Rules, places: [Group?], may_go_on: fn() -> Bool) -> Ou
 
   :unknown
 }
+
+// Claims can't name a closure's calls, so the search always asks through this.
+fn has_time(may_go_on: fn() -> Bool) -> Bool { may_go_on() }
 
 // Counting is weakest on play-off winners and paired teams, which are under the most limits. So
 // those start out as the most difficult, and are placed while a mistake is still cheap.
@@ -46,6 +56,12 @@ fn explore(
   claim if result is :ending(ending) { is_ending(rules, places, ending) }
   claim if result is :dead_end { is_dead_end(rules, places) }
 
+  // An attempt only gives up if it's out of time or of failures, and there's a limit to those.
+  claim if result is :unknown { effort.failures_left <= 0 or has_time returned false }
+  claim old effort.failures_left - effort.failures_left
+    <= tree_size(rules.group_count, waiting_count(places))
+  decreases waiting_count(places)
+
   (team, groups) = match next_step(rules, places, effort, may_go_on) {
     :stop(outlook) => return outlook
     :branch(team, groups) => (team, groups)
@@ -57,6 +73,9 @@ fn explore(
         not groups[..at].has(own)
       }
     }
+
+    invariant old effort.failures_left - effort.failures_left
+      <= at * (1 + tree_size(rules.group_count, waiting_count(places) - 1))
 
     if effort.failures_left <= 0 { return :unknown }
     var next = copy places
@@ -77,6 +96,8 @@ type Step = stop(Outlook) | branch(Team, List<Group>)
 fn next_step(rules: Rules, places: [Group?], effort: Effort, may_go_on: fn() -> Bool) -> Step {
   claim if result is :stop(:ending(ending)) { is_ending(rules, places, ending) }
   claim if result is :stop(:dead_end) { is_dead_end(rules, places) }
+  claim if result is :stop(:unknown) { has_time returned false }
+  claim if result is :branch(_, groups) { groups.size <= rules.group_count }
   claim if result is :branch(team, groups) {
     team < places.size and places[team] is none and every ending: Places {
       if is_ending(rules, places, ending) { ending[team] is some(group) and groups.has(group) }
@@ -86,7 +107,7 @@ fn next_step(rules: Rules, places: [Group?], effort: Effort, may_go_on: fn() -> 
   options = rules.options(places)
   var shares = Shares(rules, places, options)
   for _ in 0..effort.rounds {
-    if not may_go_on() { return :stop(:unknown) }
+    if not has_time(may_go_on) { return :stop(:unknown) }
     suggested = shares.run_round(rules)
     if shares.is_settled { break }
     if prices.rule_out(rules, options, suggested, proof_only(places)) { return :stop(:dead_end) }

@@ -118,6 +118,7 @@ pub fn Shares.certainty(self, team: Team) -> F64 {
 
 // Returns every group, with the most promising for a waiting team first.
 pub fn Shares.ranking(self, team: Team, group_count: Size) -> List<Group> {
+  claim result.size == group_count
   claim every group in 0..group_count { result.has(group) }
 
   List<Group>.filled_by(group_count, group => Size(group)).sorted_by(group => -@rows[team][group])
