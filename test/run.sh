@@ -29,6 +29,24 @@ sed -n 's/ (pot .*) goes to group .*//p' seeded > order
 expect_exit 0 "$PROGRAM" "$examples/world-cup-2026.txt" --order - < order
 diff seeded out
 
+# A seed that has been published has to give the same groups in every later version.
+tail -n 13 seeded > groups
+diff - groups <<'END'
+Group  Pot 1          Pot 2        Pot 3         Pot 4
+A      Mexico         Iran         Algeria       UEFA play-off A
+B      Canada         Morocco      Paraguay      UEFA play-off D
+C      Spain          Switzerland  Qatar         Ghana
+D      United States  Croatia      Ivory Coast   Jordan
+E      Argentina      South Korea  South Africa  UEFA play-off C
+F      Belgium        Uruguay      Saudi Arabia  Haiti
+G      England        Japan        Panama        Cape Verde
+H      Brazil         Senegal      Uzbekistan    UEFA play-off B
+I      Netherlands    Australia    Tunisia       Curaçao
+J      Germany        Ecuador      Norway        FIFA play-off 1
+K      France         Colombia     Scotland      New Zealand
+L      Portugal       Austria      Egypt         FIFA play-off 2
+END
+
 # A team that comes down a pipe is answered while the pipe is still open.
 mkfifo balls answers
 "$PROGRAM" "$examples/small.txt" --order - < balls > answers 2> err &
