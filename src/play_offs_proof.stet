@@ -33,6 +33,7 @@ pub proof fn limits_hold_whoever_wins(tournament: Tournament, places: Places) {
   }
 }
 
+// However the play-offs turn out, each group is within every region's limits.
 spec fn Tournament.is_safe(self, places: [Group?]) -> Bool {
   every outcome: Outcome {
     if @may_have(outcome) { @is_within_limits(places, outcome) }
@@ -78,6 +79,8 @@ proof fn region_may_win_all(tournament: Tournament, places: Places, region: Size
   outcome = tournament.entries.map(entry => best_for(entry, region))
   prove tournament.may_have(outcome)
   prove tournament.is_within_limits(places, outcome)
+
+  // This one outcome reaches the bound in every group at once.
   prove every group in 0..tournament.groups.all.size {
     really_from(outcome, places, region, group) == tournament.possibly_from(places, region, group)
   }
@@ -90,6 +93,8 @@ proof fn region_may_lose_all(tournament: Tournament, places: Places, region: Siz
   outcome = tournament.entries.map(entry => worst_for(entry, region))
   prove tournament.may_have(outcome)
   prove tournament.is_within_limits(places, outcome)
+
+  // This one outcome reaches the bound in every group at once.
   prove every group in 0..tournament.groups.all.size {
     really_from(outcome, places, region, group) == tournament.certainly_from(places, region, group)
   }

@@ -60,8 +60,6 @@ fn bills(rules: Rules, prices: Prices, team: Team) -> List<Int> {
 
   var totals = List.filled(rules.group_count, 0)
   for at, rule in rules.all {
-    invariant totals.size == rules.group_count
-
     if not rule.teams.has(team) { continue }
     for group, zone in rule.zone_of { totals[group] += prices[at][zone] }
   }

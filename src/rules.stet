@@ -306,9 +306,7 @@ pub proof fn pairing_means_apart(rule: Rule, places: Places) {
   } else if range_list(0, rule.zone_count).find_where(zone => count_in(rule, places, zone) > 1)
       is some(zone) {
     present = range_list(0, places.size).filter(team => is_in(rule, places, team, zone))
-    prove present.size > 1
     prove present[0] != present[1]
-    prove share_zone(rule, places, present[0], present[1])
   }
 }
 

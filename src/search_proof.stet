@@ -1,7 +1,8 @@
 // Why the search can't just go round in circles until its time is up.
 part of search
 
-// With no time limit, the search comes to an end, and has an answer.
+// With no time limit, the search comes to an end, and has an answer unless it has crashed. Nothing
+// calls this, since it's only here for its claims.
 pub fn answers_given_time(rules: Rules, places: [Group?]) -> Bool {
   claim terminates
   claim result

@@ -5,7 +5,7 @@ import unicode
 import ./names { Mistake, Names }
 import ./split { Split }
 import ./rules { Group, Kind, Places, Rule, Rules, Team }
-import ./rules { follows, in_group, is_ending, is_finished, keeps, pairing_means_apart, share_zone }
+import ./rules { follows, in_group, is_finished, keeps, pairing_means_apart }
 
 // A play-off winner that isn't known yet has every region that it may come from.
 pub data Entry { pot: Size, regions: List<Size>, host_of: Group? = none }
@@ -216,14 +216,7 @@ fn Tournament.pot_rules(self) -> List<Rule> {
   claim every places: Places { keeps_all(result, places) == @keeps_pots(places) }
 
   var all = List<Rule>()
-  for pot in 0..@pots.all.size {
-    invariant every places: Places {
-      keeps_all(all, places) == every done in 0..pot { @keeps_pot(places, done) }
-    }
-
-    all.push(@pot_rule(pot))
-  }
-
+  for pot in 0..@pots.all.size { all.push(@pot_rule(pot)) }
   all
 }
 
