@@ -20,7 +20,8 @@
 4. A team goes to the first group that it can. A group is only skipped if no draw could finish with
    the team there, and every skipped group gets a true reason.
 5. A team that has been placed is never moved.
-6. If the check runs out of time, the draw stops and says so. It never guesses.
+6. If the check runs out of time, the draw stops and says so. It never guesses, and never gives up
+   before its time limit.
 7. The same tournament, with the same seed or the same order, always gives the same groups.
 
 ## Other rules that a user would notice

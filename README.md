@@ -76,29 +76,44 @@ contain commas or colons.
 
 ## What's proved, and what's tested
 
-These are proved for every set of rules and every order of teams:
+A *valid draw* has every host in its group, one team from each pot in each group, paired teams on
+different days or in opposite halves, and every regional limit kept whoever wins the play-offs.
 
-- The draw never gets stuck. From its start and after each placement, there's a way to finish that
-  keeps the hosts in place, gives each group one team from each pot, and keeps every regional limit
-  and pairing. A complete draw keeps them all. The search's way to finish is checked against the
+These are proved for every tournament and every order of teams:
+
+- The draw works to all of the tournament's rules and hosts, and to no others. Counting a play-off
+  winner toward each maximum and no minimum is exactly what it takes to keep the limits whoever wins.
+- The draw never gets stuck. From its start and after each placement, it can still become a valid
+  draw, and if the command succeeds, it is one. The search's way to finish is checked against the
   rules on every call, and that check is proved right.
-- A team goes to the first group that it can. No finished draw could have had it in an earlier one,
+- A team goes to the first group that it can. No valid draw could have had it in an earlier one,
   given the teams already placed.
-- The rules are only called impossible if no draw keeps them.
-- Placing a team moves no other, and a check that runs out of time places nobody.
-- Each skipped group has a reason. Either the rule that's given has no room there, or no draw could
+- A tournament is only called impossible if it has no valid draw.
+- Placing a team moves no other.
+- A check only runs out of time once the clock has moved on by the whole time limit. It then places
+  nobody, no later team is placed, and the command doesn't succeed.
+- Without a time limit, the look-ahead would neither give up nor go on forever.
+- Each skipped group has a reason. Either the rule that's found has no room there, or no draw could
   finish. The rules picked to explain a dead end are enough to cause it, together with the pots.
 
-These are only tested:
+The proofs begin once the tournament has been read, and end where the results are put into words.
+They don't rule out a crash, or say that an answer comes soon. So these are only tested:
 
-- Reading the files into rules and teams, and putting the results into words and a table. Whole runs
-  are compared with a model that lists every valid draw, on 2,000 small tournaments.
-- That the look-ahead answers in good time, gives up only at its time limit, and doesn't crash.
-- That an explanation leaves out the rules it doesn't need.
-- That a seed always gives the same order, and that all orders are about equally likely.
+- Reading the files, the wording, the lines under a dead end, the table and the exit codes. On 4,000
+  small tournaments, each line that's printed is compared with a model that lists every draw. That
+  includes the rule, teams, day or half that a reason names.
+- What's printed when time runs out. The whole command is run out of time at one step after another
+  of small draws, and compared with the same model.
+- That the look-ahead answers in good time, and that nothing crashes.
+- That an explanation leaves out the rules it doesn't need. It does in those 4,000, but the effort
+  is limited, and now and then one names a rule too many.
+- That a seed draws each team once and always in the same order, and that all orders are about
+  equally likely.
 
 ## The code
 
-src/rules.stet defines the rules and a finished draw, and src/draw.stet places a team.
+src/tournament.stet reads a tournament and turns it into rules, and src/tournament_spec.stet says
+what a valid draw of it is. src/rules.stet defines the rules, and src/draw.stet places a team.
 src/search.stet looks ahead, guided by src/shares.stet, and src/prices.stet rules out dead ends by
-counting. src/blame.stet and src/report.stet explain the skips.
+counting. src/blame.stet and src/report.stet explain the skips, and src/audit.tests checks what
+they print.
