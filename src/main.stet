@@ -202,6 +202,7 @@ fn run(options: Options) {
     placing.time_limit == options.time_limit and Ceremony.place never failed
   }
 
+  claim never uses Draw.place except [Ceremony.place]
   claim if succeeds { Ceremony.place never failed }
   claim if fails Stop { trouble: :out_of_time, .. } { has_taken(options.time_limit) }
 
