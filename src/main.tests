@@ -60,6 +60,28 @@ test "rules that allow no draw are refused before any team is drawn" with scenar
   })
 }
 
+const world_cup: [u8] = embed "../examples/world-cup-2026.txt"
+
+test "a World Cup whose pairings clash is refused for those pairings alone" with scenarios {
+  // Five teams have to be kept apart, and there are four days.
+  schedule = """
+    day 1: A, B, C
+    day 2: D, E, F
+    day 3: G, H, I
+    day 4: J, K, L
+    different days: Austria, Morocco, Tunisia
+    different days: Austria, Tunisia, Uzbekistan, Croatia
+    different days: Uzbekistan, Croatia, Morocco, Austria
+    """
+  message = "no draw of these pots and hosts can have "
+    + "different days for Austria, Morocco and Tunisia, "
+    + "and different days for Austria, Tunisia, Uzbekistan and Croatia, "
+    + "and different days for Uzbekistan, Croatia, Morocco and Austria"
+  with_cup(world_cup.utf8_lossy() + schedule, () => {
+    expect run_command("cup --seed 1") == refusal(1, message)
+  })
+}
+
 test "bad input is refused" with scenarios {
   with_cup(cup.replace("(Africa)", "(Afrika)"), () => {
     expect run_command("cup --seed 1") == refusal(2, "cup: line 10: no region is named \"Afrika\"")
