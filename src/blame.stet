@@ -1,5 +1,5 @@
 // Finds the few rules that cause a dead end, so that it can be explained.
-import ./rules { Group, Rules, is_dead_end }
+import ./rules { Group, Places, Rules, follows, is_dead_end, keeps }
 import ./search
 
 // A trial may take twice the steps that the dead end itself takes to show, and this many more. A
@@ -14,6 +14,9 @@ pub fn culprits(rules: Rules, places: [Group?], may_go_on: fn() -> Bool) -> Rule
   claim if is_dead_end(rules, places) { is_dead_end(result, places) }
   claim result.group_count == rules.group_count
   claim every rule in result.all { rules.all.has(rule) }
+  claim every rule in rules.all {
+    if rule.kind is :pot(_) { result.all.has(rule) }
+  }
 
   var steps = 0
   _ = search.look_ahead(rules, places, () => {
@@ -37,4 +40,21 @@ pub fn culprits(rules: Rules, places: [Group?], may_go_on: fn() -> Bool) -> Rule
   }
 
   needed
+}
+
+// The draw could finish if it didn't have to keep the rule at this position.
+spec fn is_needed(rules: Rules, places: [Group?], at: Int) -> Bool {
+  any ending: Places {
+    follows(ending, places)
+      and (every place in ending { place is some(group) and group < rules.group_count })
+      and every other, rule in rules.all { other == at or keeps(rule, ending) }
+  }
+}
+
+// With no time limit, no limit or pairing is blamed needlessly. Nothing calls this, since it's only
+// here for its claim.
+pub fn culprits_given_time(rules: Rules, places: [Group?]) -> Rules {
+  claim every at, rule in result.all { rule.kind is :pot(_) or is_needed(result, places, at) }
+
+  culprits(rules, places, () => true)
 }
