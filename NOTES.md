@@ -39,8 +39,9 @@
 - A group that several rules bar is explained by the first: the pot, then regions, then pairings.
 - The first check, that the rules allow a draw, has a time limit of its own. Waiting for the next
   name of a live draw doesn't count.
-- Explaining a dead end uses what's left of that team's time, and a limited effort for each rule. If
-  that isn't enough, the explanation names more rules than it needs to, and the draw goes on.
+- Explaining a dead end uses what's left of that team's time, and the team's group is announced
+  after it. If that isn't enough, the explanation names more rules than it needs to, and the draw
+  goes on.
 - The lines under a dead end go by the pots and the rules that it names, and by no other rule. For a
   minimum, they say how many teams each group lacks and who could go there. Where it lacks several,
   they also say which of those teams share a pot.

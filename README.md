@@ -95,6 +95,7 @@ These are proved for every tournament and every order of teams:
 - Without a time limit, the look-ahead would neither give up nor go on forever.
 - Each skipped group has a reason. Either the rule that's found has no room there, or no draw could
   finish. The rules picked to explain a dead end are enough to cause it, together with the pots.
+  Unless time runs out as they're picked, the draw could finish under all but any one of them.
 
 The proofs begin once the tournament has been read, and end where the results are put into words.
 They don't rule out a crash, or say that an answer comes soon. So these are only tested:
@@ -105,8 +106,6 @@ They don't rule out a crash, or say that an answer comes soon. So these are only
 - What's printed when time runs out. The whole command is run out of time at one step after another
   of small draws, and compared with the same model.
 - That the look-ahead answers in good time, and that nothing crashes.
-- That an explanation leaves out the rules it doesn't need. It does in those 4,000, but the effort
-  is limited, and now and then one names a rule too many.
 - That a seed draws each team once and always in the same order, and that all orders are about
   equally likely.
 

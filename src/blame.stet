@@ -1,15 +1,9 @@
 // Finds the few rules that cause a dead end, so that it can be explained.
-import ./rules { Group, Places, Rules, follows, is_dead_end, keeps }
+import ./rules { Group, Places, Rules, follows, is_dead_end, is_ending, keeps }
 import ./search
 
-// A trial may take twice the steps that the dead end itself takes to show, and this many more. A
-// step visits each team in each group, so a small tournament can afford hundreds.
-fn spare_steps(team_count: Size, group_count: Size) -> Int {
-  max(24, 20_000 / (1 + team_count * group_count))
-}
-
 // Drops each limit and pairing that the dead end doesn't need. The pots always stay, and so does a
-// rule whose trial takes too long, which only makes the explanation longer.
+// rule that there's no time to try, which only makes the explanation longer.
 pub fn culprits(rules: Rules, places: [Group?], may_go_on: fn() -> Bool) -> Rules {
   claim if is_dead_end(rules, places) { is_dead_end(result, places) }
   claim result.group_count == rules.group_count
@@ -18,24 +12,19 @@ pub fn culprits(rules: Rules, places: [Group?], may_go_on: fn() -> Bool) -> Rule
     if rule.kind is :pot(_) { result.all.has(rule) }
   }
 
-  var steps = 0
-  _ = search.look_ahead(rules, places, () => {
-    steps += 1
-    may_go_on()
-  })
+  // Unless time ran out, the dead end needs every limit and pairing that's left.
+  claim search.has_time returned false or are_needed_from(result, places, 0)
 
   var needed = copy rules
   for at in reverse 0..rules.all.size {
+    invariant search.has_time returned false or are_needed_from(needed, places, at)
+
     if needed.all[at].kind is :pot(_) { continue }
     var others = copy needed.all
-    var steps_left = 2 * steps + spare_steps(places.size, rules.group_count)
     _ = others.remove(at)
     fewer = Rules { group_count: rules.group_count, all: others }
-    outlook = search.look_ahead(fewer, places, () => {
-      steps_left -= 1
-      steps_left >= 0 and may_go_on()
-    })
-
+    outlook = search.look_ahead(fewer, places, may_go_on)
+    proof if outlook is :ending(ending) { ending_shows_need(needed, fewer, places, at, ending) }
     if outlook is :dead_end { needed = fewer }
   }
 
@@ -48,6 +37,23 @@ spec fn is_needed(rules: Rules, places: [Group?], at: Int) -> Bool {
     follows(ending, places)
       and (every place in ending { place is some(group) and group < rules.group_count })
       and every other, rule in rules.all { other == at or keeps(rule, ending) }
+  }
+}
+
+spec fn are_needed_from(rules: Rules, places: [Group?], first: Int) -> Bool {
+  every at, rule in rules.all {
+    at < first or rule.kind is :pot(_) or is_needed(rules, places, at)
+  }
+}
+
+proof fn ending_shows_need(rules: Rules, fewer: Rules, places: [Group?], at: Int, ending: Places) {
+  require 0 <= at < rules.all.size, fewer.all == rules.all[..at] + rules.all[at + 1..]
+  require fewer.group_count == rules.group_count, is_ending(fewer, places, ending)
+  claim is_needed(rules, places, at)
+
+  prove every other, rule in rules.all { other == at or keeps(rule, ending) } by {
+    if other < at { prove rule == fewer.all[other] }
+    if other > at { prove rule == fewer.all[other - 1] }
   }
 }
 

@@ -39,7 +39,7 @@ pub fn look_ahead(rules: Rules, places: [Group?], may_go_on: fn() -> Bool) -> Ou
 }
 
 // Claims can't name a closure's calls, so the search always asks through this.
-fn has_time(may_go_on: fn() -> Bool) -> Bool { may_go_on() }
+pub fn has_time(may_go_on: fn() -> Bool) -> Bool { may_go_on() }
 
 // Counting is weakest on play-off winners and paired teams, which are under the most limits. So
 // those start out as the most difficult, and are placed while a mistake is still cheap.
