@@ -284,6 +284,13 @@ test "a bad line stops an order, and nothing after it is placed" with scenarios 
   })
 }
 
+test "an order may name Türkiye in Turkish capitals" with scenarios {
+  with_cup(cup.replace("Spain", "Türkiye"), () => {
+    expect run_command("cup --order -", input: "TÜRKİYE")
+      == run_command("cup --order -", input: "Türkiye")
+  })
+}
+
 test "a line after the last team is still checked" with scenarios {
   with_cup(cup, () => {
     result = run_command("cup --order -", input: live_order + "Peru")
