@@ -73,3 +73,29 @@ test "a name matches whatever its case, and however its accents were typed" {
   expect teams.find("Curacao") fails Mistake { message: "no team is named \"Curacao\"" }
   expect teams.find_each("Haiti,haiti") fails Mistake { message: "team \"Haiti\" is listed twice" }
 }
+
+// Each letter with its capital. Turkish and Azerbaijani pair the i's in their own way.
+const shared_letters: List<(Text, Text)> = [("k", "K"), ("ü", "Ü"), ("ß", "SS"), ("ς", "Σ")]
+const english_is: List<(Text, Text)> = [("i", "I")]
+const turkish_is: List<(Text, Text)> = [("i", "İ"), ("i", "I\u{307}"), ("ı", "I")]
+
+test "a name is the same in any mix of its language's cases" (picks: List<(u8, Bool, Bool)>) {
+  letters = shared_letters + each(english_is, turkish_is)
+  var listed = "x", typed = "X"
+  for (pick, is_listed_capital, is_typed_capital) in picks {
+    (small, capital) = letters[Int(pick) % letters.size]
+    listed.add(if is_listed_capital { capital } else { small })
+    typed.add(if is_typed_capital { capital } else { small })
+  }
+
+  var teams = Names("team")
+  expect teams.add("other") == 0 and teams.add(listed) == 1
+  expect teams.find(typed) == 1
+  expect teams.add(typed) fails Mistake { .. }
+}
+
+test "I and İ are different letters" {
+  var groups = Names("group")
+  expect groups.add("I") == 0 and groups.add("İ") == 1
+  expect groups.find_each("I, İ") == [0, 1]
+}
