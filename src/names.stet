@@ -8,6 +8,7 @@ pub type Names {
   pub readonly noun: Text,
   pub readonly all: List<Text> = [],
   positions: Map<Text, Size> = Map(),
+  turkish_positions: Map<Text, Size> = Map(),
 }
 
 pub fn Names.new(noun: Str) -> Names { Names { noun } }
@@ -20,19 +21,28 @@ pub fn Names.add(edit self, written: Str) -> Size {
     fail Mistake { message: "a {@noun}'s name can't have a comma or a control character" }
   }
 
-  key = unicode.name_key(name)
-  if @positions.has(key) {
+  if @position_of(name) is not none {
     fail Mistake { message: "there's already a {@noun} named \"{name}\"" }
   }
 
-  @positions[key] = @all.size
+  @positions[unicode.name_key(name)] = @all.size
+  @turkish_positions[turkish_key(name)] = @all.size
   @all.push(name)
   @all.size - 1
 }
 
 pub fn Names.find(self, written: Str) -> Size {
-  @positions.get(unicode.name_key(written))
+  @position_of(written)
     else fail Mistake { message: "no {@noun} is named \"{unicode.trim(written)}\"" }
+}
+
+fn Names.position_of(self, written: Str) -> Size? {
+  @positions.get(unicode.name_key(written)) else @turkish_positions.get(turkish_key(written))
+}
+
+// In Turkish the capital of i is İ, as in TÜRKİYE, and I is the capital of ı.
+fn turkish_key(name: Str) -> Text {
+  unicode.name_key(unicode.nfc(name).replace("İ", "i").replace("I", "ı"))
 }
 
 // Looks up a list of different names, with commas between them.
