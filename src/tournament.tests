@@ -28,6 +28,11 @@ test "reads groups, regions and pots" {
   expect parse("\u{feff}" + sample.replace("\n", "\r\n")) == tournament
 }
 
+test "a team can be from a region that has brackets in its name" {
+  tournament = parse("groups: A\nregion Europe (UEFA): at most 1\npot 1:\nSpain (Europe (UEFA))")
+  expect tournament.teams.all == ["Spain"] and tournament.entries[0].regions == [0]
+}
+
 test "reads each form of limit" {
   expect limit_of("no limit") == Limit {}
   expect limit_of("at most 0") == Limit { most: 0 }
