@@ -33,6 +33,28 @@ test "a team can be from a region that has brackets in its name" {
   expect tournament.teams.all == ["Spain"] and tournament.entries[0].regions == [0]
 }
 
+const odd_names: List<Text> = [
+  "a", "a b", "a (b)", "(a) b", "a(b (c))", "(a)", "a #1", "pot 2", "a/b",
+]
+
+test "odd names are read back as they were written, wherever they're used" {
+  (name, region) = (each(odd_names), each(odd_names))
+  tournament = parse("""
+    groups: {name}, B
+    region {region}, Asia: no limit
+    pot {name}:
+      {name} ({region})
+      Play-off ({each("Asia, {region}", "{region}, Asia")})
+    host {name}: {name}
+    day {name}: B, {name}
+    different days: Play-off, {name}
+    """)
+  expect tournament.teams.all == [name, "Play-off"]
+  expect tournament.entries[0] == Entry { pot: 0, regions: [0], host_of: 0 }
+  expect tournament.entries[1].regions.sorted() == [0, 1]
+  expect tournament.pairings[0].teams == [1, 0]
+}
+
 test "reads each form of limit" {
   expect limit_of("no limit") == Limit {}
   expect limit_of("at most 0") == Limit { most: 0 }
