@@ -72,7 +72,8 @@ A contrived tournament, with dozens of play-off winners and no slack, can run ou
     opposite halves: Spain, Japan
 
 A name has to be introduced above the lines that use it. Names match whatever their case, and can't
-contain commas or colons.
+contain commas or colons. The brackets that end a team's line always hold its regions, so any brackets
+in a region's name have to come in pairs.
 
 ## What's proved, and what's tested
 

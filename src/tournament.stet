@@ -104,7 +104,7 @@ fn Tournament.add_regions(edit self, list: Str, limit: Limit) {
 
 // Reads "Name", "Name (Region)" or "Name (Region, Region)".
 fn Tournament.add_team(edit self, line: Str, pot: Size) {
-  if line.strip_suffix(")") is some(inside) and inside.cut_last('(') is (name, some(list)) {
+  if cut_last_brackets(line) is some((name, list)) {
     regions = @regions.find_each(list)
     _ = @teams.add(name)
     @entries.push(Entry { pot, regions })
@@ -112,6 +112,19 @@ fn Tournament.add_team(edit self, line: Str, pot: Size) {
     _ = @teams.add(line)
     @entries.push(Entry { pot, regions: [] })
   }
+}
+
+// If the line ends in a pair of brackets, returns what's before them and what's inside them.
+fn cut_last_brackets(line: Str) -> (Str, Str)? {
+  rest = try line.strip_suffix(")")
+  var depth = 1
+  for at, byte in reverse rest.bytes {
+    if byte == ')' { depth += 1 }
+    if byte == '(' { depth -= 1 }
+    if depth == 0 { return (rest[..at], rest[at + 1..]) }
+  }
+
+  none
 }
 
 fn Tournament.add_host(edit self, team: Team, group: Group) {
