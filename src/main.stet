@@ -106,13 +106,29 @@ fn Ceremony.place(edit self, team: Team) {
       and @draw.places == places.with_item_at(team, placed.group)
   }
 
-  claim if fails Stop { trouble: :out_of_time, .. } { has_taken(@time_limit) }
+  // It's given a true reason for every earlier group.
+  claim every report.placement(_, all_rules, places, _, placed, _) returned _ {
+    identical(all_rules, @draw.rules)
+      and placed.skipped.size == placed.group
+      and every group in 0..placed.group {
+        draw.is_true(placed.skipped[group], all_rules, places, team, group)
+      }
+  }
+
+  claim if fails Stop { trouble: :out_of_time, .. } {
+    has_taken(@time_limit) and @draw.places == old @draw.places
+  }
 
   deadline = Clock.monotonic() + @time_limit
   before = copy @draw.places
   placed = @draw.place(team, () => Clock.monotonic() < deadline) catch draw.OutOfTime(_) {
     fail out_of_time(@time_limit, "where {@tournament.teams.all[team]} can go")
   }
+
+  // The draw's own way to finish shows that the team can be in this group.
+  prove can_become(@tournament, before, @draw.ending)
+    and @draw.ending.get(team) is some(some(group))
+    and group == placed.group
 
   print(
     report.placement(
@@ -157,6 +173,7 @@ fn Ceremony.follow(edit self, source: cli.FileOrDash) {
 fn Ceremony.draw_teams(edit self, options: Options) {
   claim identical(@tournament, old @tournament) and follows(@draw.places, old @draw.places)
   claim if succeeds { @tournament.is_valid_draw(@draw.places) }
+  claim never fails Stop { trouble: :impossible, .. }
 
   if options.seed is some(seed) {
     for team in order.from_seed(@tournament, seed) { @place(team) }
@@ -196,12 +213,18 @@ fn run(options: Options) {
     any report.groups(shown, places) returned _ { shown.is_valid_draw(places) }
   }
 
+  // Only a tournament with no valid draw is called impossible.
+  claim if fails Stop { trouble: :impossible, .. } {
+    last read_tournament returned given and every places: Places { not given.is_valid_draw(places) }
+  }
+
   // Each check is given all the time that was asked for, and none follows one that ran out.
   claim before Ceremony.start(_, time_limit) { time_limit == options.time_limit }
   claim before Ceremony.place(placing, _) {
     placing.time_limit == options.time_limit and Ceremony.place never failed
   }
 
+  claim never uses Draw.start except [Ceremony.start]
   claim never uses Draw.place except [Ceremony.place]
   claim if succeeds { Ceremony.place never failed }
   claim if fails Stop { trouble: :out_of_time, .. } { has_taken(options.time_limit) }
