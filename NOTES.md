@@ -10,6 +10,14 @@
   day, which stands for its place in the broadcast schedule.
 - **Must a live draw empty one pot before it starts the next?** No. Real draws take the pots in
   different orders, so the teams may come in any order.
+- **May an explanation keep a live draw waiting?** It may, for the rest of that team's time limit, so
+  that it names only the rules that matter. With dozens of interlocking pairings it can use all of
+  that time. The alternative is to cut it short, and sometimes blame rules that play no part.
+- **Should Ctrl-C print the groups so far?** It doesn't. Every placement has been printed by then,
+  and the same order gives the same groups again. At a terminal, Ctrl-D stops and prints them.
+- **Can a team be named "Korea (South)" in a tournament without regions?** No, the brackets are read
+  as a region, and the file is refused. Otherwise a file whose region lines were left out would be
+  drawn with no limits.
 
 ## Rules that must always hold
 
@@ -31,11 +39,12 @@
 - If a tournament has regions, every team needs one, so that a forgotten region can't dodge a limit.
 - Hosts are placed before any team is drawn. Naming one in an order changes nothing.
 - A seeded draw empties the pots in the file's order, and depends on the order of the teams in each.
-  Every order of balls is equally likely, but as in real draws, every set of groups is not.
+  Each pot is shuffled fairly, but as in real draws, not every set of groups is equally likely.
 - In an order, an unknown or repeated name stops the draw. At a terminal it's asked for again.
+- Names also match by Turkish capitals, so TÜRKİYE is Türkiye. Accents count, so Curacao isn't Curaçao.
 - Blank lines, and lines that begin with #, are ignored in both kinds of file.
 - An order is read to its end, except at a terminal, where the last team ends the draw.
-- Once a draw has started, the groups so far are printed even if it stops, with - for an empty place.
+- If a draw that has started stops by itself, the groups so far are printed, with - for an empty place.
 - A group that several rules bar is explained by the first: the pot, then regions, then pairings.
 - The first check, that the rules allow a draw, has a time limit of its own. Waiting for the next
   name of a live draw doesn't count.

@@ -29,8 +29,8 @@ command's output ends like this:
 
 The look-ahead has 30 seconds for each team, which `--time-limit 5m` changes. If it runs out, the
 draw stops and says so, and running it again with more time gives the same groups up to there. A
-whole World Cup draw takes a few hundredths of a second, and one of 256 teams takes up to 20 seconds.
-A contrived tournament, with dozens of play-off winners and no slack, can run out of time.
+whole World Cup draw takes a few hundredths of a second, and one of 256 teams can take a minute. A
+contrived tournament, with dozens of play-off winners or interlocking pairings, can run out of time.
 
 | Exit code | Meaning |
 |-|-|
@@ -95,8 +95,9 @@ These are proved for every tournament and every order of teams:
   nobody, no later team is placed, and the command doesn't succeed.
 - Without a time limit, the look-ahead would neither give up nor go on forever.
 - Each skipped group has a reason. Either the rule that's found has no room there, or no draw could
-  finish. The rules picked to explain a dead end are enough to cause it, together with the pots.
-  Unless time runs out as they're picked, the draw could finish under all but any one of them.
+  finish.
+- The rules picked to explain a dead end are enough to cause it, together with the pots. Unless time
+  runs out while they're being picked, none of them could be left out of the explanation.
 
 The proofs begin once the tournament has been read, and end where the results are put into words.
 They don't rule out a crash, or say that an answer comes soon. So these are only tested:
@@ -104,11 +105,11 @@ They don't rule out a crash, or say that an answer comes soon. So these are only
 - Reading the files, the wording, the lines under a dead end, the table and the exit codes. On 4,000
   small tournaments, each line that's printed is compared with a model that lists every draw. That
   includes the rule, teams, day or half that a reason names.
-- What's printed when time runs out. The whole command is run out of time at one step after another
-  of small draws, and compared with the same model.
+- That a check does stop at its time limit, and what's printed then. The whole command is run out of
+  time at one step after another of small draws, and compared with the same model.
 - That the look-ahead answers in good time, and that nothing crashes.
-- That a seed draws each team once and always in the same order, and that all orders are about
-  equally likely.
+- That teams are placed in the order that was given. That a seed draws each team once and always in
+  the same order, and that in a small draw all orders are about equally likely.
 
 ## The code
 
