@@ -1,6 +1,6 @@
 // Checks every line that a draw prints against the model. All that it takes from the program is the
 // choice of rules to blame for a dead end, and it checks that those are enough and are all needed.
-import ./model { Model, Rule, numbers }
+import ./model { Model, Per, Rule, apart, numbers }
 
 // `draws` are those that agree with `places`, whether or not they keep the limits and pairings.
 pub type Audit {
@@ -75,15 +75,15 @@ fn Audit.check_dead_end(edit self, team: Int, group: Int) {
   expect details.sorted() == expected.sorted()
 }
 
-// Returns the rules that the line names. No draw keeps them all, but without any one, some draw
-// does.
+// Returns the rules that the line names, which have to be in the model's order. No draw keeps them
+// all, but without any one, some draw does.
 fn Audit.check_blame(self, line: Str, opening: Str, ending: Str, draws: [List<Int>]) -> List<Rule> {
   expect line.starts_with(opening) and line.ends_with(ending)
-  rules = Map.of(@model.rules(), rule => (wording(rule), rule))
-  var blamed = List<Rule>()
+  var later = @model.rules(), blamed = List<Rule>()
   for named in line.trim_prefix(opening).trim_suffix(ending).split_text(", and ") {
-    expect rules.has(named)
-    blamed.push(rules[named])
+    at = later.find_where(rule => wording(rule) == named) else panic("no later rule is {named}")
+    blamed.push(later[at])
+    later.remove_range(0, at + 1)
   }
 
   expect not @can_keep(blamed, draws)
@@ -157,21 +157,28 @@ fn Audit.holder(self, pot: Int, group: Int) -> Int? {
 
 // Returns the rule's teams that are already in this group, or for a pairing, in its day or half.
 fn Audit.present(self, rule: Rule, group: Int) -> List<Int> {
-  (teams, part_of) = match rule {
-    :at_most(_, _) | :at_least(_, _) =>
-      (@teams().filter(team => @model.is_under(rule, team)), numbers(@model.groups))
-    :different_days(paired) => (paired, @model.day_of)
-    :opposite_halves(paired) => (paired, @model.half_of)
+  teams = if rule is :pairing(_, paired) {
+    copy paired
+  } else {
+    @teams().filter(team => @model.is_under(rule, team))
   }
 
-  teams.filter(team => @places.get(team) is some(own) and part_of[own] == part_of[group])
+  part = @model.part_of(per_of(rule), group)
+  teams.filter(team => @places.get(team) is some(own) and @model.part_of(per_of(rule), own) == part)
+}
+
+fn per_of(rule: Rule) -> Per {
+  match rule {
+    :at_most(_, _) | :at_least(_, _) => :group
+    :pairing(per, _) => per
+  }
 }
 
 fn Audit.bars(self, rule: Rule, team: Int, group: Int) -> Bool {
   @model.is_under(rule, team) and match rule {
     :at_most(_, most) => @present(rule, group).size >= most
     :at_least(_, _) => false
-    :different_days(_) | :opposite_halves(_) => not @present(rule, group).is_empty()
+    :pairing(_, _) => not @present(rule, group).is_empty()
   }
 }
 
@@ -189,12 +196,8 @@ fn Audit.label(self, team: Int) -> Text {
 }
 
 fn Audit.clash(self, rule: Rule, group: Int) -> Text {
-  holder = match rule {
-    :at_most(_, _) | :at_least(_, _) => copy "it"
-    :different_days(_) => "its day ({@model.day_of[group]})"
-    :opposite_halves(_) => "its half ({@model.half_of[group]})"
-  }
-
+  per = per_of(rule)
+  holder = if per is :group { copy "it" } else { "its {per.name} ({@model.part_of(per, group)})" }
   "{holder} has {listed("T", @present(rule, group))}, and the rule is {wording(rule)}"
 }
 
@@ -207,8 +210,7 @@ fn wording(rule: Rule) -> Text {
   match rule {
     :at_most(region, most) => "at most {most} from R{region} in a group"
     :at_least(region, least) => "at least {least} from R{region} in each group"
-    :different_days(teams) => "different days for {listed("T", teams)}"
-    :opposite_halves(teams) => "opposite halves for {listed("T", teams)}"
+    :pairing(per, teams) => "{apart(per)} for {listed("T", teams)}"
   }
 }
 

@@ -1,4 +1,4 @@
-import ./rules { Places, Rule }
+import ./rules { Places, Rule, Zones }
 
 // Three groups and two pots, where teams 0 to 2 are in the first pot.
 fn with_limits(limits: List<Rule>) -> Rules {
@@ -25,8 +25,8 @@ test "keeps every rule if there's no time to try fewer" {
 
 test "drops a rule that only makes the dead end quicker to show" {
   asia = limit("Asia", [2, 4, 5])
-  days = Rule.pairing(:different_days, Set.of([4, 1, 0]), [0, 1, 2], 3)
-  halves = Rule.pairing(:opposite_halves, Set.of([5, 4]), [0, 1, 1], 2)
+  days = Rule.pairing(Set.of([4, 1, 0]), Zones { scope: :day, zone_of: [0, 1, 2], count: 3 })
+  halves = Rule.pairing(Set.of([5, 4]), Zones { scope: :half, zone_of: [0, 1, 1], count: 2 })
   expect culprits(with_limits([asia, days, halves]), List.filled(6, none), () => true)
     == with_limits([asia, days])
 }

@@ -320,6 +320,46 @@ test "at a terminal, each team is answered at once, and a typo can be retried" w
   })
 }
 
+test "teams that clash are kept in different groups" with scenarios {
+  text = """
+    groups: A, B, C
+    pot 1:
+      Spain
+      Serbia
+      Ukraine
+    pot 2:
+      Gibraltar
+      Malta
+      Belarus
+    different groups: Spain, Gibraltar
+    different groups: Ukraine, Belarus
+    """
+  stdout = """
+    Spain (pot 1) goes to group A.
+    Serbia (pot 1) goes to group B.
+      Skipped A: already filled from pot 1.
+    Ukraine (pot 1) goes to group C.
+      Skipped A and B: already filled from pot 1.
+    Gibraltar (pot 2) goes to group B.
+      Skipped A: it has Spain, and the rule is different groups for Spain and Gibraltar.
+    Malta (pot 2) goes to group C.
+      Skipped B: already filled from pot 2.
+      Skipped A: the draw couldn't finish with different groups for Ukraine and Belarus.
+        Belarus would have no group left.
+    Belarus (pot 2) goes to group A.
+
+    Group  Pot 1    Pot 2
+    A      Spain    Belarus
+    B      Serbia   Gibraltar
+    C      Ukraine  Malta
+
+    """
+  input = "Spain\nSerbia\nUkraine\nGibraltar\nMalta\nBelarus\n"
+  with_cup(text, () => {
+    expect run_command("cup --order -", input: input) == CommandResult { stdout }
+  })
+}
+
 fn order_file(teams: [Int]) -> Text { teams.map(team => "T{team}\n").join("") }
 
 fn check_against_model(seed: Int, generate: fn(edit random.Rng) -> Model) -> CommandResult {
@@ -370,6 +410,16 @@ test "a draw with high minimums and no slack matches the model too" with scenari
       "none could go there",
       "no group left",
     ] {
+      expect results.count(result => result.stdout.contains(phrase)) > 10
+    }
+  })
+}
+
+test "a draw with special conditions matches the model too" with scenarios {
+  set_time_limit(120s)
+  with_cup("", () => {
+    results = List.filled_by(4000, seed => check_against_model(seed, Model.generate_special))
+    for phrase in ["the rule is different groups", "finish with different groups"] {
       expect results.count(result => result.stdout.contains(phrase)) > 10
     }
   })

@@ -2,6 +2,8 @@
 // and uses none of the program's code. Team t is in pot t / groups.
 import random
 
+pub type Per = group | day | half
+
 data Region { least: Int, most: Int? }
 
 pub type Model {
@@ -10,10 +12,9 @@ pub type Model {
   regions: List<Region> = [],
   pub regions_of: List<List<Int>> = [],
   pub hosts: Map<Int, Int> = Map(),
-  pub day_of: List<Int> = [],
-  pub half_of: List<Int> = [],
-  different_days: List<List<Int>> = [],
-  opposite_halves: List<List<Int>> = [],
+  day_of: List<Int> = [],
+  half_of: List<Int> = [],
+  pairings: List<(Per, List<Int>)> = [],
 }
 
 pub fn numbers(count: Size) -> List<Int> { List.filled_by(count, number => Int(number)) }
@@ -82,10 +83,49 @@ fn Model.add_pairings(edit self, edit rng: random.Rng) {
   @half_of = divide(edit rng, @groups, 2)
   for _ in 0..rng.below(3) {
     size = rng.between(2, days)
-    @different_days.push(rng.sample(teams, size))
+    @pairings.push((:day, rng.sample(teams, size)))
   }
 
-  for _ in 0..rng.below(3) { @opposite_halves.push(rng.sample(teams, 2)) }
+  for _ in 0..rng.below(3) { @pairings.push((:half, rng.sample(teams, 2))) }
+}
+
+// Makes a tournament whose regions leave room for the special conditions to matter.
+pub fn Model.generate_special(edit rng: random.Rng) -> Model {
+  shapes: List<(Size, Size)> = [
+    (2, 3),
+    (2, 5),
+    (3, 2),
+    (3, 3),
+    (3, 4),
+    (4, 2),
+    (4, 2),
+    (5, 1),
+    (6, 1),
+  ]
+  (groups, pots) = shapes[rng.below(shapes.size)]
+  var model = Model { groups, pots }
+  teams = numbers(groups * pots)
+  for _ in 0..3 {
+    model.regions.push(Region {
+      least: 0,
+      most: if rng.chance(0.3) { pots.ceil_div(2) } else { none },
+    })
+  }
+
+  for team in teams {
+    model.regions_of.push(rng.sample(numbers(3), 1 + Int(rng.chance(0.15))))
+    if rng.chance(0.05) { model.hosts[team] = rng.below(groups) }
+  }
+
+  model.add_pairings(edit rng)
+  for _ in 0..rng.below(4) {
+    size = rng.between(2, min(groups, 3))
+    model.pairings.push((:group, rng.sample(teams, size)))
+  }
+
+  rng.shuffle(edit model.pairings)
+  model.pairings.truncate(rng.below(4))
+  model
 }
 
 // Returns every team but the hosts, in a random order that may mix the pots.
@@ -116,6 +156,12 @@ fn part_lines(keyword: Str, part_of: [Int]) -> Text {
   text
 }
 
+pub table apart(per: Per) -> Str {
+  :group => "different groups"
+  :day   => "different days"
+  :half  => "opposite halves"
+}
+
 pub fn Model.file(self) -> Text {
   var text = "groups: {names("G", numbers(@groups))}\n"
   for at, region in @regions { text.add("region R{at}: {region.wording()}\n") }
@@ -126,17 +172,12 @@ pub fn Model.file(self) -> Text {
 
   for team, group in @hosts { text.add("host T{team}: G{group}\n") }
   text.add(part_lines("day", @day_of) + part_lines("half", @half_of))
-  for teams in @different_days { text.add("different days: {names("T", teams)}\n") }
-  for teams in @opposite_halves { text.add("opposite halves: {names("T", teams)}\n") }
+  for (per, teams) in @pairings { text.add("{apart(per)}: {names("T", teams)}\n") }
   text
 }
 
 // A limit holds a region and a number of teams.
-pub type Rule =
-  | at_most(Int, Int)
-  | at_least(Int, Int)
-  | different_days(List<Int>)
-  | opposite_halves(List<Int>)
+pub type Rule = at_most(Int, Int) | at_least(Int, Int) | pairing(Per, List<Int>)
 
 // Returns the limits and pairings, in the file's order.
 pub fn Model.rules(self) -> List<Rule> {
@@ -146,8 +187,7 @@ pub fn Model.rules(self) -> List<Rule> {
     if limit.least > 0 { rules.push(:at_least(region, limit.least)) }
   }
 
-  for teams in @different_days { rules.push(:different_days(teams)) }
-  for teams in @opposite_halves { rules.push(:opposite_halves(teams)) }
+  for (per, teams) in @pairings { rules.push(:pairing(per, teams)) }
   rules
 }
 
@@ -155,12 +195,20 @@ pub fn Model.is_under(self, rule: Rule, team: Int) -> Bool {
   match rule {
     :at_most(region, _) => @regions_of[team].has(region)
     :at_least(region, _) => @regions_of[team].all(own => own == region)
-    :different_days(teams) | :opposite_halves(teams) => teams.has(team)
+    :pairing(_, teams) => teams.has(team)
   }
 }
 
-fn are_apart(teams: [Int], part_of: [Int], group_of: [Int]) -> Bool {
-  teams.all(a => teams.all(b => a == b or part_of[group_of[a]] != part_of[group_of[b]]))
+pub fn Model.part_of(self, per: Per, group: Int) -> Int {
+  match per {
+    :group => group
+    :day => @day_of[group]
+    :half => @half_of[group]
+  }
+}
+
+fn Model.are_apart(self, teams: [Int], per: Per, group_of: [Int]) -> Bool {
+  teams.all(a => teams.all(b => a == b or @part_of(per, group_of[a]) != @part_of(per, group_of[b])))
 }
 
 fn Model.count_under(self, rule: Rule, group_of: [Int], group: Int) -> Int {
@@ -177,8 +225,7 @@ pub fn Model.keeps(self, rules: [Rule], group_of: [Int]) -> Bool {
   rules.all(rule => match rule {
     :at_most(_, most) => groups.all(group => @count_under(rule, group_of, group) <= most)
     :at_least(_, least) => groups.all(group => @count_under(rule, group_of, group) >= least)
-    :different_days(teams) => are_apart(teams, @day_of, group_of)
-    :opposite_halves(teams) => are_apart(teams, @half_of, group_of)
+    :pairing(per, teams) => @are_apart(teams, per, group_of)
   })
 }
 

@@ -162,11 +162,8 @@ fn clash(tournament: Tournament, rule: Rule, places: [Group?], group: Group) -> 
   present = teams_in_zone(rule, places, zone)
   if present.is_empty() { return "the rule is {wording(tournament, rule)}" }
   holder = match rule.kind {
-    :pot(_) | :region_maximum(_) | :region_minimum(_) => "it"
-    :different_days | :opposite_halves => {
-      parts = tournament.split_for(rule.kind).parts
-      "its {parts.noun} ({parts.all[zone]})"
-    }
+    :pot(_) | :region_maximum(_) | :region_minimum(_) | :pairing(:group) => "it"
+    :pairing(scope) => "its {scope.name} ({tournament.parts(scope).all[zone]})"
   }
 
   "{holder} has {tournament.teams.list(present)}, and the rule is {wording(tournament, rule)}"
@@ -181,8 +178,7 @@ fn wording(tournament: Tournament, rule: Rule) -> Text {
     :pot(pot) => "one team from pot {pot} in each group"
     :region_maximum(region) => "at most {rule.most} from {region} in a group"
     :region_minimum(region) => "at least {rule.least} from {region} in each group"
-    :different_days => "different days for {tournament.teams.list(rule.teams.keys())}"
-    :opposite_halves => "opposite halves for {tournament.teams.list(rule.teams.keys())}"
+    :pairing(scope) => "{scope.pairing} for {tournament.teams.list(rule.teams.keys())}"
   }
 }
 

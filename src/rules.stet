@@ -6,17 +6,27 @@ pub type Group = Size
 // The group of each team, or none for a team that's still waiting.
 pub type Places = List<Group?>
 
+// What a rule divides the groups into, and what a pairing over those parts is called.
+pub table Scope | pairing: Str {
+  group         | "different groups"
+  day           | "different days"
+  half          | "opposite halves"
+}
+
+// The zone that each group is in.
+pub data Zones { scope: Scope, zone_of: List<Size>, count: Size }
+
+// Each group is its own zone.
+pub fn Zones.groups(count: Size) -> Zones {
+  Zones { scope: :group, zone_of: List<Size>.filled_by(count, group => Size(group)), count }
+}
+
 // What the organizers wrote, which only matters when a rule is put into words.
-pub type Kind =
-  | pot(Text)
-  | region_maximum(Text)
-  | region_minimum(Text)
-  | different_days
-  | opposite_halves
+pub type Kind = pot(Text) | region_maximum(Text) | region_minimum(Text) | pairing(Scope)
 
 // Every rule has the same form. It divides the groups into zones, and each zone has to end up with
 // between `least` and `most` of its teams. For a pot or a region, each group is its own zone. For a
-// pairing, the zones are the days or the halves.
+// pairing, the zones are those of its scope.
 pub data Rule {
   kind: Kind,
   teams: Set<Team>,
@@ -74,11 +84,11 @@ pub fn Rule.minimum(region: Str, teams: Set<Team>, group_count: Size, least: Siz
 }
 
 // No two of these teams share a zone.
-pub fn Rule.pairing(kind: Kind, teams: Set<Team>, zone_of: List<Size>, zone_count: Size) -> Rule {
-  claim result.teams == teams and result.zone_of == zone_of
+pub fn Rule.pairing(teams: Set<Team>, zones: Zones) -> Rule {
+  claim result.teams == teams and result.zone_of == zones.zone_of
   claim result.least == 0 and result.most == 1
 
-  Rule { kind, teams, zone_of, zone_count, least: 0, most: 1 }
+  for_each_zone(:pairing(zones.scope), teams, zones, 0, 1)
 }
 
 fn for_each_group(
@@ -93,8 +103,11 @@ fn for_each_group(
       == every group in 0..group_count { least <= in_group(teams, places, group) <= most }
   }
 
-  zone_of = List<Size>.filled_by(group_count, group => Size(group))
-  Rule { kind, teams, zone_of, zone_count: group_count, least, most }
+  for_each_zone(kind, teams, Zones.groups(group_count), least, most)
+}
+
+fn for_each_zone(kind: Kind, teams: Set<Team>, zones: Zones, least: Size, most: Size) -> Rule {
+  Rule { kind, teams, zone_of: zones.zone_of, zone_count: zones.count, least, most }
 }
 
 // Whether the team is one of the rule's, and has been placed in this zone.
@@ -268,7 +281,7 @@ proof fn group_is_within_set(teams: Set<Team>, places: [Group?], group: Int) {
   pigeonhole(members, team => team, teams.keys().map(team => Int(team)))
 }
 
-// Two teams from one pot never share a group, and two paired teams never share a day or a half.
+// Two teams from one pot never share a group, and two paired teams never share a zone.
 pub proof fn are_kept_apart(rule: Rule, places: [Group?], first: Team, second: Team, zone: Int) {
   require keeps(rule, places), rule.most == 1, first != second
   claim not (is_in(rule, places, first, zone) and is_in(rule, places, second, zone))

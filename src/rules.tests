@@ -21,13 +21,14 @@ test "a region's limits only count that region's teams" {
 }
 
 test "paired teams can't share a half, even in different groups" {
-  rules = only(Rule.pairing(:opposite_halves, Set.of([0, 1]), [0, 0, 1, 1], 2))
+  rules =
+    only(Rule.pairing(Set.of([0, 1]), Zones { scope: :half, zone_of: [0, 0, 1, 1], count: 2 }))
   expect rules.are_met_by([1, 2]) and not rules.are_met_by([0, 1])
 }
 
 test "a waiting team's options leave out the groups that a rule bars it from" {
   pot = Rule.pot("1", Set.of([0, 1, 2, 3]), 4)
-  halves = Rule.pairing(:opposite_halves, Set.of([0, 1]), [0, 0, 1, 1], 2)
+  halves = Rule.pairing(Set.of([0, 1]), Zones { scope: :half, zone_of: [0, 0, 1, 1], count: 2 })
   options = Rules { group_count: 4, all: [pot, halves] }.options([0, none, none, 3])
   expect options[0] == [true, false, false, false]
   expect options[1] == [false, false, true, false]

@@ -1,4 +1,4 @@
-import ./rules { Rule }
+import ./rules { Rule, Zones }
 
 // Two groups and two pots, where teams 0 and 1 are in the first pot.
 fn two_by_two(rule: Rule) -> Rules {
@@ -75,6 +75,11 @@ test "sees at once that two regions need the same place" {
 test "refutes a triangle of pairings, which counting can't" {
   half_of = List.filled_by(16, group => Size(group / 8))
   pairs: List<List<Team>> = [[20, 40], [40, 60], [60, 20], [1, 2], [3, 17]]
-  pairings = pairs.map(pair => Rule.pairing(:opposite_halves, Set.of(pair), half_of, 2))
+  pairings = pairs.map(pair => Rule.pairing(Set.of(pair), Zones {
+    scope: :half,
+    zone_of: half_of,
+    count: 2,
+  }))
+
   expect within_steps(500, sixteen_by_four(pairings), List.filled(64, none)) == :dead_end
 }

@@ -4,7 +4,7 @@ part tournament_spec, play_offs_proof
 import unicode
 import ./names { Mistake, Names }
 import ./split { Split }
-import ./rules { Group, Kind, Places, Rule, Rules, Team }
+import ./rules { Group, Places, Rule, Rules, Scope, Team, Zones }
 import ./rules { follows, in_group, is_finished, keeps, pairing_means_apart }
 
 // A play-off winner that isn't known yet has every region that it may come from.
@@ -13,7 +13,7 @@ pub data Entry { pot: Size, regions: List<Size>, host_of: Group? = none }
 
 type Limit { least: Size = 0, most: Size? = none }
 
-type Pairing { kind: Kind, teams: List<Team> }
+type Pairing { scope: Scope, teams: List<Team> }
 
 // `entries` has an item for each team, and `limits` has one for each region.
 pub type Tournament {
@@ -65,8 +65,9 @@ fn Tournament.read_line(edit self, line: Str, edit open_pot: Size?) {
     ("host", some(team)) => @add_host(@teams.find(team), @groups.find(rest))
     ("day", some(day)) => @days.add(day, @groups, rest)
     ("half", some(half)) => @halves.add(half, @groups, rest)
-    ("different", some("days")) => @add_pairing(:different_days, rest)
-    ("opposite", some("halves")) => @add_pairing(:opposite_halves, rest)
+    ("different", some("groups")) => @add_pairing(:group, rest)
+    ("different", some("days")) => @add_pairing(:day, rest)
+    ("opposite", some("halves")) => @add_pairing(:half, rest)
     else => fail Mistake { message: "\"{heading}:\" isn't a kind of line that a tournament has" }
   }
 }
@@ -142,23 +143,39 @@ fn Tournament.add_host(edit self, team: Team, group: Group) {
   @entries[team].host_of = group
 }
 
-fn Tournament.add_pairing(edit self, kind: Kind, list: Str) {
+fn Tournament.add_pairing(edit self, scope: Scope, list: Str) {
   teams = @teams.find_each(list)
   if teams.size < 2 {
     fail Mistake { message: "a pairing needs at least two teams" }
   }
 
-  split = @split_for(kind)
-  if split.parts.all.is_empty() {
-    fail Mistake { message: "no line above says which groups are in each {split.parts.noun}" }
-  }
-
-  @pairings.push(Pairing { kind, teams })
+  @check_is_given(scope)
+  @pairings.push(Pairing { scope, teams })
 }
 
-// Returns the days or the halves, whichever a pairing of this kind is about.
-pub fn Tournament.split_for(self, kind: Kind) -> read Split {
-  if kind is :different_days { @days } else { @halves }
+fn Tournament.check_is_given(self, scope: Scope) {
+  if scope is not :group and @parts(scope).all.is_empty() {
+    fail Mistake { message: "no line above says which groups are in each {scope.name}" }
+  }
+}
+
+// Returns the names of a scope's zones.
+pub fn Tournament.parts(self, scope: Scope) -> read Names {
+  match scope {
+    :group => @groups
+    :day => @days.parts
+    :half => @halves.parts
+  }
+}
+
+fn Tournament.zones(self, scope: Scope) -> Zones {
+  zone_of = match scope {
+    :group => return Zones.groups(@group_count())
+    :day => @days.zones(@group_count())
+    :half => @halves.zones(@group_count())
+  }
+
+  Zones { scope, zone_of, count: @parts(scope).all.size }
 }
 
 fn Tournament.check_is_whole(self) {
@@ -313,11 +330,5 @@ fn Tournament.pairing_rule(self, pairing: Pairing) -> Rule {
     pairing_means_apart(result, places)
   }
 
-  split = @split_for(pairing.kind)
-  Rule.pairing(
-    pairing.kind,
-    Set.of(pairing.teams),
-    split.zones(@group_count()),
-    split.parts.all.size,
-  )
+  Rule.pairing(Set.of(pairing.teams), @zones(pairing.scope))
 }

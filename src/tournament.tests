@@ -118,8 +118,8 @@ test "reads hosts and pairings" {
   tournament = parse(split_sample + lines)
   expect tournament.hosts() == [none, none, 1, none]
   expect tournament.rules().all.last_items(2) == [
-    Rule.pairing(:different_days, Set.of([0, 2]), [1, 0], 2),
-    Rule.pairing(:opposite_halves, Set.of([1, 2]), [0, 1], 2),
+    Rule.pairing(Set.of([0, 2]), Zones { scope: :day, zone_of: [1, 0], count: 2 }),
+    Rule.pairing(Set.of([1, 2]), Zones { scope: :half, zone_of: [0, 1], count: 2 }),
   ]
 }
 
@@ -137,4 +137,13 @@ test "mistakes in hosts and pairings are refused" {
   expect mistake_in(split_sample + "day Sunday: A") == "line 16: group \"A\" already has a day"
   expect mistake_in(sample + "\nday Monday: A") == "group \"B\" has no day"
   expect mistake_in(sample + "\nhalf Top: A, B") == "a bracket has two halves"
+}
+
+test "mistakes in clashes are refused" {
+  expect mistake_in(sample + "\ndifferent groups: Spain")
+    == "line 12: a pairing needs at least two teams"
+  expect mistake_in(sample + "\ndifferent groups: Spain, Peru")
+    == "line 12: no team is named \"Peru\""
+  expect mistake_in(sample + "\ndifferent groups: Spain, spain")
+    == "line 12: team \"Spain\" is listed twice"
 }

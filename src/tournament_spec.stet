@@ -82,18 +82,31 @@ spec fn Tournament.member(self, places: [Group?], team: Int, group: Int) -> Entr
 }
 
 spec fn Tournament.keeps_pairing(self, places: [Group?], pairing: Pairing) -> Bool {
-  part_of = if pairing.kind is :different_days { @days.part_of } else { @halves.part_of }
   every first in pairing.teams {
     every second in pairing.teams {
-      first == second or not share_part(part_of, places, first, second)
+      first == second or not @share_part(pairing.scope, places, first, second)
     }
   }
 }
 
-spec fn share_part(part_of: Map<Group, Size>, places: [Group?], first: Team, second: Team) -> Bool {
+spec fn Tournament.share_part(
+  self,
+  scope: Scope,
+  places: [Group?],
+  first: Team,
+  second: Team,
+) -> Bool {
   first < places.size
     and second < places.size
     and places[first] is some(one)
     and places[second] is some(other)
-    and part_of.get(one) == part_of.get(other)
+    and @part_of(scope, one) == @part_of(scope, other)
+}
+
+spec fn Tournament.part_of(self, scope: Scope, group: Group) -> Size? {
+  match scope {
+    :group => group
+    :day => @days.part_of.get(group)
+    :half => @halves.part_of.get(group)
+  }
 }
