@@ -1,5 +1,4 @@
-# The 2026 World Cup. The halves are an illustration, since that bracket's real rule was about
-# quarters as well.
+# The 2026 World Cup.
 groups: A, B, C, D, E, F, G, H, I, J, K, L
 
 region UEFA: 1 to 2
@@ -69,3 +68,9 @@ half Left: D, E, F, G, H, I
 half Right: A, B, C, J, K, L
 opposite halves: Spain, Argentina
 opposite halves: France, England
+
+quarter Q1: E, F, I
+quarter Q2: D, G, H
+quarter Q3: A, C, L
+quarter Q4: B, J, K
+different quarters: Spain, Argentina, France, England

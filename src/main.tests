@@ -360,6 +360,47 @@ test "teams that clash are kept in different groups" with scenarios {
   })
 }
 
+test "paired teams are kept in different quarters" with scenarios {
+  text = """
+    groups: A, B, C, D, E
+    pot 1:
+      Spain
+      Argentina
+      France
+      England
+      Brazil
+    quarter Q1: A, B
+    quarter Q2: C
+    quarter Q3: D
+    quarter Q4: E
+    different quarters: Spain, Argentina, France, England
+    """
+  stdout = """
+    Spain (pot 1) goes to group A.
+    Argentina (pot 1) goes to group C.
+      Skipped A: already filled from pot 1.
+      Skipped B: its quarter (Q1) has Spain, and the rule is different quarters for Spain, Argentina, France and England.
+    Brazil (pot 1) goes to group B.
+      Skipped A: already filled from pot 1.
+    France (pot 1) goes to group D.
+      Skipped A, B and C: already filled from pot 1.
+    England (pot 1) goes to group E.
+      Skipped A, B, C and D: already filled from pot 1.
+
+    Group  Pot 1
+    A      Spain
+    B      Brazil
+    C      Argentina
+    D      France
+    E      England
+
+    """
+  input = "Spain\nArgentina\nBrazil\nFrance\nEngland\n"
+  with_cup(text, () => {
+    expect run_command("cup --order -", input: input) == CommandResult { stdout }
+  })
+}
+
 fn order_file(teams: [Int]) -> Text { teams.map(team => "T{team}\n").join("") }
 
 fn check_against_model(seed: Int, generate: fn(edit random.Rng) -> Model) -> CommandResult {
@@ -419,7 +460,12 @@ test "a draw with special conditions matches the model too" with scenarios {
   set_time_limit(120s)
   with_cup("", () => {
     results = List.filled_by(4000, seed => check_against_model(seed, Model.generate_special))
-    for phrase in ["the rule is different groups", "finish with different groups"] {
+    for phrase in [
+      "the rule is different groups",
+      "finish with different groups",
+      "its quarter (",
+      "finish with different quarters",
+    ] {
       expect results.count(result => result.stdout.contains(phrase)) > 10
     }
   })

@@ -2,7 +2,7 @@
 // and uses none of the program's code. Team t is in pot t / groups.
 import random
 
-pub type Per = group | day | half
+pub type Per = group | day | half | quarter
 
 data Region { least: Int, most: Int? }
 
@@ -14,6 +14,7 @@ pub type Model {
   pub hosts: Map<Int, Int> = Map(),
   day_of: List<Int> = [],
   half_of: List<Int> = [],
+  quarter_of: List<Int> = [],
   pairings: List<(Per, List<Int>)> = [],
 }
 
@@ -123,6 +124,13 @@ pub fn Model.generate_special(edit rng: random.Rng) -> Model {
     model.pairings.push((:group, rng.sample(teams, size)))
   }
 
+  if groups >= 4 {
+    model.quarter_of = divide(edit rng, groups, 4)
+    model.half_of = model.quarter_of.map(quarter => quarter / 2)
+    size = rng.between(2, 4)
+    model.pairings.push((:quarter, rng.sample(teams, size)))
+  }
+
   rng.shuffle(edit model.pairings)
   model.pairings.truncate(rng.below(4))
   model
@@ -157,9 +165,10 @@ fn part_lines(keyword: Str, part_of: [Int]) -> Text {
 }
 
 pub table apart(per: Per) -> Str {
-  :group => "different groups"
-  :day   => "different days"
-  :half  => "opposite halves"
+  :group   => "different groups"
+  :day     => "different days"
+  :half    => "opposite halves"
+  :quarter => "different quarters"
 }
 
 pub fn Model.file(self) -> Text {
@@ -172,6 +181,7 @@ pub fn Model.file(self) -> Text {
 
   for team, group in @hosts { text.add("host T{team}: G{group}\n") }
   text.add(part_lines("day", @day_of) + part_lines("half", @half_of))
+  text.add(part_lines("quarter", @quarter_of))
   for (per, teams) in @pairings { text.add("{apart(per)}: {names("T", teams)}\n") }
   text
 }
@@ -204,6 +214,7 @@ pub fn Model.part_of(self, per: Per, group: Int) -> Int {
     :group => group
     :day => @day_of[group]
     :half => @half_of[group]
+    :quarter => @quarter_of[group]
   }
 }
 

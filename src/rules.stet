@@ -11,6 +11,7 @@ pub table Scope | pairing: Str {
   group         | "different groups"
   day           | "different days"
   half          | "opposite halves"
+  quarter       | "different quarters"
 }
 
 // The zone that each group is in.

@@ -1,4 +1,5 @@
-// A division of the groups, into the days that they play on or the halves of the bracket.
+// A division of the groups, into the days that they play on or the halves or quarters of the
+// bracket.
 import ./names { Mistake, Names }
 import ./rules { Group }
 
@@ -18,12 +19,23 @@ pub fn Split.add(edit self, name: Str, groups: Names, list: Str) {
   }
 }
 
-// A tournament needn't have days or halves, but if it does then every group has to have one.
+// A tournament needn't divide its groups this way, but if it does then every group needs a part.
 pub fn Split.check_covers(self, groups: Names) {
   if @parts.all.is_empty() { return }
   for group, name in groups.all {
     if not @part_of.has(group) {
       fail Mistake { message: "group \"{name}\" has no {@parts.noun}" }
+    }
+  }
+}
+
+// No part may have groups in two of `larger`'s parts.
+pub fn Split.check_lies_within(self, larger: Split) {
+  for part, groups in @part_of.keys().group_by(group => @part_of[group]) {
+    if Set.of(groups.filter_map(group => larger.part_of.get(group))).size > 1 {
+      fail Mistake {
+        message: "{@parts.noun} \"{@parts.all[part]}\" isn't within one {larger.parts.noun}",
+      }
     }
   }
 }

@@ -24,6 +24,7 @@ pub type Tournament {
   pub readonly entries: List<Entry> = [],
   pub readonly days: Split = Split("day"),
   pub readonly halves: Split = Split("half"),
+  pub readonly quarters: Split = Split("quarter"),
   limits: List<Limit> = [],
   pairings: List<Pairing> = [],
 }
@@ -65,9 +66,11 @@ fn Tournament.read_line(edit self, line: Str, edit open_pot: Size?) {
     ("host", some(team)) => @add_host(@teams.find(team), @groups.find(rest))
     ("day", some(day)) => @days.add(day, @groups, rest)
     ("half", some(half)) => @halves.add(half, @groups, rest)
+    ("quarter", some(quarter)) => @quarters.add(quarter, @groups, rest)
     ("different", some("groups")) => @add_pairing(:group, rest)
     ("different", some("days")) => @add_pairing(:day, rest)
     ("opposite", some("halves")) => @add_pairing(:half, rest)
+    ("different", some("quarters")) => @add_pairing(:quarter, rest)
     else => fail Mistake { message: "\"{heading}:\" isn't a kind of line that a tournament has" }
   }
 }
@@ -165,6 +168,7 @@ pub fn Tournament.parts(self, scope: Scope) -> read Names {
     :group => @groups
     :day => @days.parts
     :half => @halves.parts
+    :quarter => @quarters.parts
   }
 }
 
@@ -173,6 +177,7 @@ fn Tournament.zones(self, scope: Scope) -> Zones {
     :group => return Zones.groups(@group_count())
     :day => @days.zones(@group_count())
     :half => @halves.zones(@group_count())
+    :quarter => @quarters.zones(@group_count())
   }
 
   Zones { scope, zone_of, count: @parts(scope).all.size }
@@ -194,6 +199,12 @@ fn Tournament.check_is_whole(self) {
   @days.check_covers(@groups)
   @halves.check_covers(@groups)
   if @halves.parts.all.size is not 0 | 2 { fail Mistake { message: "a bracket has two halves" } }
+  if @quarters.parts.all.size is not 0 | 4 {
+    fail Mistake { message: "a bracket has four quarters" }
+  }
+
+  @quarters.check_covers(@groups)
+  @quarters.check_lies_within(@halves)
 
   // A team whose region was forgotten would slip past that region's limit.
   if not @regions.all.is_empty()

@@ -147,3 +147,23 @@ test "mistakes in clashes are refused" {
   expect mistake_in(sample + "\ndifferent groups: Spain, spain")
     == "line 12: team \"Spain\" is listed twice"
 }
+
+const three_quarters =
+  "groups: A, B, C, D, E\npot 1:\na\nb\nc\nd\ne\n" + "quarter Q1: A\nquarter Q2: B\nquarter Q3: C\n"
+
+test "there are four quarters, which cover the groups and each lie within a half" {
+  whole = three_quarters + "quarter Q4: D, E\n"
+  expect mistake_in(whole) == "no mistake"
+  expect mistake_in(whole + "half Top: A, C\nhalf Bottom: B, D, E") == "no mistake"
+  expect mistake_in(whole + "half Top: A, B, C\nhalf Bottom: D, E") == "no mistake"
+  expect mistake_in(whole + "half Top: A, B, E\nhalf Bottom: C, D")
+    == "quarter \"Q4\" isn't within one half"
+  expect mistake_in(three_quarters.replace("Q3: C", "Q3: C, D, E")) == "a bracket has four quarters"
+  expect mistake_in(three_quarters + "quarter Q4: D\nquarter Q5: E")
+    == "a bracket has four quarters"
+  expect mistake_in(three_quarters + "quarter Q4: D") == "group \"E\" has no quarter"
+  expect mistake_in(three_quarters + "quarter Q4: C, D, E")
+    == "line 11: group \"C\" already has a quarter"
+  expect mistake_in(split_sample + "different quarters: Spain, Italy")
+    == "line 16: no line above says which groups are in each quarter"
+}

@@ -108,5 +108,6 @@ spec fn Tournament.part_of(self, scope: Scope, group: Group) -> Size? {
     :group => group
     :day => @days.part_of.get(group)
     :half => @halves.part_of.get(group)
+    :quarter => @quarters.part_of.get(group)
   }
 }

@@ -29,8 +29,11 @@ sed -n 's/ (pot .*) goes to group .*//p' seeded > order
 expect_exit 0 "$PROGRAM" "$examples/world-cup-2026.txt" --order - < order
 diff seeded out
 
-# A seed that has been published has to give the same groups in every later version.
-tail -n 13 seeded > groups
+# A seed that has been published has to give the same groups in every later version. This one
+# is from before the example had quarters.
+grep -v quarter "$examples/world-cup-2026.txt" > no-quarters
+expect_exit 0 "$PROGRAM" no-quarters --seed 2026
+tail -n 13 out > groups
 diff - groups <<'END'
 Group  Pot 1          Pot 2        Pot 3         Pot 4
 A      Mexico         Iran         Algeria       UEFA play-off A
@@ -46,6 +49,14 @@ J      Germany        Ecuador      Norway        FIFA play-off 1
 K      France         Colombia     Scotland      New Zealand
 L      Portugal       Austria      Egypt         FIFA play-off 2
 END
+
+# The World Cup's top four seeds are each in a quarter of their own.
+for seed in $(seq 30); do
+  expect_exit 0 "$PROGRAM" "$examples/world-cup-2026.txt" --seed "$seed"
+  for quarter in EFI DGH ACL BJK; do
+    [ "$(grep -cE "^[$quarter] +(Spain|Argentina|France|England) " out)" = 1 ]
+  done
+done
 
 # A team that comes down a pipe is answered while the pipe is still open.
 mkfifo balls answers
