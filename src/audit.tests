@@ -2,7 +2,7 @@
 // choice of rules to blame for a dead end, and it checks that those are enough and are all needed.
 import ./model { Model, Per, Rule, apart, numbers }
 
-// `draws` are those that agree with `places`, whether or not they keep the limits and pairings.
+// `draws` are those that agree with `places`, whether or not they keep the other rules.
 pub type Audit {
   model: Model,
   places: Map<Int, Int>,
@@ -94,8 +94,8 @@ fn Audit.check_blame(self, line: Str, opening: Str, ending: Str, draws: [List<In
   blamed
 }
 
-// The lines for the waiting teams that are under a blamed maximum or pairing, and have lost a
-// group.
+// The lines for the waiting teams that are under a blamed rule other than a minimum, and have lost
+// a group.
 fn Audit.groups_left(self, blamed: [Rule]) -> List<Text> {
   limited = @waiting()
     .filter(team => blamed.any(rule => rule is not :at_least(_, _) and @model.is_under(rule, team)))
@@ -169,13 +169,14 @@ fn Audit.present(self, rule: Rule, group: Int) -> List<Int> {
 
 fn per_of(rule: Rule) -> Per {
   match rule {
-    :at_most(_, _) | :at_least(_, _) => :group
+    :restriction(_, _) | :at_most(_, _) | :at_least(_, _) => :group
     :pairing(per, _) => per
   }
 }
 
 fn Audit.bars(self, rule: Rule, team: Int, group: Int) -> Bool {
   @model.is_under(rule, team) and match rule {
+    :restriction(_, allowed) => not allowed.has(group)
     :at_most(_, most) => @present(rule, group).size >= most
     :at_least(_, _) => false
     :pairing(_, _) => not @present(rule, group).is_empty()
@@ -196,6 +197,7 @@ fn Audit.label(self, team: Int) -> Text {
 }
 
 fn Audit.clash(self, rule: Rule, group: Int) -> Text {
+  if @present(rule, group).is_empty() { return "the rule is {wording(rule)}" }
   per = per_of(rule)
   holder = if per is :group { copy "it" } else { "its {per.name} ({@model.part_of(per, group)})" }
   "{holder} has {listed("T", @present(rule, group))}, and the rule is {wording(rule)}"
@@ -208,6 +210,7 @@ fn Audit.row(self, group: Int) -> Text {
 
 fn wording(rule: Rule) -> Text {
   match rule {
+    :restriction(team, groups) => "T{team} restricted to {listed("G", groups)}"
     :at_most(region, most) => "at most {most} from R{region} in a group"
     :at_least(region, least) => "at least {least} from R{region} in each group"
     :pairing(per, teams) => "{apart(per)} for {listed("T", teams)}"

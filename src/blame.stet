@@ -2,7 +2,7 @@
 import ./rules { Group, Places, Rules, follows, is_dead_end, is_ending, keeps }
 import ./search
 
-// Drops each limit and pairing that the dead end doesn't need. The pots always stay, and so does a
+// Drops each rule that the dead end doesn't need. The pots always stay, and so does a
 // rule that there's no time to try, which only makes the explanation longer.
 pub fn culprits(rules: Rules, places: [Group?], may_go_on: fn() -> Bool) -> Rules {
   claim if is_dead_end(rules, places) { is_dead_end(result, places) }
@@ -12,7 +12,7 @@ pub fn culprits(rules: Rules, places: [Group?], may_go_on: fn() -> Bool) -> Rule
     if rule.kind is :pot(_) { result.all.has(rule) }
   }
 
-  // Unless time ran out, the dead end needs every limit and pairing that's left.
+  // Unless time ran out, the dead end needs every rule that's left, apart from the pots.
   claim search.has_time returned false or are_needed_from(result, places, 0)
 
   var needed = copy rules
@@ -57,7 +57,7 @@ proof fn ending_shows_need(rules: Rules, fewer: Rules, places: [Group?], at: Int
   }
 }
 
-// With no time limit, no limit or pairing is blamed needlessly. Nothing calls this, since it's only
+// With no time limit, no rule is blamed needlessly. Nothing calls this, since it's only
 // here for its claim.
 pub fn culprits_given_time(rules: Rules, places: [Group?]) -> Rules {
   claim every at, rule in result.all { rule.kind is :pot(_) or is_needed(result, places, at) }

@@ -113,7 +113,8 @@ fn barring_rule(rules: Rules, places: [Group?], team: Team, group: Group) -> Siz
   }
 
   for at, rule in rules.all {
-    if rule.teams.has(team) and rule.counts(places)[rule.zone_of[group]] >= rule.most { return at }
+    zone = rule.zone_of[group]
+    if rule.teams.has(team) and rule.counts(places)[zone] >= rule.most[zone] { return at }
   }
 
   none

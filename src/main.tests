@@ -401,6 +401,54 @@ test "paired teams are kept in different quarters" with scenarios {
   })
 }
 
+test "a restricted team keeps to its groups, and others leave it room" with scenarios {
+  text = """
+    groups: A, B, C
+    pot 1:
+      Spain
+      France
+      England
+    only Spain: B, C
+    only France: A, B
+    """
+  stdout = """
+    Spain (pot 1) goes to group B.
+      Skipped A: the rule is Spain restricted to B and C.
+    England (pot 1) goes to group C.
+      Skipped B: already filled from pot 1.
+      Skipped A: the draw couldn't finish with France restricted to A and B.
+        France would have no group left.
+    France (pot 1) goes to group A.
+
+    Group  Pot 1
+    A      France
+    B      Spain
+    C      England
+
+    """
+  input = "Spain\nEngland\nFrance\n"
+  with_cup(text, () => {
+    expect run_command("cup --order -", input: input) == CommandResult { stdout }
+  })
+}
+
+const one_pot = "groups: A, B, C\npot 1:\n  Spain\n  France\n  England\n"
+
+test "a host outside its groups makes the draw impossible" with scenarios {
+  with_cup(one_pot + "host Spain: A\nonly Spain: B, C\n", () => {
+    expect run_command("cup --seed 1")
+      == refusal(1, "no draw of these pots and hosts can have Spain restricted to B and C")
+  })
+}
+
+test "a team that's restricted to one group still waits its turn" with scenarios {
+  with_cup(one_pot + "only Spain: A", () => {
+    result = run_command("cup --order -", input: "France")
+    expect result.stdout.starts_with("France (pot 1) goes to group B.")
+    expect result.stderr.ends_with("Still to be drawn: Spain and England.\n")
+  })
+}
+
 fn order_file(teams: [Int]) -> Text { teams.map(team => "T{team}\n").join("") }
 
 fn check_against_model(seed: Int, generate: fn(edit random.Rng) -> Model) -> CommandResult {
@@ -464,6 +512,8 @@ test "a draw with special conditions matches the model too" with scenarios {
       "the rule is different groups",
       "finish with different groups",
       "its quarter (",
+      "the rule is T1 restricted",
+      "finish with T1 restricted",
       "finish with different quarters",
     ] {
       expect results.count(result => result.stdout.contains(phrase)) > 10

@@ -15,6 +15,7 @@ pub type Model {
   day_of: List<Int> = [],
   half_of: List<Int> = [],
   quarter_of: List<Int> = [],
+  restrictions: Map<Int, List<Int>> = Map(),
   pairings: List<(Per, List<Int>)> = [],
 }
 
@@ -133,6 +134,11 @@ pub fn Model.generate_special(edit rng: random.Rng) -> Model {
 
   rng.shuffle(edit model.pairings)
   model.pairings.truncate(rng.below(4))
+  for _ in 0..rng.below(3) {
+    (team, size) = (rng.below(teams.size), rng.between(1, groups))
+    model.restrictions[team] = rng.sample(numbers(groups), size)
+  }
+
   model
 }
 
@@ -183,15 +189,21 @@ pub fn Model.file(self) -> Text {
   text.add(part_lines("day", @day_of) + part_lines("half", @half_of))
   text.add(part_lines("quarter", @quarter_of))
   for (per, teams) in @pairings { text.add("{apart(per)}: {names("T", teams)}\n") }
+  for team, groups in @restrictions { text.add("only T{team}: {names("G", groups)}\n") }
   text
 }
 
 // A limit holds a region and a number of teams.
-pub type Rule = at_most(Int, Int) | at_least(Int, Int) | pairing(Per, List<Int>)
+pub type Rule =
+  | restriction(Int, List<Int>)
+  | at_most(Int, Int)
+  | at_least(Int, Int)
+  | pairing(Per, List<Int>)
 
-// Returns the limits and pairings, in the file's order.
+// Returns every rule but the pots, in the order that they explain a skip.
 pub fn Model.rules(self) -> List<Rule> {
   var rules = List<Rule>()
+  for team, groups in @restrictions { rules.push(:restriction(team, groups)) }
   for region, limit in @regions {
     if limit.most is some(most) { rules.push(:at_most(region, most)) }
     if limit.least > 0 { rules.push(:at_least(region, limit.least)) }
@@ -203,6 +215,7 @@ pub fn Model.rules(self) -> List<Rule> {
 
 pub fn Model.is_under(self, rule: Rule, team: Int) -> Bool {
   match rule {
+    :restriction(restricted, _) => team == restricted
     :at_most(region, _) => @regions_of[team].has(region)
     :at_least(region, _) => @regions_of[team].all(own => own == region)
     :pairing(_, teams) => teams.has(team)
@@ -234,6 +247,7 @@ fn Model.count_under(self, rule: Rule, group_of: [Int], group: Int) -> Int {
 pub fn Model.keeps(self, rules: [Rule], group_of: [Int]) -> Bool {
   groups = group_of[..@groups]  // The first pot has a team in every group.
   rules.all(rule => match rule {
+    :restriction(team, allowed) => allowed.has(group_of[team])
     :at_most(_, most) => groups.all(group => @count_under(rule, group_of, group) <= most)
     :at_least(_, least) => groups.all(group => @count_under(rule, group_of, group) >= least)
     :pairing(per, teams) => @are_apart(teams, per, group_of)

@@ -90,9 +90,9 @@ fn most_collected(rules: Rules, prices: Prices) -> i128 {
     var from_rule: i128 = 0
     for zone in 0..rule.zone_count {
       invariant from_rule
-        == range_list(0, zone).sum(other => zone_limit(rule, price(prices, at, other)))
+        == range_list(0, zone).sum(other => zone_limit(rule, other, price(prices, at, other)))
 
-      limit = if prices[at][zone] > 0 { rule.most } else { rule.least }
+      limit = if prices[at][zone] > 0 { rule.most[zone] } else { rule.least }
       from_rule += i128(prices[at][zone]) * i128(limit)
     }
 

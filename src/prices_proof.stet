@@ -27,14 +27,15 @@ spec fn paid_to(rules: Rules, prices: Prices, ending: [Group?], at: Int) -> Int 
   range_list(0, ending.size).sum(team => charge(rules, prices, at, team, group_in(ending, team)))
 }
 
-spec fn zone_limit(rule: Rule, each_pays: Int) -> Int {
-  each_pays * if each_pays > 0 { rule.most } else { rule.least }
+spec fn zone_limit(rule: Rule, zone: Int, each_pays: Int) -> Int {
+  if not 0 <= zone < rule.zone_count { return 0 }
+  each_pays * if each_pays > 0 { rule.most[zone] } else { rule.least }
 }
 
 spec fn rule_limit(rules: Rules, prices: Prices, at: Int) -> Int {
   if not 0 <= at < rules.all.size { return 0 }
   rule = rules.all[at]
-  range_list(0, rule.zone_count).sum(zone => zone_limit(rule, price(prices, at, zone)))
+  range_list(0, rule.zone_count).sum(zone => zone_limit(rule, zone, price(prices, at, zone)))
 }
 
 spec fn income_limit(rules: Rules, prices: Prices) -> Int {
@@ -98,7 +99,7 @@ proof fn rule_income_is_limited(rules: Rules, prices: Prices, ending: [Group?], 
   sum_le(
     zones,
     zone => price(prices, at, zone) * count_in(rule, ending, zone),
-    zone => zone_limit(rule, price(prices, at, zone)),
+    zone => zone_limit(rule, zone, price(prices, at, zone)),
   )
 }
 

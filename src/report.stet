@@ -162,7 +162,7 @@ fn clash(tournament: Tournament, rule: Rule, places: [Group?], group: Group) -> 
   present = teams_in_zone(rule, places, zone)
   if present.is_empty() { return "the rule is {wording(tournament, rule)}" }
   holder = match rule.kind {
-    :pot(_) | :region_maximum(_) | :region_minimum(_) | :pairing(:group) => "it"
+    :pot(_) | :restriction(_) | :region_maximum(_) | :region_minimum(_) | :pairing(:group) => "it"
     :pairing(scope) => "its {scope.name} ({tournament.parts(scope).all[zone]})"
   }
 
@@ -176,7 +176,9 @@ fn teams_in_zone(rule: Rule, places: [Group?], zone: Size) -> List<Team> {
 fn wording(tournament: Tournament, rule: Rule) -> Text {
   match rule.kind {
     :pot(pot) => "one team from pot {pot} in each group"
-    :region_maximum(region) => "at most {rule.most} from {region} in a group"
+    :restriction(allowed) =>
+      "{tournament.teams.list(rule.teams.keys())} restricted to {tournament.groups.list(allowed)}"
+    :region_maximum(region) => "at most {rule.most[0]} from {region} in a group"
     :region_minimum(region) => "at least {rule.least} from {region} in each group"
     :pairing(scope) => "{scope.pairing} for {tournament.teams.list(rule.teams.keys())}"
   }

@@ -23,19 +23,24 @@ pub fn Zones.groups(count: Size) -> Zones {
 }
 
 // What the organizers wrote, which only matters when a rule is put into words.
-pub type Kind = pot(Text) | region_maximum(Text) | region_minimum(Text) | pairing(Scope)
+pub type Kind =
+  | pot(Text)
+  | restriction(List<Group>)
+  | region_maximum(Text)
+  | region_minimum(Text)
+  | pairing(Scope)
 
 // Every rule has the same form. It divides the groups into zones, and each zone has to end up with
-// between `least` and `most` of its teams. For a pot or a region, each group is its own zone. For a
-// pairing, the zones are those of its scope.
+// between `least` and its own `most` of the rule's teams. The zones are usually the groups, days,
+// halves or quarters. A restriction has two, which are the team's groups and all the others.
 pub data Rule {
   kind: Kind,
   teams: Set<Team>,
   zone_of: List<Size>,
   zone_count: Size,
   least: Size,
-  most: Size,
-} where every zone in zone_of { zone < zone_count }
+  most: List<Size>,
+} where most.size == zone_count and every zone in zone_of { zone < zone_count }
 
 pub data Rules { group_count: Size, all: List<Rule> }
   where every rule in all { rule.zone_of.size == group_count }
@@ -87,9 +92,31 @@ pub fn Rule.minimum(region: Str, teams: Set<Team>, group_count: Size, least: Siz
 // No two of these teams share a zone.
 pub fn Rule.pairing(teams: Set<Team>, zones: Zones) -> Rule {
   claim result.teams == teams and result.zone_of == zones.zone_of
-  claim result.least == 0 and result.most == 1
+  claim result.least == 0 and every most in result.most { most == 1 }
 
   for_each_zone(:pairing(zones.scope), teams, zones, 0, 1)
+}
+
+// The team is in none of the other groups.
+pub fn Rule.restriction(team: Team, groups: List<Group>, group_count: Size) -> Rule {
+  claim every places: Places {
+    keeps(result, places)
+      == if places.get(team) is some(some(own)) and own < group_count {
+        groups.has(own)
+      } else {
+        true
+      }
+  }
+
+  zone_of = List<Size>.filled_by(group_count, group => if groups.has(Size(group)) { 1 } else { 0 })
+  Rule {
+    kind: :restriction(groups),
+    teams: Set.of([team]),
+    zone_of,
+    zone_count: 2,
+    least: 0,
+    most: [0, 1],
+  }
 }
 
 fn for_each_group(
@@ -108,7 +135,14 @@ fn for_each_group(
 }
 
 fn for_each_zone(kind: Kind, teams: Set<Team>, zones: Zones, least: Size, most: Size) -> Rule {
-  Rule { kind, teams, zone_of: zones.zone_of, zone_count: zones.count, least, most }
+  Rule {
+    kind,
+    teams,
+    zone_of: zones.zone_of,
+    zone_count: zones.count,
+    least,
+    most: List.filled(zones.count, most),
+  }
 }
 
 // Whether the team is one of the rule's, and has been placed in this zone.
@@ -125,7 +159,9 @@ pub spec fn count_in(rule: Rule, places: [Group?], zone: Int) -> Int {
 }
 
 pub spec fn keeps(rule: Rule, places: [Group?]) -> Bool {
-  every zone in 0..rule.zone_count { rule.least <= count_in(rule, places, zone) <= rule.most }
+  every zone in 0..rule.zone_count {
+    rule.least <= count_in(rule, places, zone) <= rule.most[zone]
+  }
 }
 
 // Every team is in a group, and every rule is kept.
@@ -173,7 +209,7 @@ pub fn Rules.are_met_by(self, places: [Group?]) -> Bool {
   for rule in @all {
     counts = rule.counts(places)
     for zone in 0..rule.zone_count {
-      if not rule.least <= counts[zone] <= rule.most { return false }
+      if not rule.least <= counts[zone] <= rule.most[zone] { return false }
     }
   }
 
@@ -184,7 +220,7 @@ pub fn Rules.are_met_by(self, places: [Group?]) -> Bool {
 pub spec fn bars(rule: Rule, places: [Group?], team: Int, group: Int) -> Bool {
   rule.teams.has(team)
     and 0 <= group < rule.zone_of.size
-    and count_in(rule, places, rule.zone_of[group]) >= rule.most
+    and count_in(rule, places, rule.zone_of[group]) >= rule.most[rule.zone_of[group]]
 }
 
 // A team's options are its own group if it has one, and otherwise those that no rule bars it from.
@@ -242,7 +278,7 @@ fn Rules.legal_groups(
   for at, rule in @all {
     if not rule.teams.has(team) { continue }
     for group, zone in rule.zone_of {
-      if counts[at][zone] >= rule.most { is_legal[group] = false }
+      if counts[at][zone] >= rule.most[zone] { is_legal[group] = false }
     }
   }
 
@@ -284,7 +320,7 @@ proof fn group_is_within_set(teams: Set<Team>, places: [Group?], group: Int) {
 
 // Two teams from one pot never share a group, and two paired teams never share a zone.
 pub proof fn are_kept_apart(rule: Rule, places: [Group?], first: Team, second: Team, zone: Int) {
-  require keeps(rule, places), rule.most == 1, first != second
+  require keeps(rule, places), every most in rule.most { most == 1 }, first != second
   claim not (is_in(rule, places, first, zone) and is_in(rule, places, second, zone))
 
   if is_in(rule, places, first, zone) and is_in(rule, places, second, zone) {
@@ -297,7 +333,7 @@ pub proof fn are_kept_apart(rule: Rule, places: [Group?], first: Team, second: T
 
 // A pairing is kept exactly when no two of its teams share a zone.
 pub proof fn pairing_means_apart(rule: Rule, places: Places) {
-  require rule.least == 0, rule.most == 1
+  require rule.least == 0, every most in rule.most { most == 1 }
   claim keeps(rule, places) == every first: Team {
     every second: Team {
       first == second or not share_zone(rule, places, first, second)

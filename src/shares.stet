@@ -48,7 +48,7 @@ fn remainder(rule: Rule, places: [Group?]) -> Remainder {
   Remainder {
     teams: rule.teams.keys().filter(team => places[team] is none),
     needs: counts.map(count => F64(rule.least - count)),
-    room: counts.map(count => F64(rule.most - count)),
+    room: List.filled_by(rule.zone_count, zone => F64(rule.most[zone] - counts[zone])),
   }
 }
 

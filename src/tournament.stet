@@ -13,6 +13,8 @@ pub data Entry { pot: Size, regions: List<Size>, host_of: Group? = none }
 
 type Limit { least: Size = 0, most: Size? = none }
 
+type Restriction { team: Team, groups: List<Group> }
+
 type Pairing { scope: Scope, teams: List<Team> }
 
 // `entries` has an item for each team, and `limits` has one for each region.
@@ -25,6 +27,7 @@ pub type Tournament {
   pub readonly days: Split = Split("day"),
   pub readonly halves: Split = Split("half"),
   pub readonly quarters: Split = Split("quarter"),
+  restrictions: List<Restriction> = [],
   limits: List<Limit> = [],
   pairings: List<Pairing> = [],
 }
@@ -64,6 +67,7 @@ fn Tournament.read_line(edit self, line: Str, edit open_pot: Size?) {
       open_pot = @pots.add(pot)
     }
     ("host", some(team)) => @add_host(@teams.find(team), @groups.find(rest))
+    ("only", some(team)) => @add_restriction(@teams.find(team), rest)
     ("day", some(day)) => @days.add(day, @groups, rest)
     ("half", some(half)) => @halves.add(half, @groups, rest)
     ("quarter", some(quarter)) => @quarters.add(quarter, @groups, rest)
@@ -144,6 +148,14 @@ fn Tournament.add_host(edit self, team: Team, group: Group) {
   }
 
   @entries[team].host_of = group
+}
+
+fn Tournament.add_restriction(edit self, team: Team, list: Str) {
+  if @restrictions.any(restriction => restriction.team == team) {
+    fail Mistake { message: "\"{@teams.all[team]}\" is already restricted" }
+  }
+
+  @restrictions.push(Restriction { team, groups: @groups.find_each(list) })
 }
 
 fn Tournament.add_pairing(edit self, scope: Scope, list: Str) {
@@ -239,14 +251,15 @@ fn Tournament.teams_where(self, is_wanted: fn(Entry) -> Bool) -> List<Team> {
   teams
 }
 
-// The pots come first, so that a group that's already filled is skipped for that reason.
+// A skip is explained by the first rule that bars the group, so their order matters.
 pub fn Tournament.rules(self) -> Rules {
   // Together with the hosts, these ask for all that the tournament does, and for nothing more.
   claim every places: Places {
     (@keeps_hosts(places) and is_finished(result, places)) == @is_valid_draw(places)
   }
 
-  Rules { group_count: @group_count(), all: @pot_rules() + @limit_rules() + @pairing_rules() }
+  all = @pot_rules() + @restriction_rules() + @limit_rules() + @pairing_rules()
+  Rules { group_count: @group_count(), all }
 }
 
 spec fn keeps_all(all: [Rule], places: [Group?]) -> Bool {
@@ -259,6 +272,14 @@ fn Tournament.pot_rules(self) -> List<Rule> {
   var all = List<Rule>()
   for pot in 0..@pots.all.size { all.push(@pot_rule(pot)) }
   all
+}
+
+fn Tournament.restriction_rules(self) -> List<Rule> {
+  claim every places: Places {
+    if @places_everyone(places) { keeps_all(result, places) == @keeps_restrictions(places) }
+  }
+
+  @restrictions.map(it => Rule.restriction(it.team, it.groups, @group_count()))
 }
 
 fn Tournament.limit_rules(self) -> List<Rule> {

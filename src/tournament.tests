@@ -167,3 +167,12 @@ test "there are four quarters, which cover the groups and each lie within a half
   expect mistake_in(split_sample + "different quarters: Spain, Italy")
     == "line 16: no line above says which groups are in each quarter"
 }
+
+test "mistakes in restrictions are refused" {
+  expect mistake_in(sample + "\nonly Peru: A") == "line 12: no team is named \"Peru\""
+  expect mistake_in(sample + "\nonly Spain: C") == "line 12: no group is named \"C\""
+  expect mistake_in(sample + "\nonly Spain:") == "line 12: no group is named \"\""
+  expect mistake_in(sample + "\nonly Spain: A, a") == "line 12: group \"A\" is listed twice"
+  expect mistake_in(sample + "\nonly Spain: A\nonly spain: A")
+    == "line 13: \"Spain\" is already restricted"
+}

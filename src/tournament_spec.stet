@@ -6,6 +6,7 @@ pub spec fn Tournament.is_valid_draw(self, places: [Group?]) -> Bool {
   @keeps_hosts(places)
     and @places_everyone(places)
     and @keeps_pots(places)
+    and @keeps_restrictions(places)
     and @keeps_limits(places)
     and @keeps_pairings(places)
 }
@@ -21,6 +22,12 @@ spec fn Tournament.places_everyone(self, places: [Group?]) -> Bool {
 
 spec fn Tournament.keeps_pots(self, places: [Group?]) -> Bool {
   every pot in 0..@pots.all.size { @keeps_pot(places, pot) }
+}
+
+spec fn Tournament.keeps_restrictions(self, places: [Group?]) -> Bool {
+  every restriction in @restrictions {
+    if places.get(restriction.team) is some(some(group)) { restriction.groups.has(group) }
+  }
 }
 
 spec fn Tournament.keeps_limits(self, places: [Group?]) -> Bool {
