@@ -97,8 +97,9 @@ fn Audit.check_blame(self, line: Str, opening: Str, ending: Str, draws: [List<In
 // The lines for the waiting teams that are under a blamed rule other than a minimum, and have lost
 // a group.
 fn Audit.groups_left(self, blamed: [Rule]) -> List<Text> {
-  limited = @waiting()
-    .filter(team => blamed.any(rule => rule is not :at_least(_, _) and @model.is_under(rule, team)))
+  limited = @waiting().filter(
+    team => blamed.any(rule => rule is not :at_least(_, _, _) and @model.is_under(rule, team))
+  )
   groups = numbers(@model.groups)
   var lines = List<Text>()
   for open, teams in limited.group_by(team => groups.filter(it => @is_open(blamed, team, it))) {
@@ -111,26 +112,34 @@ fn Audit.groups_left(self, blamed: [Rule]) -> List<Text> {
   lines
 }
 
-// The lines for the groups that are below this rule's minimum.
+// The lines for the groups, days, halves or quarters that are below this rule's minimum.
 fn Audit.shortages(self, rule: Rule, blamed: [Rule]) -> List<Text> {
-  :at_least(region, least) = rule else return []
+  :at_least(region, per, least) = rule else return []
   waiting = @waiting().filter(team => @model.is_under(rule, team))
-  needs = numbers(@model.groups).group_by(group => {
-    (least - @present(rule, group).size, waiting.filter(team => @is_open(blamed, team, group)))
+  groups_in = @model.parts(per)
+  needs = groups_in.keys().group_by(part => {
+    groups = groups_in[part]
+    count = least - @present(rule, groups[0]).size
+    teams = waiting.filter(team => groups.any(group => @is_open(blamed, team, group)))
+    sharing = teams
+      .group_by(team => @pot_of(team))
+      .filter((_, rivals) => {
+        seats = groups.count(group => rivals.any(team => @is_open(blamed, team, group)))
+        count > seats and rivals.size > seats
+      })
+      .map((pot, rivals) => "{listed("T", rivals)} share pot {pot}")
+    (count, teams, sharing)
   })
 
   var lines = List<Text>()
-  for (count, teams), groups in needs {
+  for (count, teams, sharing), parts in needs {
     if count <= 0 { continue }
-    apiece = if groups.size > 1 { " each" } else { "" }
+    apiece = if parts.size > 1 { " each" } else { "" }
     wanted = if count == 1 { copy "a team" } else { "{count} teams{apiece}" }
     who = if teams.is_empty() { copy "none" } else { "only {listed("T", teams)}" }
-    sharing = teams
-      .group_by(team => @pot_of(team))
-      .filter((_, rivals) => count > 1 and rivals.size > 1)
-      .map((pot, rivals) => "{listed("T", rivals)} share pot {pot}")
     but = if sharing.is_empty() { copy "" } else { ", but {sharing.join(", and ")}" }
-    need = "{listed("G", groups)} would still need {wanted} from R{region}"
+    short = listed(if per is :group { "G" } else { "" }, parts)
+    need = "{short} would still need {wanted} from R{region}"
     lines.push("    {need}, and {who} could go there{but}.")
   }
 
@@ -169,16 +178,16 @@ fn Audit.present(self, rule: Rule, group: Int) -> List<Int> {
 
 fn per_of(rule: Rule) -> Per {
   match rule {
-    :restriction(_, _) | :at_most(_, _) | :at_least(_, _) => :group
-    :pairing(per, _) => per
+    :restriction(_, _) => :group
+    :at_most(_, per, _) | :at_least(_, per, _) | :pairing(per, _) => per
   }
 }
 
 fn Audit.bars(self, rule: Rule, team: Int, group: Int) -> Bool {
   @model.is_under(rule, team) and match rule {
     :restriction(_, allowed) => not allowed.has(group)
-    :at_most(_, most) => @present(rule, group).size >= most
-    :at_least(_, _) => false
+    :at_most(_, _, most) => @present(rule, group).size >= most
+    :at_least(_, _, _) => false
     :pairing(_, _) => not @present(rule, group).is_empty()
   }
 }
@@ -211,8 +220,8 @@ fn Audit.row(self, group: Int) -> Text {
 fn wording(rule: Rule) -> Text {
   match rule {
     :restriction(team, groups) => "T{team} restricted to {listed("G", groups)}"
-    :at_most(region, most) => "at most {most} from R{region} in a group"
-    :at_least(region, least) => "at least {least} from R{region} in each group"
+    :at_most(region, per, most) => "at most {most} from R{region} in a {per.name}"
+    :at_least(region, per, least) => "at least {least} from R{region} in each {per.name}"
     :pairing(per, teams) => "{apart(per)} for {listed("T", teams)}"
   }
 }

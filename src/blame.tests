@@ -2,14 +2,19 @@ import ./rules { Places, Rule, Zones }
 
 // Three groups and two pots, where teams 0 to 2 are in the first pot.
 fn with_limits(limits: List<Rule>) -> Rules {
-  pots = [Rule.pot("1", Set.of([0, 1, 2]), 3), Rule.pot("2", Set.of([3, 4, 5]), 3)]
+  pots = [
+    Rule.pot("1", Set.of([0, 1, 2]), Zones.groups(3)),
+    Rule.pot("2", Set.of([3, 4, 5]), Zones.groups(3)),
+  ]
   Rules { group_count: 3, all: pots + limits }
 }
 
 // Teams 4 and 5 are waiting for groups 0 and 1.
 const places: Places = [0, 1, 2, 2, none, none]
 
-fn limit(region: Str, teams: List<Size>) -> Rule { Rule.maximum(region, Set.of(teams), 3, 1) }
+fn limit(region: Str, teams: List<Size>) -> Rule {
+  Rule.maximum(region, Set.of(teams), Zones.groups(3), 1)
+}
 
 test "keeps two rules that only clash together, and drops the others" {
   (asia, africa) = (limit("Asia", [0, 4]), limit("Africa", [0, 5]))

@@ -1,13 +1,16 @@
 import random
 import ./order
 import ./tournament
-import ./rules { Rule }
+import ./rules { Rule, Zones }
 
 // Teams 0 to 2 are in the first pot, and 3 to 5 in the second. Teams 1 and 5 are from Asia.
 fn three_groups() -> Rules {
-  first = Rule.pot("1", Set.of([0, 1, 2]), 3)
-  second = Rule.pot("2", Set.of([3, 4, 5]), 3)
-  Rules { group_count: 3, all: [first, second, Rule.maximum("Asia", Set.of([1, 5]), 3, 1)] }
+  first = Rule.pot("1", Set.of([0, 1, 2]), Zones.groups(3))
+  second = Rule.pot("2", Set.of([3, 4, 5]), Zones.groups(3))
+  Rules {
+    group_count: 3,
+    all: [first, second, Rule.maximum("Asia", Set.of([1, 5]), Zones.groups(3), 1)],
+  }
 }
 
 fn after_first_pot() -> Draw {

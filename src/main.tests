@@ -449,6 +449,44 @@ test "a team that's restricted to one group still waits its turn" with scenarios
   })
 }
 
+test "a limit line spreads a region over the halves, counting its play-off winner" with scenarios {
+  text = """
+    groups: A, B, C, D
+    region America: at most 1
+    region Asia: at most 1
+    region Europe: at most 2
+    pot 1:
+      Brazil (America)
+      Play-off winner (America, Asia)
+      Spain (Europe)
+      France (Europe)
+    half Bottom: C, D
+    half Top: A, B
+    limit America per half: at most 1
+    """
+  stdout = """
+    Brazil (pot 1, America) goes to group A.
+    Play-off winner (pot 1, America/Asia) goes to group C.
+      Skipped A: already filled from pot 1.
+      Skipped B: its half (Top) has Brazil, and the rule is at most 1 from America in a half.
+    Spain (pot 1, Europe) goes to group B.
+      Skipped A: already filled from pot 1.
+    France (pot 1, Europe) goes to group D.
+      Skipped A, B and C: already filled from pot 1.
+
+    Group  Pot 1
+    A      Brazil
+    B      Spain
+    C      Play-off winner
+    D      France
+
+    """
+  input = "Brazil\nPlay-off winner\nSpain\nFrance\n"
+  with_cup(text, () => {
+    expect run_command("cup --order -", input: input) == CommandResult { stdout }
+  })
+}
+
 fn order_file(teams: [Int]) -> Text { teams.map(team => "T{team}\n").join("") }
 
 fn check_against_model(seed: Int, generate: fn(edit random.Rng) -> Model) -> CommandResult {
@@ -512,6 +550,11 @@ test "a draw with special conditions matches the model too" with scenarios {
       "the rule is different groups",
       "finish with different groups",
       "its quarter (",
+      "in a day",
+      "in a half",
+      "in a quarter",
+      "in each day",
+      "in each half",
       "the rule is T1 restricted",
       "finish with T1 restricted",
       "finish with different quarters",

@@ -4,18 +4,19 @@ import random
 
 pub type Per = group | day | half | quarter
 
-data Region { least: Int, most: Int? }
+data Bounds { least: Int, most: Int? }
 
 pub type Model {
   pub groups: Size,
   pub pots: Size,
-  regions: List<Region> = [],
+  regions: List<Bounds> = [],
   pub regions_of: List<List<Int>> = [],
   pub hosts: Map<Int, Int> = Map(),
   day_of: List<Int> = [],
   half_of: List<Int> = [],
   quarter_of: List<Int> = [],
   restrictions: Map<Int, List<Int>> = Map(),
+  limits: List<(Int, Per, Bounds)> = [],
   pairings: List<(Per, List<Int>)> = [],
 }
 
@@ -36,7 +37,7 @@ pub fn Model.generate(edit rng: random.Rng) -> Model {
 
   teams = numbers(model.groups * model.pots)
   for _ in 0..rng.between(model.pots + 1, model.pots + 2) {
-    model.regions.push(Region { least: Int(rng.chance(0.08)), most: 1 + Int(rng.chance(0.3)) })
+    model.regions.push(Bounds { least: Int(rng.chance(0.08)), most: 1 + Int(rng.chance(0.3)) })
   }
 
   for team in teams {
@@ -67,10 +68,12 @@ pub fn Model.generate_tight(edit rng: random.Rng) -> Model {
   }
 
   for region in 0..3 {
-    certain = numbers(groups).map(group => model.count_under(:at_least(region, 0), hidden, group))
-    possible = numbers(groups).map(group => model.count_under(:at_most(region, 0), hidden, group))
+    certain = numbers(groups)
+      .map(group => model.count_under(:at_least(region, :group, 0), hidden, :group, group))
+    possible = numbers(groups)
+      .map(group => model.count_under(:at_most(region, :group, 0), hidden, :group, group))
     least = if rng.chance(0.7) { certain.min() else panic("there's a group") } else { 0 }
-    model.regions.push(Region { least, most: if rng.chance(0.5) { possible.max() } else { none } })
+    model.regions.push(Bounds { least, most: if rng.chance(0.5) { possible.max() } else { none } })
   }
 
   if rng.chance(0.5) { model.add_pairings(edit rng) }
@@ -108,7 +111,7 @@ pub fn Model.generate_special(edit rng: random.Rng) -> Model {
   var model = Model { groups, pots }
   teams = numbers(groups * pots)
   for _ in 0..3 {
-    model.regions.push(Region {
+    model.regions.push(Bounds {
       least: 0,
       most: if rng.chance(0.3) { pots.ceil_div(2) } else { none },
     })
@@ -139,7 +142,27 @@ pub fn Model.generate_special(edit rng: random.Rng) -> Model {
     model.restrictions[team] = rng.sample(numbers(groups), size)
   }
 
+  for _ in 0..rng.below(3) {
+    region = rng.below(3)
+    model.add_limit(edit rng, region)
+  }
+
   model
+}
+
+// Adds a limit that spreads the teams as evenly as their number allows, or nearly so.
+fn Model.add_limit(edit self, edit rng: random.Rng, region: Int) {
+  per = Per.all[rng.below(if @quarter_of.is_empty() { 3 } else { 4 })]
+  teams = numbers(@groups * @pots)
+  parts = @parts(per).size
+  least = teams.count(team => @is_under(:at_least(region, per, 0), team)) / parts
+  most = teams.count(team => @is_under(:at_most(region, per, 0), team)).ceil_div(parts)
+  bounds = Bounds {
+    least: if rng.chance(0.6) { least } else { 0 },
+    most: if rng.chance(0.5) { most + Int(rng.chance(0.2)) } else { none },
+  }
+
+  @limits.push((region, per, bounds))
 }
 
 // Returns every team but the hosts, in a random order that may mix the pots.
@@ -149,7 +172,7 @@ pub fn Model.random_order(self, edit rng: random.Rng) -> List<Int> {
   teams
 }
 
-fn Region.wording(self) -> Text {
+fn Bounds.wording(self) -> Text {
   match (@least, @most) {
     (0, none) => "no limit"
     (least, none) => "at least {least}"
@@ -189,26 +212,34 @@ pub fn Model.file(self) -> Text {
   text.add(part_lines("day", @day_of) + part_lines("half", @half_of))
   text.add(part_lines("quarter", @quarter_of))
   for (per, teams) in @pairings { text.add("{apart(per)}: {names("T", teams)}\n") }
+  for (region, per, bounds) in @limits {
+    text.add("limit R{region} per {per.name}: {bounds.wording()}\n")
+  }
+
   for team, groups in @restrictions { text.add("only T{team}: {names("G", groups)}\n") }
   text
 }
 
-// A limit holds a region and a number of teams.
+// A limit holds a region, where it's counted and a number of teams.
 pub type Rule =
   | restriction(Int, List<Int>)
-  | at_most(Int, Int)
-  | at_least(Int, Int)
+  | at_most(Int, Per, Int)
+  | at_least(Int, Per, Int)
   | pairing(Per, List<Int>)
+
+fn Bounds.rules(self, region: Int, per: Per) -> List<Rule> {
+  var rules = List<Rule>()
+  if @most is some(most) { rules.push(:at_most(region, per, most)) }
+  if @least > 0 { rules.push(:at_least(region, per, @least)) }
+  rules
+}
 
 // Returns every rule but the pots, in the order that they explain a skip.
 pub fn Model.rules(self) -> List<Rule> {
   var rules = List<Rule>()
   for team, groups in @restrictions { rules.push(:restriction(team, groups)) }
-  for region, limit in @regions {
-    if limit.most is some(most) { rules.push(:at_most(region, most)) }
-    if limit.least > 0 { rules.push(:at_least(region, limit.least)) }
-  }
-
+  for region, bounds in @regions { rules.append(bounds.rules(region, :group)) }
+  for (region, per, bounds) in @limits { rules.append(bounds.rules(region, per)) }
   for (per, teams) in @pairings { rules.push(:pairing(per, teams)) }
   rules
 }
@@ -216,8 +247,8 @@ pub fn Model.rules(self) -> List<Rule> {
 pub fn Model.is_under(self, rule: Rule, team: Int) -> Bool {
   match rule {
     :restriction(restricted, _) => team == restricted
-    :at_most(region, _) => @regions_of[team].has(region)
-    :at_least(region, _) => @regions_of[team].all(own => own == region)
+    :at_most(region, _, _) => @regions_of[team].has(region)
+    :at_least(region, _, _) => @regions_of[team].all(own => own == region)
     :pairing(_, teams) => teams.has(team)
   }
 }
@@ -231,14 +262,19 @@ pub fn Model.part_of(self, per: Per, group: Int) -> Int {
   }
 }
 
+// Returns the groups in each part.
+pub fn Model.parts(self, per: Per) -> Map<Int, List<Int>> {
+  numbers(@groups).group_by(group => @part_of(per, group))
+}
+
 fn Model.are_apart(self, teams: [Int], per: Per, group_of: [Int]) -> Bool {
   teams.all(a => teams.all(b => a == b or @part_of(per, group_of[a]) != @part_of(per, group_of[b])))
 }
 
-fn Model.count_under(self, rule: Rule, group_of: [Int], group: Int) -> Int {
+fn Model.count_under(self, rule: Rule, group_of: [Int], per: Per, group: Int) -> Int {
   var count = 0
   for team, own in group_of {
-    if own == group and @is_under(rule, team) { count += 1 }
+    if @part_of(per, own) == @part_of(per, group) and @is_under(rule, team) { count += 1 }
   }
 
   count
@@ -248,8 +284,9 @@ pub fn Model.keeps(self, rules: [Rule], group_of: [Int]) -> Bool {
   groups = group_of[..@groups]  // The first pot has a team in every group.
   rules.all(rule => match rule {
     :restriction(team, allowed) => allowed.has(group_of[team])
-    :at_most(_, most) => groups.all(group => @count_under(rule, group_of, group) <= most)
-    :at_least(_, least) => groups.all(group => @count_under(rule, group_of, group) >= least)
+    :at_most(_, per, most) => groups.all(group => @count_under(rule, group_of, per, group) <= most)
+    :at_least(_, per, least) =>
+      groups.all(group => @count_under(rule, group_of, per, group) >= least)
     :pairing(per, teams) => @are_apart(teams, per, group_of)
   })
 }

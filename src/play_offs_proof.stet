@@ -12,28 +12,27 @@ pub proof fn limits_hold_whoever_wins(tournament: Tournament, places: Places) {
     prove every outcome: Outcome {
       if tournament.may_have(outcome) { tournament.is_within_limits(places, outcome) }
     } by {
-      prove every region in 0..tournament.limits.size {
-        every group in 0..tournament.groups.all.size {
-          tournament.certainly_from(places, region, group)
-            <= really_from(outcome, places, region, group)
-            <= tournament.possibly_from(places, region, group)
+      prove every quota in tournament.quotas {
+        every part in 0..tournament.part_count(quota.scope) {
+          tournament.certainly_from(places, quota, part)
+            <= tournament.really_from(outcome, places, quota, part)
+            <= tournament.possibly_from(places, quota, part)
         }
       }
     }
   }
 
   if tournament.is_safe(places) {
-    prove every region, limit in tournament.limits {
-      tournament.keeps_maximum(places, region, limit)
-        and tournament.keeps_minimum(places, region, limit)
+    prove every quota in tournament.quotas {
+      tournament.keeps_maximum(places, quota) and tournament.keeps_minimum(places, quota)
     } by {
-      region_may_win_all(tournament, places, region)
-      region_may_lose_all(tournament, places, region)
+      region_may_win_all(tournament, places, quota)
+      region_may_lose_all(tournament, places, quota)
     }
   }
 }
 
-// However the play-offs turn out, each group is within every region's limits.
+// However the play-offs turn out, each group, day, half and quarter is within its limits.
 spec fn Tournament.is_safe(self, places: [Group?]) -> Bool {
   every outcome: Outcome {
     if @may_have(outcome) { @is_within_limits(places, outcome) }
@@ -47,17 +46,25 @@ spec fn Tournament.may_have(self, outcome: [Size?]) -> Bool {
 }
 
 spec fn Tournament.is_within_limits(self, places: [Group?], outcome: [Size?]) -> Bool {
-  every region, limit in @limits {
-    every group in 0..@groups.all.size {
-      count = really_from(outcome, places, region, group)
-      limit.least <= count and if limit.most is some(most) { count <= most } else { true }
+  every quota in @quotas {
+    every part in 0..@part_count(quota.scope) {
+      count = @really_from(outcome, places, quota, part)
+      quota.limit.least <= count
+        and if quota.limit.most is some(most) { count <= most } else { true }
     }
   }
 }
 
-spec fn really_from(outcome: [Size?], places: [Group?], region: Int, group: Int) -> Int {
-  range_list(0, places.size)
-    .count(team => has_at(places, team, group) and has_at(outcome, team, region))
+spec fn Tournament.really_from(
+  self,
+  outcome: [Size?],
+  places: [Group?],
+  quota: Quota,
+  part: Int,
+) -> Int {
+  range_list(0, places.size).count(
+    team => @is_in_part(places, team, quota.scope, part) and has_at(outcome, team, quota.region)
+  )
 }
 
 spec fn has_at(items: [Size?], at: Int, value: Int) -> Bool {
@@ -72,30 +79,32 @@ spec fn worst_for(entry: Entry, region: Size) -> Size? {
   entry.regions.first_where(own => own != region) else entry.regions.first()
 }
 
-proof fn region_may_win_all(tournament: Tournament, places: Places, region: Size) {
-  require tournament.is_safe(places), region < tournament.limits.size
-  claim tournament.keeps_maximum(places, region, tournament.limits[region])
+proof fn region_may_win_all(tournament: Tournament, places: Places, quota: Quota) {
+  require tournament.is_safe(places), tournament.quotas.has(quota)
+  claim tournament.keeps_maximum(places, quota)
 
-  outcome = tournament.entries.map(entry => best_for(entry, region))
+  outcome = tournament.entries.map(entry => best_for(entry, quota.region))
   prove tournament.may_have(outcome)
   prove tournament.is_within_limits(places, outcome)
 
-  // This one outcome reaches the bound in every group at once.
-  prove every group in 0..tournament.groups.all.size {
-    really_from(outcome, places, region, group) == tournament.possibly_from(places, region, group)
+  // This one outcome reaches the bound in every part at once.
+  prove every part in 0..tournament.part_count(quota.scope) {
+    tournament.really_from(outcome, places, quota, part)
+      == tournament.possibly_from(places, quota, part)
   }
 }
 
-proof fn region_may_lose_all(tournament: Tournament, places: Places, region: Size) {
-  require tournament.is_safe(places), region < tournament.limits.size
-  claim tournament.keeps_minimum(places, region, tournament.limits[region])
+proof fn region_may_lose_all(tournament: Tournament, places: Places, quota: Quota) {
+  require tournament.is_safe(places), tournament.quotas.has(quota)
+  claim tournament.keeps_minimum(places, quota)
 
-  outcome = tournament.entries.map(entry => worst_for(entry, region))
+  outcome = tournament.entries.map(entry => worst_for(entry, quota.region))
   prove tournament.may_have(outcome)
   prove tournament.is_within_limits(places, outcome)
 
-  // This one outcome reaches the bound in every group at once.
-  prove every group in 0..tournament.groups.all.size {
-    really_from(outcome, places, region, group) == tournament.certainly_from(places, region, group)
+  // This one outcome reaches the bound in every part at once.
+  prove every part in 0..tournament.part_count(quota.scope) {
+    tournament.really_from(outcome, places, quota, part)
+      == tournament.certainly_from(places, quota, part)
   }
 }

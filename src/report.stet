@@ -2,7 +2,7 @@
 import unicode
 import ./blame
 import ./draw { Placement }
-import ./rules { Group, Rule, Rules, Team }
+import ./rules { Group, Rule, Rules, Scope, Team }
 import ./tournament { Tournament }
 
 pub fn hosts(tournament: Tournament) -> Text {
@@ -62,8 +62,8 @@ fn outlook(tournament: Tournament, culprits: Rules, places: [Group?]) -> Text {
   options = culprits.options(places)
   var limited = Set<Team>(), shortages = ""
   for rule in without_pots(culprits) {
-    if rule.kind is :region_minimum(region) {
-      shortages.add(shortage(tournament, region, rule, places, options))
+    if rule.kind is :minimum(name, scope) {
+      shortages.add(shortage(tournament, name, scope, rule, places, options))
     } else {
       limited.add_all(rule.teams)
     }
@@ -84,46 +84,59 @@ fn outlook(tournament: Tournament, culprits: Rules, places: [Group?]) -> Text {
   text + shortages
 }
 
-// How many more teams a group needs from a region, and the waiting teams that could go there.
-data Need { count: Int, candidates: List<Team> }
+// How many more teams a zone needs from a region or a set, and the waiting teams that could go
+// there. `caveat` says which of those are in each other's way.
+data Need { count: Int, candidates: List<Team>, caveat: Text }
 
-// Names the groups that are below a region's minimum, and the teams that could make it up. Groups
-// only share a line if they have the same need, or one with teams to spare could hide one without.
+// Names the zones that are below a minimum, and the teams that could make it up. Zones only share a
+// line if they have the same need, or one with teams to spare could hide one without.
 fn shortage(
   tournament: Tournament,
-  region: Str,
+  name: Str,
+  scope: Scope,
   rule: Rule,
   places: [Group?],
   options: [List<Bool>],
 ) -> Text {
-  var groups_by_need = Map<Need, List<Group>>(), text = ""
-  for group, count in rule.counts(places) {
-    if count >= rule.least { continue }
-    candidates = rule.teams.keys().filter(team => places[team] is none and options[team][group])
-    groups_by_need.get_or_insert(Need { count: rule.least - count, candidates }, []).push(group)
+  var zones_by_need = Map<Need, List<Size>>(), text = ""
+  for zone, present in rule.counts(places) {
+    count = rule.least - present
+    if count <= 0 { continue }
+    inside = positions_where(rule.zone_of, own => own == zone)
+    candidates = rule.teams.keys()
+      .filter(team => places[team] is none and inside.any(group => options[team][group]))
+    caveat = shared_pots(tournament, candidates, inside, options, count)
+    zones_by_need.get_or_insert(Need { count, candidates, caveat }, []).push(zone)
   }
 
-  for need in groups_by_need.keys().sorted_by(need => need.candidates.size - need.count) {
-    short = groups_by_need[need]
-    var wanted = copy "a team", who = copy "none", caveat = ""
+  for need in zones_by_need.keys().sorted_by(need => need.candidates.size - need.count) {
+    short = zones_by_need[need]
+    var wanted = copy "a team", who = copy "none"
     if not need.candidates.is_empty() { who = "only {tournament.teams.list(need.candidates)}" }
     if need.count > 1 {
       wanted = if short.size > 1 { "{need.count} teams each" } else { "{need.count} teams" }
-      caveat = shared_pots(tournament, need.candidates)
     }
 
-    text.add("    {tournament.groups.list(short)} would still need {wanted} from {region}, ")
-    text.add("and {who} could go there{caveat}.\n")
+    text.add("    {tournament.parts(scope).list(short)} would still need {wanted} from {name}, ")
+    text.add("and {who} could go there{need.caveat}.\n")
   }
 
   text
 }
 
 // A group can't take two teams from one pot, so a list of candidates may be shorter than it looks.
-fn shared_pots(tournament: Tournament, teams: [Team]) -> Text {
+// That only matters if a pot's teams have fewer groups `inside` the zone than it needs teams.
+fn shared_pots(
+  tournament: Tournament,
+  teams: [Team],
+  inside: [Group],
+  options: [List<Bool>],
+  needed: Int,
+) -> Text {
   var clauses = List<Text>()
   for pot, rivals in teams.group_by(team => tournament.entries[team].pot) {
-    if rivals.size > 1 {
+    room = inside.count(group => rivals.any(team => options[team][group]))
+    if room < min(rivals.size, needed) {
       clauses.push("{tournament.teams.list(rivals)} share pot {tournament.pots.all[pot]}")
     }
   }
@@ -161,9 +174,15 @@ fn clash(tournament: Tournament, rule: Rule, places: [Group?], group: Group) -> 
   zone = rule.zone_of[group]
   present = teams_in_zone(rule, places, zone)
   if present.is_empty() { return "the rule is {wording(tournament, rule)}" }
-  holder = match rule.kind {
-    :pot(_) | :restriction(_) | :region_maximum(_) | :region_minimum(_) | :pairing(:group) => "it"
-    :pairing(scope) => "its {scope.name} ({tournament.parts(scope).all[zone]})"
+  scope: Scope = match rule.kind {
+    :pot(_) | :restriction(_) => :group
+    :maximum(_, own) | :minimum(_, own) | :pairing(own) => own
+  }
+
+  holder = if scope is :group {
+    copy "it"
+  } else {
+    "its {scope.name} ({tournament.parts(scope).all[zone]})"
   }
 
   "{holder} has {tournament.teams.list(present)}, and the rule is {wording(tournament, rule)}"
@@ -178,8 +197,8 @@ fn wording(tournament: Tournament, rule: Rule) -> Text {
     :pot(pot) => "one team from pot {pot} in each group"
     :restriction(allowed) =>
       "{tournament.teams.list(rule.teams.keys())} restricted to {tournament.groups.list(allowed)}"
-    :region_maximum(region) => "at most {rule.most[0]} from {region} in a group"
-    :region_minimum(region) => "at least {rule.least} from {region} in each group"
+    :maximum(name, scope) => "at most {rule.most[0]} from {name} in a {scope.name}"
+    :minimum(name, scope) => "at least {rule.least} from {name} in each {scope.name}"
     :pairing(scope) => "{scope.pairing} for {tournament.teams.list(rule.teams.keys())}"
   }
 }

@@ -26,8 +26,8 @@ pub fn Zones.groups(count: Size) -> Zones {
 pub type Kind =
   | pot(Text)
   | restriction(List<Group>)
-  | region_maximum(Text)
-  | region_minimum(Text)
+  | maximum(Text, Scope)
+  | minimum(Text, Scope)
   | pairing(Scope)
 
 // Every rule has the same form. It divides the groups into zones, and each zone has to end up with
@@ -45,48 +45,59 @@ pub data Rule {
 pub data Rules { group_count: Size, all: List<Rule> }
   where every rule in all { rule.zone_of.size == group_count }
 
-pub spec fn is_member(teams: Set<Team>, places: [Group?], team: Int, group: Int) -> Bool {
-  0 <= team < places.size and teams.has(team) and places[team] is some(own) and own == group
+pub spec fn is_member(
+  teams: Set<Team>,
+  zones: Zones,
+  places: [Group?],
+  team: Int,
+  zone: Int,
+) -> Bool {
+  0 <= team < places.size
+    and teams.has(team)
+    and places[team] is some(group)
+    and group < zones.zone_of.size
+    and zones.zone_of[group] == zone
 }
 
-// How many of these teams are in a group.
-pub spec fn in_group(teams: Set<Team>, places: [Group?], group: Int) -> Int {
-  range_list(0, places.size).count(team => is_member(teams, places, team, group))
+// How many of these teams are in a zone.
+pub spec fn in_zone(teams: Set<Team>, zones: Zones, places: [Group?], zone: Int) -> Int {
+  range_list(0, places.size).count(team => is_member(teams, zones, places, team, zone))
 }
 
 // Each group gets exactly one of these teams.
-pub fn Rule.pot(name: Str, teams: Set<Team>, group_count: Size) -> Rule {
-  claim every places: Places {
-    keeps(result, places) == every group in 0..group_count { in_group(teams, places, group) == 1 }
-  }
-
-  for_each_group(:pot(name), teams, group_count, 1, 1)
-}
-
-// No group gets more than `most` of these teams.
-pub fn Rule.maximum(region: Str, teams: Set<Team>, group_count: Size, most: Size) -> Rule {
+pub fn Rule.pot(name: Str, teams: Set<Team>, groups: Zones) -> Rule {
   claim every places: Places {
     keeps(result, places)
-      == every group in 0..group_count { in_group(teams, places, group) <= most }
+      == every group in 0..groups.count { in_zone(teams, groups, places, group) == 1 }
   }
 
-  for_each_group(:region_maximum(region), teams, group_count, 0, most)
+  for_each_zone(:pot(name), teams, groups, 1, 1)
 }
 
-// Each group gets at least `least` of these teams.
-pub fn Rule.minimum(region: Str, teams: Set<Team>, group_count: Size, least: Size) -> Rule {
+// No zone gets more than `most` of these teams.
+pub fn Rule.maximum(name: Str, teams: Set<Team>, zones: Zones, most: Size) -> Rule {
   claim every places: Places {
     keeps(result, places)
-      == every group in 0..group_count { in_group(teams, places, group) >= least }
+      == every zone in 0..zones.count { in_zone(teams, zones, places, zone) <= most }
+  }
+
+  for_each_zone(:maximum(name, zones.scope), teams, zones, 0, most)
+}
+
+// Each zone gets at least `least` of these teams.
+pub fn Rule.minimum(name: Str, teams: Set<Team>, zones: Zones, least: Size) -> Rule {
+  claim every places: Places {
+    keeps(result, places)
+      == every zone in 0..zones.count { in_zone(teams, zones, places, zone) >= least }
   }
 
   prove every places: Places {
-    every group in 0..group_count { in_group(teams, places, group) <= teams.size }
+    every zone in 0..zones.count { in_zone(teams, zones, places, zone) <= teams.size }
   } by {
-    group_is_within_set(teams, places, group)
+    zone_is_within_set(teams, zones, places, zone)
   }
 
-  for_each_group(:region_minimum(region), teams, group_count, least, teams.size)
+  for_each_zone(:minimum(name, zones.scope), teams, zones, least, teams.size)
 }
 
 // No two of these teams share a zone.
@@ -119,22 +130,12 @@ pub fn Rule.restriction(team: Team, groups: List<Group>, group_count: Size) -> R
   }
 }
 
-fn for_each_group(
-  kind: Kind,
-  teams: Set<Team>,
-  group_count: Size,
-  least: Size,
-  most: Size,
-) -> Rule {
+fn for_each_zone(kind: Kind, teams: Set<Team>, zones: Zones, least: Size, most: Size) -> Rule {
   claim every places: Places {
     keeps(result, places)
-      == every group in 0..group_count { least <= in_group(teams, places, group) <= most }
+      == every zone in 0..zones.count { least <= in_zone(teams, zones, places, zone) <= most }
   }
 
-  for_each_zone(kind, teams, Zones.groups(group_count), least, most)
-}
-
-fn for_each_zone(kind: Kind, teams: Set<Team>, zones: Zones, least: Size, most: Size) -> Rule {
   Rule {
     kind,
     teams,
@@ -311,10 +312,10 @@ proof fn count_grows(rule: Rule, places: [Group?], ending: [Group?], team: Int, 
   )
 }
 
-proof fn group_is_within_set(teams: Set<Team>, places: [Group?], group: Int) {
-  claim in_group(teams, places, group) <= teams.size
+proof fn zone_is_within_set(teams: Set<Team>, zones: Zones, places: [Group?], zone: Int) {
+  claim in_zone(teams, zones, places, zone) <= teams.size
 
-  members = range_list(0, places.size).filter(team => is_member(teams, places, team, group))
+  members = range_list(0, places.size).filter(team => is_member(teams, zones, places, team, zone))
   pigeonhole(members, team => team, teams.keys().map(team => Int(team)))
 }
 

@@ -5,7 +5,7 @@ import unicode
 import ./names { Mistake, Names }
 import ./split { Split }
 import ./rules { Group, Places, Rule, Rules, Scope, Team, Zones }
-import ./rules { follows, in_group, is_finished, keeps, pairing_means_apart }
+import ./rules { follows, in_zone, is_finished, keeps, pairing_means_apart }
 
 // A play-off winner that isn't known yet has every region that it may come from.
 pub data Entry { pot: Size, regions: List<Size>, host_of: Group? = none }
@@ -13,11 +13,14 @@ pub data Entry { pot: Size, regions: List<Size>, host_of: Group? = none }
 
 type Limit { least: Size = 0, most: Size? = none }
 
+// A limit on a region's teams in each group, day, half or quarter.
+type Quota { region: Size, scope: Scope, limit: Limit }
+
 type Restriction { team: Team, groups: List<Group> }
 
 type Pairing { scope: Scope, teams: List<Team> }
 
-// `entries` has an item for each team, and `limits` has one for each region.
+// `entries` has an item for each team. `quotas` has each region's own, and then the limit lines.
 pub type Tournament {
   pub readonly groups: Names = Names("group"),
   pub readonly regions: Names = Names("region"),
@@ -28,7 +31,7 @@ pub type Tournament {
   pub readonly halves: Split = Split("half"),
   pub readonly quarters: Split = Split("quarter"),
   restrictions: List<Restriction> = [],
-  limits: List<Limit> = [],
+  quotas: List<Quota> = [],
   pairings: List<Pairing> = [],
 }
 
@@ -68,6 +71,7 @@ fn Tournament.read_line(edit self, line: Str, edit open_pot: Size?) {
     }
     ("host", some(team)) => @add_host(@teams.find(team), @groups.find(rest))
     ("only", some(team)) => @add_restriction(@teams.find(team), rest)
+    ("limit", some(what)) => @add_limit(what, parse_limit(rest))
     ("day", some(day)) => @days.add(day, @groups, rest)
     ("half", some(half)) => @halves.add(half, @groups, rest)
     ("quarter", some(quarter)) => @quarters.add(quarter, @groups, rest)
@@ -104,9 +108,24 @@ fn parse_count(word: Str) -> Size {
 }
 
 fn Tournament.add_regions(edit self, list: Str, limit: Limit) {
-  for region in list.split(',') {
-    _ = @regions.add(region)
-    @limits.push(limit)
+  for name in list.split(',') {
+    region = @regions.add(name)
+    @quotas.insert(region, Quota { region, scope: :group, limit })
+  }
+}
+
+// The heading is like "Europe per half". It's read from its end, since a name may have any words.
+fn Tournament.add_limit(edit self, heading: Str, limit: Limit) {
+  if heading.cut_last(' ') is (start, some(noun))
+      and Scope.from_name(noun) is some(scope)
+      and start.trim_end().strip_suffix(" per") is some(name) {
+    region = @regions.find(name)
+    @check_is_given(scope)
+    @quotas.push(Quota { region, scope, limit })
+  } else {
+    fail Mistake {
+      message: "a limit needs a name, and \"per group\", \"per day\", \"per half\" or \"per quarter\"",
+    }
   }
 }
 
@@ -185,6 +204,11 @@ pub fn Tournament.parts(self, scope: Scope) -> read Names {
 }
 
 fn Tournament.zones(self, scope: Scope) -> Zones {
+  claim result.count == @part_count(scope) and result.zone_of.size == @groups.all.size
+  claim every group: Group {
+    if group < @groups.all.size { @part_of(scope, group) == result.zone_of[group] }
+  }
+
   zone_of = match scope {
     :group => return Zones.groups(@group_count())
     :day => @days.zones(@group_count())
@@ -286,15 +310,15 @@ fn Tournament.limit_rules(self) -> List<Rule> {
   claim every places: Places { keeps_all(result, places) == @keeps_limits(places) }
 
   var all = List<Rule>()
-  for region, limit in @limits {
+  for at, quota in @quotas {
     invariant every places: Places {
-      keeps_all(all, places) == every done in 0..region {
-        @keeps_maximum(places, done, @limits[done]) and @keeps_minimum(places, done, @limits[done])
+      keeps_all(all, places) == every done in 0..at {
+        @keeps_maximum(places, @quotas[done]) and @keeps_minimum(places, @quotas[done])
       }
     }
 
-    if limit.most is some(most) { all.push(@maximum_rule(region, most)) }
-    if limit.least > 0 { all.push(@minimum_rule(region, limit.least)) }
+    if quota.limit.most is some(most) { all.push(@maximum_rule(quota, most)) }
+    if quota.limit.least > 0 { all.push(@minimum_rule(quota, quota.limit.least)) }
   }
 
   all
@@ -312,47 +336,50 @@ fn Tournament.pot_rule(self, pot: Size) -> Rule {
   claim every places: Places { keeps(result, places) == @keeps_pot(places, pot) }
 
   teams = Set.of(@teams_in(pot))
+  groups = @zones(:group)
   prove every places: Places {
     every group in 0..@groups.all.size {
-      in_group(teams, places, group) == @from_pot(places, pot, group)
+      in_zone(teams, groups, places, group) == @from_pot(places, pot, group)
     }
   }
 
-  Rule.pot(@pots.all[pot], teams, @group_count())
+  Rule.pot(@pots.all[pot], teams, groups)
 }
 
 // A limit has to hold whoever wins a play-off. So a team with several regions counts toward the
 // maximum of each, and toward the minimum of none.
-fn Tournament.maximum_rule(self, region: Size, most: Size) -> Rule {
+fn Tournament.maximum_rule(self, quota: Quota, most: Size) -> Rule {
   claim every places: Places {
     keeps(result, places)
-      == every group in 0..@groups.all.size { @possibly_from(places, region, group) <= most }
+      == every part in 0..@part_count(quota.scope) { @possibly_from(places, quota, part) <= most }
   }
 
-  possible = Set.of(@teams_where(entry => entry.regions.has(region)))
+  possible = Set.of(@teams_where(entry => entry.regions.has(quota.region)))
+  zones = @zones(quota.scope)
   prove every places: Places {
-    every group in 0..@groups.all.size {
-      in_group(possible, places, group) == @possibly_from(places, region, group)
+    every zone in 0..zones.count {
+      in_zone(possible, zones, places, zone) == @possibly_from(places, quota, zone)
     }
   }
 
-  Rule.maximum(@regions.all[region], possible, @group_count(), most)
+  Rule.maximum(@regions.all[quota.region], possible, zones, most)
 }
 
-fn Tournament.minimum_rule(self, region: Size, least: Size) -> Rule {
+fn Tournament.minimum_rule(self, quota: Quota, least: Size) -> Rule {
   claim every places: Places {
     keeps(result, places)
-      == every group in 0..@groups.all.size { @certainly_from(places, region, group) >= least }
+      == every part in 0..@part_count(quota.scope) { @certainly_from(places, quota, part) >= least }
   }
 
-  certain = Set.of(@teams_where(entry => entry.regions == [region]))
+  certain = Set.of(@teams_where(entry => entry.regions == [quota.region]))
+  zones = @zones(quota.scope)
   prove every places: Places {
-    every group in 0..@groups.all.size {
-      in_group(certain, places, group) == @certainly_from(places, region, group)
+    every zone in 0..zones.count {
+      in_zone(certain, zones, places, zone) == @certainly_from(places, quota, zone)
     }
   }
 
-  Rule.minimum(@regions.all[region], certain, @group_count(), least)
+  Rule.minimum(@regions.all[quota.region], certain, zones, least)
 }
 
 fn Tournament.pairing_rule(self, pairing: Pairing) -> Rule {

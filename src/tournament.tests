@@ -17,7 +17,7 @@ fn mistake_in(text: Str) -> Text {
   "no mistake"
 }
 
-fn limit_of(text: Str) -> Limit { parse(sample + "\nregion Oceania: {text}").limits[3] }
+fn limit_of(text: Str) -> Limit { parse(sample + "\nregion Oceania: {text}").quotas[3].limit }
 
 test "reads groups, regions and pots" {
   tournament = parse(sample)
@@ -34,7 +34,7 @@ test "a team can be from a region that has brackets in its name" {
 }
 
 const odd_names: List<Text> = [
-  "a", "a b", "a (b)", "(a) b", "a(b (c))", "(a)", "a #1", "pot 2", "a/b",
+  "a", "a b", "a (b)", "(a) b", "a(b (c))", "(a)", "a #1", "pot 2", "a/b", "per", "a per half",
 ]
 
 test "odd names are read back as they were written, wherever they're used" {
@@ -48,11 +48,15 @@ test "odd names are read back as they were written, wherever they're used" {
     host {name}: {name}
     day {name}: B, {name}
     different days: Play-off, {name}
+    only {name}: B, {name}
+    limit {region} per day: no limit
     """)
   expect tournament.teams.all == [name, "Play-off"]
   expect tournament.entries[0] == Entry { pot: 0, regions: [0], host_of: 0 }
   expect tournament.entries[1].regions.sorted() == [0, 1]
   expect tournament.pairings[0].teams == [1, 0]
+  expect tournament.restrictions == [Restriction { team: 0, groups: [1, 0] }]
+  expect tournament.quotas[2] == Quota { region: 0, scope: :day, limit: Limit {} }
 }
 
 test "reads each form of limit" {
@@ -65,15 +69,16 @@ test "reads each form of limit" {
 
 test "a play-off winner counts toward each maximum, and toward no minimum" {
   expect parse(sample).rules().all[2..] == [
-    Rule.maximum("Europe", Set.of([0, 2, 3]), 2, 2),
-    Rule.minimum("Europe", Set.of([0, 2]), 2, 1),
-    Rule.maximum("Asia", Set.of([1]), 2, 1),
-    Rule.maximum("Africa", Set.of([3]), 2, 1),
+    Rule.maximum("Europe", Set.of([0, 2, 3]), Zones.groups(2), 2),
+    Rule.minimum("Europe", Set.of([0, 2]), Zones.groups(2), 1),
+    Rule.maximum("Asia", Set.of([1]), Zones.groups(2), 1),
+    Rule.maximum("Africa", Set.of([3]), Zones.groups(2), 1),
   ]
 }
 
 test "a tournament needs no regions" {
-  expect parse("groups: A\npot 1:\nSpain").rules().all == [Rule.pot("1", Set.of([0]), 1)]
+  expect parse("groups: A\npot 1:\nSpain").rules().all
+    == [Rule.pot("1", Set.of([0]), Zones.groups(1))]
 }
 
 test "a mistake on a line is reported with its number" {
@@ -175,4 +180,27 @@ test "mistakes in restrictions are refused" {
   expect mistake_in(sample + "\nonly Spain: A, a") == "line 12: group \"A\" is listed twice"
   expect mistake_in(sample + "\nonly Spain: A\nonly spain: A")
     == "line 13: \"Spain\" is already restricted"
+}
+
+test "a region's own limit comes before every limit line, even one above it" {
+  tournament = parse(split_sample + "limit Asia  per  day: at most 1\nregion Oceania: at most 0")
+  expect tournament.rules().all.last_items(2).map(rule => copy rule.kind)
+    == [:maximum("Oceania", :group), :maximum("Asia", :day)]
+}
+
+test "mistakes in limit lines are refused" {
+  for heading in ["Asia", "Asia per", "Asia group", "Asia per week", "per group", "Asiaper group"] {
+    expect mistake_in(sample + "\nlimit {heading}: at most 1")
+      .starts_with("line 12: a limit needs a name, and")
+  }
+
+  for noun in ["day", "half", "quarter"] {
+    expect mistake_in(sample + "\nlimit Asia per {noun}: no limit\n{noun} X: A")
+      == "line 12: no line above says which groups are in each {noun}"
+  }
+
+  expect mistake_in(sample + "\nlimit Asia per group: 2 to 1")
+    == "line 12: the minimum is above the maximum"
+  expect mistake_in(sample + "\nlimit Spain per group: at most 1")
+    == "line 12: no region is named \"Spain\""
 }

@@ -31,8 +31,8 @@ spec fn Tournament.keeps_restrictions(self, places: [Group?]) -> Bool {
 }
 
 spec fn Tournament.keeps_limits(self, places: [Group?]) -> Bool {
-  every region, limit in @limits {
-    @keeps_maximum(places, region, limit) and @keeps_minimum(places, region, limit)
+  every quota in @quotas {
+    @keeps_maximum(places, quota) and @keeps_minimum(places, quota)
   }
 }
 
@@ -49,23 +49,33 @@ spec fn Tournament.from_pot(self, places: [Group?], pot: Int, group: Int) -> Int
     .count(team => @member(places, team, group) is some(entry) and entry.pot == pot)
 }
 
-spec fn Tournament.keeps_maximum(self, places: [Group?], region: Int, limit: Limit) -> Bool {
-  most = limit.most else return true
-  every group in 0..@groups.all.size { @possibly_from(places, region, group) <= most }
+spec fn Tournament.keeps_maximum(self, places: [Group?], quota: Quota) -> Bool {
+  most = quota.limit.most else return true
+  every part in 0..@part_count(quota.scope) { @possibly_from(places, quota, part) <= most }
 }
 
-spec fn Tournament.keeps_minimum(self, places: [Group?], region: Int, limit: Limit) -> Bool {
-  every group in 0..@groups.all.size { @certainly_from(places, region, group) >= limit.least }
+spec fn Tournament.keeps_minimum(self, places: [Group?], quota: Quota) -> Bool {
+  every part in 0..@part_count(quota.scope) {
+    @certainly_from(places, quota, part) >= quota.limit.least
+  }
 }
 
-spec fn Tournament.possibly_from(self, places: [Group?], region: Int, group: Int) -> Int {
+spec fn Tournament.possibly_from(self, places: [Group?], quota: Quota, part: Int) -> Int {
   range_list(0, places.size)
-    .count(team => @member(places, team, group) is some(entry) and may_be_from(entry, region))
+    .count(team => @is_in_part(places, team, quota.scope, part) and @may_count(team, quota))
 }
 
-spec fn Tournament.certainly_from(self, places: [Group?], region: Int, group: Int) -> Int {
+spec fn Tournament.certainly_from(self, places: [Group?], quota: Quota, part: Int) -> Int {
   range_list(0, places.size)
-    .count(team => @member(places, team, group) is some(entry) and must_be_from(entry, region))
+    .count(team => @is_in_part(places, team, quota.scope, part) and @must_count(team, quota))
+}
+
+spec fn Tournament.may_count(self, team: Int, quota: Quota) -> Bool {
+  0 <= team < @entries.size and may_be_from(@entries[team], quota.region)
+}
+
+spec fn Tournament.must_count(self, team: Int, quota: Quota) -> Bool {
+  0 <= team < @entries.size and must_be_from(@entries[team], quota.region)
 }
 
 spec fn may_be_from(entry: Entry, region: Int) -> Bool {
@@ -74,6 +84,14 @@ spec fn may_be_from(entry: Entry, region: Int) -> Bool {
 
 spec fn must_be_from(entry: Entry, region: Int) -> Bool {
   entry.regions.size > 0 and every own in entry.regions { own == region }
+}
+
+spec fn Tournament.is_in_part(self, places: [Group?], team: Int, scope: Scope, part: Int) -> Bool {
+  0 <= team < places.size
+    and places[team] is some(group)
+    and group < @groups.all.size
+    and @part_of(scope, group) is some(own)
+    and own == part
 }
 
 // The team's entry, if it's in this group.
@@ -116,5 +134,14 @@ spec fn Tournament.part_of(self, scope: Scope, group: Group) -> Size? {
     :day => @days.part_of.get(group)
     :half => @halves.part_of.get(group)
     :quarter => @quarters.part_of.get(group)
+  }
+}
+
+spec fn Tournament.part_count(self, scope: Scope) -> Int {
+  match scope {
+    :group => @groups.all.size
+    :day => @days.parts.all.size
+    :half => @halves.parts.all.size
+    :quarter => @quarters.parts.all.size
   }
 }
