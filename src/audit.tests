@@ -114,8 +114,8 @@ fn Audit.groups_left(self, blamed: [Rule]) -> List<Text> {
 
 // The lines for the groups, days, halves or quarters that are below this rule's minimum.
 fn Audit.shortages(self, rule: Rule, blamed: [Rule]) -> List<Text> {
-  :at_least(region, per, least) = rule else return []
-  waiting = @waiting().filter(team => @model.is_under(rule, team))
+  :at_least(subject, per, least) = rule else return []
+  waiting = @teams_under(rule).filter(team => not @places.has(team))
   groups_in = @model.parts(per)
   needs = groups_in.keys().group_by(part => {
     groups = groups_in[part]
@@ -139,7 +139,7 @@ fn Audit.shortages(self, rule: Rule, blamed: [Rule]) -> List<Text> {
     who = if teams.is_empty() { copy "none" } else { "only {listed("T", teams)}" }
     but = if sharing.is_empty() { copy "" } else { ", but {sharing.join(", and ")}" }
     short = listed(if per is :group { "G" } else { "" }, parts)
-    need = "{short} would still need {wanted} from R{region}"
+    need = "{short} would still need {wanted} from {subject.label()}"
     lines.push("    {need}, and {who} could go there{but}.")
   }
 
@@ -164,16 +164,19 @@ fn Audit.holder(self, pot: Int, group: Int) -> Int? {
   @teams().find_where(team => @pot_of(team) == pot and @places.get(team) == group)
 }
 
-// Returns the rule's teams that are already in this group, or for a pairing, in its day or half.
-fn Audit.present(self, rule: Rule, group: Int) -> List<Int> {
-  teams = if rule is :pairing(_, paired) {
-    copy paired
-  } else {
-    @teams().filter(team => @model.is_under(rule, team))
+// Teams that were listed on one line stay in that order.
+fn Audit.teams_under(self, rule: Rule) -> List<Int> {
+  match rule {
+    :at_most(:set(_, teams), _, _) | :at_least(:set(_, teams), _, _) | :pairing(_, teams) => teams
+    else => @teams().filter(team => @model.is_under(rule, team))
   }
+}
 
+// Returns the rule's teams that are already in this group, or in its day, half or quarter.
+fn Audit.present(self, rule: Rule, group: Int) -> List<Int> {
   part = @model.part_of(per_of(rule), group)
-  teams.filter(team => @places.get(team) is some(own) and @model.part_of(per_of(rule), own) == part)
+  @teams_under(rule)
+    .filter(team => @places.get(team) is some(own) and @model.part_of(per_of(rule), own) == part)
 }
 
 fn per_of(rule: Rule) -> Per {
@@ -220,8 +223,8 @@ fn Audit.row(self, group: Int) -> Text {
 fn wording(rule: Rule) -> Text {
   match rule {
     :restriction(team, groups) => "T{team} restricted to {listed("G", groups)}"
-    :at_most(region, per, most) => "at most {most} from R{region} in a {per.name}"
-    :at_least(region, per, least) => "at least {least} from R{region} in each {per.name}"
+    :at_most(subject, per, most) => "at most {most} from {subject.label()} in a {per.name}"
+    :at_least(subject, per, least) => "at least {least} from {subject.label()} in each {per.name}"
     :pairing(per, teams) => "{apart(per)} for {listed("T", teams)}"
   }
 }

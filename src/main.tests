@@ -487,6 +487,77 @@ test "a limit line spreads a region over the halves, counting its play-off winne
   })
 }
 
+test "a set's teams are limited as a region's are" with scenarios {
+  text = """
+    groups: A, B
+    pot 1:
+      Norway
+      Spain
+    pot 2:
+      Finland
+      Greece
+    pot 3:
+      Iceland
+      Malta
+    set Winter: Norway, Finland, Iceland
+    limit Winter per group: at most 2
+    """
+  stdout = """
+    Norway (pot 1) goes to group A.
+    Spain (pot 1) goes to group B.
+      Skipped A: already filled from pot 1.
+    Finland (pot 2) goes to group A.
+    Greece (pot 2) goes to group B.
+      Skipped A: already filled from pot 2.
+    Iceland (pot 3) goes to group B.
+      Skipped A: it has Norway and Finland, and the rule is at most 2 from Winter in a group.
+    Malta (pot 3) goes to group A.
+
+    Group  Pot 1   Pot 2    Pot 3
+    A      Norway  Finland  Malta
+    B      Spain   Greece   Iceland
+
+    """
+  input = "Norway\nSpain\nFinland\nGreece\nIceland\nMalta\n"
+  with_cup(text, () => {
+    expect run_command("cup --order -", input: input) == CommandResult { stdout }
+  })
+}
+
+test "a set with no limit is refused" with scenarios {
+  text = "groups: A, B\npot 1:\n  Norway\n  Spain\npot 2:\n  Finland\n  Greece\n"
+  with_cup(text + "set Winter: Norway, Finland\n", () => {
+    expect run_command("cup --seed 1") == refusal(2, "cup: set \"Winter\" has no limit line")
+  })
+}
+
+const two_days = one_pot + "day Friday: A, B\nday Saturday: C\nset Big: Spain, France\n"
+
+test "a shortage names the day that's short" with scenarios {
+  with_cup(two_days + "limit Big per day: at least 1", () => {
+    expect run_command("cup --order -", input: "Spain\nFrance").stdout.contains("""
+      France (pot 1) goes to group C.
+        Skipped A: already filled from pot 1.
+        Skipped B: the draw couldn't finish with at least 1 from Big in each day.
+          Saturday would still need a team from Big, and none could go there.
+
+      """)
+  })
+}
+
+test "a half's shortage only blames a shared pot if too few of its groups are open" with scenarios {
+  text = "groups: A, B, C, D, E\npot 1:\na\nb\nc\nd\ne\nhalf Top: A, B\nhalf Bottom: C, D, E\n"
+  with_cup(text + "set S: a, b, c, d\nlimit S per half: at least 2", () => {
+    expect run_command("cup --order -", input: "e").stdout.starts_with("""
+      e (pot 1) goes to group C.
+        Skipped A: the draw couldn't finish with at least 2 from S in each half.
+          Top would still need 2 teams from S, and only a, b, c and d could go there, but a, b, c and d share pot 1.
+          Bottom would still need 2 teams from S, and only a, b, c and d could go there.
+
+      """)
+  })
+}
+
 fn order_file(teams: [Int]) -> Text { teams.map(team => "T{team}\n").join("") }
 
 fn check_against_model(seed: Int, generate: fn(edit random.Rng) -> Model) -> CommandResult {
@@ -550,11 +621,15 @@ test "a draw with special conditions matches the model too" with scenarios {
       "the rule is different groups",
       "finish with different groups",
       "its quarter (",
+      "from S0 in a group",
+      "from S0 in each day",
+      "teams from S0",
       "in a day",
       "in a half",
       "in a quarter",
       "in each day",
       "in each half",
+      "in each quarter",
       "the rule is T1 restricted",
       "finish with T1 restricted",
       "finish with different quarters",

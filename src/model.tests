@@ -4,6 +4,8 @@ import random
 
 pub type Per = group | day | half | quarter
 
+pub type Who = region(Int) | set(Text, List<Int>)
+
 data Bounds { least: Int, most: Int? }
 
 pub type Model {
@@ -16,7 +18,7 @@ pub type Model {
   half_of: List<Int> = [],
   quarter_of: List<Int> = [],
   restrictions: Map<Int, List<Int>> = Map(),
-  limits: List<(Int, Per, Bounds)> = [],
+  limits: List<(Who, Per, Bounds)> = [],
   pairings: List<(Per, List<Int>)> = [],
 }
 
@@ -69,9 +71,9 @@ pub fn Model.generate_tight(edit rng: random.Rng) -> Model {
 
   for region in 0..3 {
     certain = numbers(groups)
-      .map(group => model.count_under(:at_least(region, :group, 0), hidden, :group, group))
+      .map(group => model.count_under(:at_least(:region(region), :group, 0), hidden, :group, group))
     possible = numbers(groups)
-      .map(group => model.count_under(:at_most(region, :group, 0), hidden, :group, group))
+      .map(group => model.count_under(:at_most(:region(region), :group, 0), hidden, :group, group))
     least = if rng.chance(0.7) { certain.min() else panic("there's a group") } else { 0 }
     model.regions.push(Bounds { least, most: if rng.chance(0.5) { possible.max() } else { none } })
   }
@@ -142,27 +144,33 @@ pub fn Model.generate_special(edit rng: random.Rng) -> Model {
     model.restrictions[team] = rng.sample(numbers(groups), size)
   }
 
-  for _ in 0..rng.below(3) {
-    region = rng.below(3)
-    model.add_limit(edit rng, region)
+  for at in 0..rng.below(3) {
+    size = rng.between(1, teams.size - 1)
+    who: Who = if rng.chance(0.4) {
+      :region(rng.below(3))
+    } else {
+      :set("S{at}", rng.sample(teams, size))
+    }
+
+    for _ in 0..rng.between(1, 2) { model.add_limit(edit rng, who) }
   }
 
   model
 }
 
 // Adds a limit that spreads the teams as evenly as their number allows, or nearly so.
-fn Model.add_limit(edit self, edit rng: random.Rng, region: Int) {
+fn Model.add_limit(edit self, edit rng: random.Rng, who: Who) {
   per = Per.all[rng.below(if @quarter_of.is_empty() { 3 } else { 4 })]
   teams = numbers(@groups * @pots)
   parts = @parts(per).size
-  least = teams.count(team => @is_under(:at_least(region, per, 0), team)) / parts
-  most = teams.count(team => @is_under(:at_most(region, per, 0), team)).ceil_div(parts)
+  least = teams.count(team => @is_under(:at_least(who, per, 0), team)) / parts
+  most = teams.count(team => @is_under(:at_most(who, per, 0), team)).ceil_div(parts)
   bounds = Bounds {
     least: if rng.chance(0.6) { least } else { 0 },
     most: if rng.chance(0.5) { most + Int(rng.chance(0.2)) } else { none },
   }
 
-  @limits.push((region, per, bounds))
+  @limits.push((who, per, bounds))
 }
 
 // Returns every team but the hosts, in a random order that may mix the pots.
@@ -193,6 +201,13 @@ fn part_lines(keyword: Str, part_of: [Int]) -> Text {
   text
 }
 
+pub fn Who.label(self) -> Text {
+  match self {
+    :region(region) => "R{region}"
+    :set(name, _) => name
+  }
+}
+
 pub table apart(per: Per) -> Str {
   :group   => "different groups"
   :day     => "different days"
@@ -212,25 +227,29 @@ pub fn Model.file(self) -> Text {
   text.add(part_lines("day", @day_of) + part_lines("half", @half_of))
   text.add(part_lines("quarter", @quarter_of))
   for (per, teams) in @pairings { text.add("{apart(per)}: {names("T", teams)}\n") }
-  for (region, per, bounds) in @limits {
-    text.add("limit R{region} per {per.name}: {bounds.wording()}\n")
+  for who in Set.of(@limits.map(limit => copy limit.0)) {
+    if who is :set(name, teams) { text.add("set {name}: {names("T", teams)}\n") }
+  }
+
+  for (who, per, bounds) in @limits {
+    text.add("limit {who.label()} per {per.name}: {bounds.wording()}\n")
   }
 
   for team, groups in @restrictions { text.add("only T{team}: {names("G", groups)}\n") }
   text
 }
 
-// A limit holds a region, where it's counted and a number of teams.
+// A limit holds whom it counts, where, and a number of teams.
 pub type Rule =
   | restriction(Int, List<Int>)
-  | at_most(Int, Per, Int)
-  | at_least(Int, Per, Int)
+  | at_most(Who, Per, Int)
+  | at_least(Who, Per, Int)
   | pairing(Per, List<Int>)
 
-fn Bounds.rules(self, region: Int, per: Per) -> List<Rule> {
+fn Bounds.rules(self, who: Who, per: Per) -> List<Rule> {
   var rules = List<Rule>()
-  if @most is some(most) { rules.push(:at_most(region, per, most)) }
-  if @least > 0 { rules.push(:at_least(region, per, @least)) }
+  if @most is some(most) { rules.push(:at_most(who, per, most)) }
+  if @least > 0 { rules.push(:at_least(who, per, @least)) }
   rules
 }
 
@@ -238,8 +257,8 @@ fn Bounds.rules(self, region: Int, per: Per) -> List<Rule> {
 pub fn Model.rules(self) -> List<Rule> {
   var rules = List<Rule>()
   for team, groups in @restrictions { rules.push(:restriction(team, groups)) }
-  for region, bounds in @regions { rules.append(bounds.rules(region, :group)) }
-  for (region, per, bounds) in @limits { rules.append(bounds.rules(region, per)) }
+  for region, bounds in @regions { rules.append(bounds.rules(:region(region), :group)) }
+  for (who, per, bounds) in @limits { rules.append(bounds.rules(who, per)) }
   for (per, teams) in @pairings { rules.push(:pairing(per, teams)) }
   rules
 }
@@ -247,9 +266,10 @@ pub fn Model.rules(self) -> List<Rule> {
 pub fn Model.is_under(self, rule: Rule, team: Int) -> Bool {
   match rule {
     :restriction(restricted, _) => team == restricted
-    :at_most(region, _, _) => @regions_of[team].has(region)
-    :at_least(region, _, _) => @regions_of[team].all(own => own == region)
-    :pairing(_, teams) => teams.has(team)
+    :at_most(:region(region), _, _) => @regions_of[team].has(region)
+    :at_least(:region(region), _, _) => @regions_of[team].all(own => own == region)
+    :at_most(:set(_, teams), _, _) | :at_least(:set(_, teams), _, _) | :pairing(_, teams) =>
+      teams.has(team)
   }
 }
 

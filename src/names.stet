@@ -21,14 +21,18 @@ pub fn Names.add(edit self, written: Str) -> Size {
     fail Mistake { message: "a {@noun}'s name can't have a comma or a control character" }
   }
 
-  if @position_of(name) is not none {
-    fail Mistake { message: "there's already a {@noun} named \"{name}\"" }
-  }
-
+  @check_is_new(name)
   @positions[unicode.name_key(name)] = @all.size
   @turkish_positions[turkish_key(name)] = @all.size
   @all.push(name)
   @all.size - 1
+}
+
+pub fn Names.check_is_new(self, written: Str) {
+  name = unicode.trim(written)
+  if @position_of(name) is not none {
+    fail Mistake { message: "there's already a {@noun} named \"{name}\"" }
+  }
 }
 
 pub fn Names.find(self, written: Str) -> Size {
@@ -36,7 +40,7 @@ pub fn Names.find(self, written: Str) -> Size {
     else fail Mistake { message: "no {@noun} is named \"{unicode.trim(written)}\"" }
 }
 
-fn Names.position_of(self, written: Str) -> Size? {
+pub fn Names.position_of(self, written: Str) -> Size? {
   @positions.get(unicode.name_key(written)) else @turkish_positions.get(turkish_key(written))
 }
 

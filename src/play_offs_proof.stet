@@ -1,4 +1,4 @@
-// A valid draw keeps the regional limits whoever wins the play-offs, and counting a play-off winner
+// A valid draw keeps the limits whoever wins the play-offs, and counting a play-off winner
 // toward each maximum and no minimum refuses no draw that would.
 part of tournament
 
@@ -26,8 +26,8 @@ pub proof fn limits_hold_whoever_wins(tournament: Tournament, places: Places) {
     prove every quota in tournament.quotas {
       tournament.keeps_maximum(places, quota) and tournament.keeps_minimum(places, quota)
     } by {
-      region_may_win_all(tournament, places, quota)
-      region_may_lose_all(tournament, places, quota)
+      subject_may_win_all(tournament, places, quota)
+      subject_may_lose_all(tournament, places, quota)
     }
   }
 }
@@ -63,27 +63,36 @@ spec fn Tournament.really_from(
   part: Int,
 ) -> Int {
   range_list(0, places.size).count(
-    team => @is_in_part(places, team, quota.scope, part) and has_at(outcome, team, quota.region)
+    team => @is_in_part(places, team, quota.scope, part) and @really_counts(outcome, team, quota)
   )
+}
+
+spec fn Tournament.really_counts(self, outcome: [Size?], team: Int, quota: Quota) -> Bool {
+  match quota.subject {
+    :region(region) => has_at(outcome, team, region)
+    :set(set) => @is_in_set(team, set)
+  }
 }
 
 spec fn has_at(items: [Size?], at: Int, value: Int) -> Bool {
   0 <= at < items.size and items[at] is some(item) and item == value
 }
 
-spec fn best_for(entry: Entry, region: Size) -> Size? {
+spec fn best_for(entry: Entry, subject: Subject) -> Size? {
+  :region(region) = subject else return entry.regions.first()
   if entry.regions.has(region) { region } else { entry.regions.first() }
 }
 
-spec fn worst_for(entry: Entry, region: Size) -> Size? {
+spec fn worst_for(entry: Entry, subject: Subject) -> Size? {
+  :region(region) = subject else return entry.regions.first()
   entry.regions.first_where(own => own != region) else entry.regions.first()
 }
 
-proof fn region_may_win_all(tournament: Tournament, places: Places, quota: Quota) {
+proof fn subject_may_win_all(tournament: Tournament, places: Places, quota: Quota) {
   require tournament.is_safe(places), tournament.quotas.has(quota)
   claim tournament.keeps_maximum(places, quota)
 
-  outcome = tournament.entries.map(entry => best_for(entry, quota.region))
+  outcome = tournament.entries.map(entry => best_for(entry, quota.subject))
   prove tournament.may_have(outcome)
   prove tournament.is_within_limits(places, outcome)
 
@@ -94,11 +103,11 @@ proof fn region_may_win_all(tournament: Tournament, places: Places, quota: Quota
   }
 }
 
-proof fn region_may_lose_all(tournament: Tournament, places: Places, quota: Quota) {
+proof fn subject_may_lose_all(tournament: Tournament, places: Places, quota: Quota) {
   require tournament.is_safe(places), tournament.quotas.has(quota)
   claim tournament.keeps_minimum(places, quota)
 
-  outcome = tournament.entries.map(entry => worst_for(entry, quota.region))
+  outcome = tournament.entries.map(entry => worst_for(entry, quota.subject))
   prove tournament.may_have(outcome)
   prove tournament.is_within_limits(places, outcome)
 

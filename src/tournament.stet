@@ -13,14 +13,17 @@ pub data Entry { pot: Size, regions: List<Size>, host_of: Group? = none }
 
 type Limit { least: Size = 0, most: Size? = none }
 
-// A limit on a region's teams in each group, day, half or quarter.
-type Quota { region: Size, scope: Scope, limit: Limit }
+type Subject = region(Size) | set(Size)
+
+// A limit on the teams of a region or a set, in each group, day, half or quarter.
+type Quota { subject: Subject, scope: Scope, limit: Limit }
 
 type Restriction { team: Team, groups: List<Group> }
 
 type Pairing { scope: Scope, teams: List<Team> }
 
-// `entries` has an item for each team. `quotas` has each region's own, and then the limit lines.
+// `entries` has an item for each team, and `set_teams` has one for each set. `quotas` has each
+// region's own, and then the limit lines.
 pub type Tournament {
   pub readonly groups: Names = Names("group"),
   pub readonly regions: Names = Names("region"),
@@ -30,6 +33,8 @@ pub type Tournament {
   pub readonly days: Split = Split("day"),
   pub readonly halves: Split = Split("half"),
   pub readonly quarters: Split = Split("quarter"),
+  sets: Names = Names("set"),
+  set_teams: List<List<Team>> = [],
   restrictions: List<Restriction> = [],
   quotas: List<Quota> = [],
   pairings: List<Pairing> = [],
@@ -71,6 +76,7 @@ fn Tournament.read_line(edit self, line: Str, edit open_pot: Size?) {
     }
     ("host", some(team)) => @add_host(@teams.find(team), @groups.find(rest))
     ("only", some(team)) => @add_restriction(@teams.find(team), rest)
+    ("set", some(set)) => @add_set(set, rest)
     ("limit", some(what)) => @add_limit(what, parse_limit(rest))
     ("day", some(day)) => @days.add(day, @groups, rest)
     ("half", some(half)) => @halves.add(half, @groups, rest)
@@ -109,8 +115,28 @@ fn parse_count(word: Str) -> Size {
 
 fn Tournament.add_regions(edit self, list: Str, limit: Limit) {
   for name in list.split(',') {
+    @sets.check_is_new(name)
     region = @regions.add(name)
-    @quotas.insert(region, Quota { region, scope: :group, limit })
+    @quotas.insert(region, Quota { subject: :region(region), scope: :group, limit })
+  }
+}
+
+fn Tournament.add_set(edit self, name: Str, list: Str) {
+  @regions.check_is_new(name)
+  _ = @sets.add(name)
+  @set_teams.push(@teams.find_each(list))
+}
+
+fn Tournament.find_subject(self, name: Str) -> Subject {
+  if @regions.position_of(name) is some(region) { return :region(region) }
+  if @sets.position_of(name) is some(set) { return :set(set) }
+  fail Mistake { message: "no set or region is named \"{unicode.trim(name)}\"" }
+}
+
+fn Tournament.name_of(self, subject: Subject) -> Str {
+  match subject {
+    :region(region) => @regions.all[region]
+    :set(set) => @sets.all[set]
   }
 }
 
@@ -119,9 +145,9 @@ fn Tournament.add_limit(edit self, heading: Str, limit: Limit) {
   if heading.cut_last(' ') is (start, some(noun))
       and Scope.from_name(noun) is some(scope)
       and start.trim_end().strip_suffix(" per") is some(name) {
-    region = @regions.find(name)
+    subject = @find_subject(name)
     @check_is_given(scope)
-    @quotas.push(Quota { region, scope, limit })
+    @quotas.push(Quota { subject, scope, limit })
   } else {
     fail Mistake {
       message: "a limit needs a name, and \"per group\", \"per day\", \"per half\" or \"per quarter\"",
@@ -242,6 +268,12 @@ fn Tournament.check_is_whole(self) {
   @quarters.check_covers(@groups)
   @quarters.check_lies_within(@halves)
 
+  for set, name in @sets.all {
+    if not @quotas.any(quota => quota.subject == :set(set)) {
+      fail Mistake { message: "set \"{name}\" has no limit line" }
+    }
+  }
+
   // A team whose region was forgotten would slip past that region's limit.
   if not @regions.all.is_empty()
       and @entries.find_where(it => it.regions.is_empty()) is some(team) {
@@ -347,14 +379,18 @@ fn Tournament.pot_rule(self, pot: Size) -> Rule {
 }
 
 // A limit has to hold whoever wins a play-off. So a team with several regions counts toward the
-// maximum of each, and toward the minimum of none.
+// maximum of each, and toward the minimum of none. It counts toward both for a set that names it.
 fn Tournament.maximum_rule(self, quota: Quota, most: Size) -> Rule {
   claim every places: Places {
     keeps(result, places)
       == every part in 0..@part_count(quota.scope) { @possibly_from(places, quota, part) <= most }
   }
 
-  possible = Set.of(@teams_where(entry => entry.regions.has(quota.region)))
+  possible = match quota.subject {
+    :region(region) => Set.of(@teams_where(entry => entry.regions.has(region)))
+    :set(set) => Set.of(@set_teams[set])
+  }
+
   zones = @zones(quota.scope)
   prove every places: Places {
     every zone in 0..zones.count {
@@ -362,7 +398,7 @@ fn Tournament.maximum_rule(self, quota: Quota, most: Size) -> Rule {
     }
   }
 
-  Rule.maximum(@regions.all[quota.region], possible, zones, most)
+  Rule.maximum(@name_of(quota.subject), possible, zones, most)
 }
 
 fn Tournament.minimum_rule(self, quota: Quota, least: Size) -> Rule {
@@ -371,7 +407,11 @@ fn Tournament.minimum_rule(self, quota: Quota, least: Size) -> Rule {
       == every part in 0..@part_count(quota.scope) { @certainly_from(places, quota, part) >= least }
   }
 
-  certain = Set.of(@teams_where(entry => entry.regions == [quota.region]))
+  certain = match quota.subject {
+    :region(region) => Set.of(@teams_where(entry => entry.regions == [region]))
+    :set(set) => Set.of(@set_teams[set])
+  }
+
   zones = @zones(quota.scope)
   prove every places: Places {
     every zone in 0..zones.count {
@@ -379,7 +419,7 @@ fn Tournament.minimum_rule(self, quota: Quota, least: Size) -> Rule {
     }
   }
 
-  Rule.minimum(@regions.all[quota.region], certain, zones, least)
+  Rule.minimum(@name_of(quota.subject), certain, zones, least)
 }
 
 fn Tournament.pairing_rule(self, pairing: Pairing) -> Rule {

@@ -50,13 +50,16 @@ test "odd names are read back as they were written, wherever they're used" {
     different days: Play-off, {name}
     only {name}: B, {name}
     limit {region} per day: no limit
+    set {name} 2: {name}
+    limit {name} 2 per group: no limit
     """)
   expect tournament.teams.all == [name, "Play-off"]
   expect tournament.entries[0] == Entry { pot: 0, regions: [0], host_of: 0 }
   expect tournament.entries[1].regions.sorted() == [0, 1]
   expect tournament.pairings[0].teams == [1, 0]
+  expect tournament.set_teams == [[0]] and tournament.quotas[3].subject == :set(0)
   expect tournament.restrictions == [Restriction { team: 0, groups: [1, 0] }]
-  expect tournament.quotas[2] == Quota { region: 0, scope: :day, limit: Limit {} }
+  expect tournament.quotas[2] == Quota { subject: :region(0), scope: :day, limit: Limit {} }
 }
 
 test "reads each form of limit" {
@@ -202,5 +205,26 @@ test "mistakes in limit lines are refused" {
   expect mistake_in(sample + "\nlimit Asia per group: 2 to 1")
     == "line 12: the minimum is above the maximum"
   expect mistake_in(sample + "\nlimit Spain per group: at most 1")
-    == "line 12: no region is named \"Spain\""
+    == "line 12: no set or region is named \"Spain\""
+}
+
+const cold = sample + "\nset Cold: Play-off #1, Spain\nlimit cold per group: exactly 1\n"
+
+test "a play-off winner counts toward both ends of a set's limit" {
+  expect parse(cold).rules().all.last_items(2) == [
+    Rule.maximum("Cold", Set.of([0, 3]), Zones.groups(2), 1),
+    Rule.minimum("Cold", Set.of([0, 3]), Zones.groups(2), 1),
+  ]
+}
+
+test "mistakes in sets are refused" {
+  expect mistake_in(cold + "set Hot: Spain\nlimit Hot per group: no limit") == "no mistake"
+  expect mistake_in(cold + "set Hot: Spain") == "set \"Hot\" has no limit line"
+  expect mistake_in(cold + "set COLD: Japan") == "line 14: there's already a set named \"COLD\""
+  expect mistake_in(cold + "set asia: Japan") == "line 14: there's already a region named \"asia\""
+  expect mistake_in(cold + "region X, Cold: no limit")
+    == "line 14: there's already a set named \"Cold\""
+  expect mistake_in(cold + "set Hot: Peru") == "line 14: no team is named \"Peru\""
+  expect mistake_in(cold + "set Hot: Japan, Japan") == "line 14: team \"Japan\" is listed twice"
+  expect mistake_in(cold + "pot 3:\nChile (Cold)") == "line 15: no region is named \"Cold\""
 }

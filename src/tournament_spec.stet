@@ -71,11 +71,21 @@ spec fn Tournament.certainly_from(self, places: [Group?], quota: Quota, part: In
 }
 
 spec fn Tournament.may_count(self, team: Int, quota: Quota) -> Bool {
-  0 <= team < @entries.size and may_be_from(@entries[team], quota.region)
+  match quota.subject {
+    :region(region) => 0 <= team < @entries.size and may_be_from(@entries[team], region)
+    :set(set) => @is_in_set(team, set)
+  }
 }
 
 spec fn Tournament.must_count(self, team: Int, quota: Quota) -> Bool {
-  0 <= team < @entries.size and must_be_from(@entries[team], quota.region)
+  match quota.subject {
+    :region(region) => 0 <= team < @entries.size and must_be_from(@entries[team], region)
+    :set(set) => @is_in_set(team, set)
+  }
+}
+
+spec fn Tournament.is_in_set(self, team: Int, set: Size) -> Bool {
+  set < @set_teams.size and any named in @set_teams[set] { named == team }
 }
 
 spec fn may_be_from(entry: Entry, region: Int) -> Bool {
