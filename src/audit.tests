@@ -52,7 +52,7 @@ fn Audit.check_placement(edit self, team: Int) {
   for group in 0..first {
     if filled.has(group) { continue }
     if rules.first_where(rule => @bars(rule, team, group)) is some(rule) {
-      expect @next_line() == "  Skipped G{group}: {@clash(rule, group)}."
+      expect @next_line() == "  Skipped G{group}: {@clash(rule, team, group)}."
     } else {
       @check_dead_end(team, group)
     }
@@ -181,7 +181,7 @@ fn Audit.present(self, rule: Rule, group: Int) -> List<Int> {
 
 fn per_of(rule: Rule) -> Per {
   match rule {
-    :restriction(_, _) => :group
+    :restriction(_, _) | :long_trips => :group
     :at_most(_, per, _) | :at_least(_, per, _) | :pairing(per, _) => per
   }
 }
@@ -192,6 +192,7 @@ fn Audit.bars(self, rule: Rule, team: Int, group: Int) -> Bool {
     :at_most(_, _, most) => @present(rule, group).size >= most
     :at_least(_, _, _) => false
     :pairing(_, _) => not @present(rule, group).is_empty()
+    :long_trips => @model.distant_pairs(@present(rule, group) + [team]).size > 1
   }
 }
 
@@ -208,11 +209,17 @@ fn Audit.label(self, team: Int) -> Text {
   "T{team} (pot {@pot_of(team)}, {@model.regions_of[team].map(region => "R{region}").join("/")})"
 }
 
-fn Audit.clash(self, rule: Rule, group: Int) -> Text {
-  if @present(rule, group).is_empty() { return "the rule is {wording(rule)}" }
+fn Audit.clash(self, rule: Rule, team: Int, group: Int) -> Text {
+  var present = @present(rule, group)
+  if rule is :long_trips {
+    pairs = @model.distant_pairs(present + [team])
+    present.retain(other => pairs.any(((a, b)) => a == other or b == other))
+  }
+
+  if present.is_empty() { return "the rule is {wording(rule)}" }
   per = per_of(rule)
   holder = if per is :group { copy "it" } else { "its {per.name} ({@model.part_of(per, group)})" }
-  "{holder} has {listed("T", @present(rule, group))}, and the rule is {wording(rule)}"
+  "{holder} has {listed("T", present)}, and the rule is {wording(rule)}"
 }
 
 fn Audit.row(self, group: Int) -> Text {
@@ -226,6 +233,7 @@ fn wording(rule: Rule) -> Text {
     :at_most(subject, per, most) => "at most {most} from {subject.label()} in a {per.name}"
     :at_least(subject, per, least) => "at least {least} from {subject.label()} in each {per.name}"
     :pairing(per, teams) => "{apart(per)} for {listed("T", teams)}"
+    :long_trips => "at most 1 long trip in a group"
   }
 }
 

@@ -1,6 +1,7 @@
 // A draw in progress, which places one team at a time.
 import ./rules { Group, Places, Rules, Team, bars, is_dead_end, is_ending }
 import ./search
+import ./trips { trips_bar }
 
 pub type Draw {
   pub readonly rules: Rules,
@@ -14,7 +15,7 @@ pub type Impossible {}
 pub type OutOfTime {}
 
 // Why a team didn't enter a group. `barred` holds the position of a rule in `Rules.all`.
-pub type Skip = barred(Size) | dead_end
+pub type Skip = barred(Size) | long_trips | dead_end
 
 // `skipped` has an entry for each group before the one that the team entered.
 pub data Placement { group: Group, skipped: List<Skip> }
@@ -22,6 +23,7 @@ pub data Placement { group: Group, skipped: List<Skip> }
 pub spec fn is_true(skip: Skip, rules: Rules, places: [Group?], team: Team, group: Group) -> Bool {
   match skip {
     :barred(at) => at < rules.all.size and bars(rules.all[at], places, team, group)
+    :long_trips => trips_bar(rules.long_trips, places, team, group)
     :dead_end => is_dead_end(rules, places.with_item_at(team, group))
   }
 }
@@ -72,6 +74,8 @@ pub fn Draw.place(edit self, team: Team, may_go_on: fn() -> Bool) -> Placement {
 
     if barring_rule(@rules, @places, team, group) is some(at) {
       skipped.push(:barred(at))
+    } else if not trips.open_groups(@rules.long_trips, @places, team, @rules.group_count)[group] {
+      skipped.push(:long_trips)
     } else {
       var trial = copy @places
       trial[team] = group

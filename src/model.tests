@@ -20,6 +20,7 @@ pub type Model {
   restrictions: Map<Int, List<Int>> = Map(),
   limits: List<(Who, Per, Bounds)> = [],
   pairings: List<(Per, List<Int>)> = [],
+  far_from: List<(Int, List<Int>)> = [],
 }
 
 pub fn numbers(count: Size) -> List<Int> { List.filled_by(count, number => Int(number)) }
@@ -155,6 +156,13 @@ pub fn Model.generate_special(edit rng: random.Rng) -> Model {
     for _ in 0..rng.between(1, 2) { model.add_limit(edit rng, who) }
   }
 
+  // It takes three teams in a group to make two trips.
+  for _ in 0..if pots < 3 { 0 } else { rng.below(5) } {
+    size = rng.between(2, 5)
+    named = rng.sample(teams, size)
+    model.far_from.push((named[0], copy named[1..]))
+  }
+
   model
 }
 
@@ -226,6 +234,7 @@ pub fn Model.file(self) -> Text {
   for team, group in @hosts { text.add("host T{team}: G{group}\n") }
   text.add(part_lines("day", @day_of) + part_lines("half", @half_of))
   text.add(part_lines("quarter", @quarter_of))
+  for (team, others) in @far_from { text.add("long trip T{team}: {names("T", others)}\n") }
   for (per, teams) in @pairings { text.add("{apart(per)}: {names("T", teams)}\n") }
   for who in Set.of(@limits.map(limit => copy limit.0)) {
     if who is :set(name, teams) { text.add("set {name}: {names("T", teams)}\n") }
@@ -245,6 +254,7 @@ pub type Rule =
   | at_most(Who, Per, Int)
   | at_least(Who, Per, Int)
   | pairing(Per, List<Int>)
+  | long_trips
 
 fn Bounds.rules(self, who: Who, per: Per) -> List<Rule> {
   var rules = List<Rule>()
@@ -260,6 +270,7 @@ pub fn Model.rules(self) -> List<Rule> {
   for region, bounds in @regions { rules.append(bounds.rules(:region(region), :group)) }
   for (who, per, bounds) in @limits { rules.append(bounds.rules(who, per)) }
   for (per, teams) in @pairings { rules.push(:pairing(per, teams)) }
+  if not @far_from.is_empty() { rules.push(:long_trips) }
   rules
 }
 
@@ -270,6 +281,7 @@ pub fn Model.is_under(self, rule: Rule, team: Int) -> Bool {
     :at_least(:region(region), _, _) => @regions_of[team].all(own => own == region)
     :at_most(:set(_, teams), _, _) | :at_least(:set(_, teams), _, _) | :pairing(_, teams) =>
       teams.has(team)
+    :long_trips => @far_from.any(((one, others)) => one == team or others.has(team))
   }
 }
 
@@ -300,6 +312,21 @@ fn Model.count_under(self, rule: Rule, group_of: [Int], per: Per, group: Int) ->
   count
 }
 
+pub fn Model.distant_pairs(self, teams: [Int]) -> List<(Int, Int)> {
+  var pairs = List<(Int, Int)>()
+  for at, a in teams {
+    for b in teams[..at] {
+      if @far_from.any(
+        ((one, others)) => (one == a and others.has(b)) or (one == b and others.has(a))
+      ) {
+        pairs.push((a, b))
+      }
+    }
+  }
+
+  pairs
+}
+
 pub fn Model.keeps(self, rules: [Rule], group_of: [Int]) -> Bool {
   groups = group_of[..@groups]  // The first pot has a team in every group.
   rules.all(rule => match rule {
@@ -308,6 +335,10 @@ pub fn Model.keeps(self, rules: [Rule], group_of: [Int]) -> Bool {
     :at_least(_, per, least) =>
       groups.all(group => @count_under(rule, group_of, per, group) >= least)
     :pairing(per, teams) => @are_apart(teams, per, group_of)
+    :long_trips => groups.all(
+      group => @distant_pairs(numbers(group_of.size).filter(team => group_of[team] == group)).size
+        <= 1
+    )
   })
 }
 

@@ -5,6 +5,8 @@ import ./draw { Placement }
 import ./rules { Group, Rule, Rules, Scope, Team }
 import ./tournament { Tournament }
 
+const long_trip_wording = "at most 1 long trip in a group"
+
 pub fn hosts(tournament: Tournament) -> Text {
   var text = ""
   for team, entry in tournament.entries {
@@ -30,6 +32,10 @@ pub fn placement(
     match skip {
       :barred(at) if rules.all[at].kind is :pot(_) => filled.push(group)
       :barred(at) => reasons.add("{skipped}: {clash(tournament, rules.all[at], before, group)}.\n")
+      :long_trips => {
+        present = tournament.teams.list(travelers(rules, before, team, group))
+        reasons.add("{skipped}: it has {present}, and the rule is {long_trip_wording}.\n")
+      }
       :dead_end => {
         var trial = copy before
         trial[team] = group
@@ -68,6 +74,8 @@ fn outlook(tournament: Tournament, culprits: Rules, places: [Group?]) -> Text {
       limited.add_all(rule.teams)
     }
   }
+
+  for trip in culprits.long_trips { limited.extend([trip.first, trip.second]) }
 
   var teams_by_groups = Map<List<Group>, List<Team>>(), text = ""
   for team, place in places {
@@ -156,7 +164,9 @@ fn positions_where<T>(items: [T], is_wanted: fn(T) -> Bool) -> List<Size> {
 fn without_pots(rules: Rules) -> List<Rule> { rules.all.filter(rule => rule.kind is not :pot(_)) }
 
 fn wordings(tournament: Tournament, rules: Rules) -> Text {
-  without_pots(rules).map(rule => wording(tournament, rule)).join(", and ")
+  var worded = without_pots(rules).map(rule => wording(tournament, rule))
+  if not rules.long_trips.is_empty() { worded.push(long_trip_wording) }
+  worded.join(", and ")
 }
 
 fn label(tournament: Tournament, team: Team) -> Text {
@@ -186,6 +196,16 @@ fn clash(tournament: Tournament, rule: Rule, places: [Group?], group: Group) -> 
   }
 
   "{holder} has {tournament.teams.list(present)}, and the rule is {wording(tournament, rule)}"
+}
+
+// Returns the group's teams that would be on a long trip if this team joined them.
+fn travelers(rules: Rules, places: [Group?], team: Team, group: Group) -> List<Team> {
+  var ends = Set<Team>()
+  for trip in rules.long_trips {
+    if trip.group_with(places, team) == group { ends.extend([trip.first, trip.second]) }
+  }
+
+  ends.keys().filter(other => other != team).sorted()
 }
 
 fn teams_in_zone(rule: Rule, places: [Group?], zone: Size) -> List<Team> {

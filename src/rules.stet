@@ -1,4 +1,5 @@
 // The rules of a draw, and what it means to finish one. Teams and groups are numbered from 0.
+import ./trips { Trip, keeps_trips, trips_bar }
 
 pub type Team = Size
 pub type Group = Size
@@ -42,7 +43,8 @@ pub data Rule {
   most: List<Size>,
 } where most.size == zone_count and every zone in zone_of { zone < zone_count }
 
-pub data Rules { group_count: Size, all: List<Rule> }
+// `all` has every rule but the one on long trips, which comes after them in an explanation.
+pub data Rules { group_count: Size, all: List<Rule>, long_trips: List<Trip> = [] }
   where every rule in all { rule.zone_of.size == group_count }
 
 pub spec fn is_member(
@@ -168,6 +170,7 @@ pub spec fn keeps(rule: Rule, places: [Group?]) -> Bool {
 // Every team is in a group, and every rule is kept.
 pub spec fn is_finished(rules: Rules, places: [Group?]) -> Bool {
   (every place in places { place is some(group) and group < rules.group_count })
+    and keeps_trips(rules.long_trips, places, rules.group_count)
     and every rule in rules.all { keeps(rule, places) }
 }
 
@@ -214,7 +217,7 @@ pub fn Rules.are_met_by(self, places: [Group?]) -> Bool {
     }
   }
 
-  true
+  trips.are_kept(@long_trips, places, @group_count)
 }
 
 // A waiting team can't enter a group whose zone already has all that the rule allows.
@@ -228,7 +231,8 @@ pub spec fn bars(rule: Rule, places: [Group?], team: Int, group: Int) -> Bool {
 pub spec fn is_option(rules: Rules, places: [Group?], team: Int, group: Int) -> Bool {
   if not 0 <= team < places.size { return false }
   if places[team] is some(own) { return own == group }
-  every rule in rules.all { not bars(rule, places, team, group) }
+  not trips_bar(rules.long_trips, places, team, group)
+    and every rule in rules.all { not bars(rule, places, team, group) }
 }
 
 pub spec fn are_options(options: [List<Bool>], rules: Rules, places: [Group?]) -> Bool {
@@ -251,19 +255,14 @@ pub fn Rules.options(self, places: [Group?]) -> List<List<Bool>> {
     if place is some(own) {
       options.push(List.filled_by(@group_count, group => group == own))
     } else {
-      options.push(@legal_groups(counts, team, proof_only(places)))
+      options.push(@legal_groups(counts, team, places))
     }
   }
 
   options
 }
 
-fn Rules.legal_groups(
-  self,
-  counts: [List<Int>],
-  team: Team,
-  places: ProofOnly<Places>,
-) -> List<Bool> {
+fn Rules.legal_groups(self, counts: [List<Int>], team: Team, places: [Group?]) -> List<Bool> {
   proved require counts.size == @all.size
   proved require every at, rule in @all {
     counts[at].size == rule.zone_count
@@ -272,10 +271,12 @@ fn Rules.legal_groups(
 
   claim result.size == @group_count
   claim every group in 0..@group_count {
-    result[group] == every rule in @all { not bars(rule, places, team, group) }
+    result[group]
+      == (not trips_bar(@long_trips, places, team, group)
+        and every rule in @all { not bars(rule, places, team, group) })
   }
 
-  var is_legal = List.filled(@group_count, true)
+  var is_legal = trips.open_groups(@long_trips, places, team, @group_count)
   for at, rule in @all {
     if not rule.teams.has(team) { continue }
     for group, zone in rule.zone_of {

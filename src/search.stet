@@ -8,6 +8,7 @@ part search_proof
 import ./prices
 import ./rules { Group, Places, Rules, Team, endings_use_options, is_dead_end, is_ending }
 import ./shares { Shares }
+import ./trips
 
 pub type Outlook = ending(Places) | dead_end | unknown
 
@@ -103,6 +104,9 @@ fn next_step(rules: Rules, places: [Group?], effort: Effort, may_go_on: fn() -> 
       if is_ending(rules, places, ending) { ending[team] is some(group) and groups.has(group) }
     }
   }
+
+  // Hosts are placed whatever the rules say, and counting teams wouldn't notice their trips.
+  if not trips.are_kept(rules.long_trips, places, rules.group_count) { return :stop(:dead_end) }
 
   options = rules.options(places)
   var shares = Shares(rules, places, options)

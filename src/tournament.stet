@@ -4,6 +4,7 @@ part tournament_spec, play_offs_proof
 import unicode
 import ./names { Mistake, Names }
 import ./split { Split }
+import ./trips { Trip }
 import ./rules { Group, Places, Rule, Rules, Scope, Team, Zones }
 import ./rules { follows, in_zone, is_finished, keeps, pairing_means_apart }
 
@@ -38,6 +39,7 @@ pub type Tournament {
   restrictions: List<Restriction> = [],
   quotas: List<Quota> = [],
   pairings: List<Pairing> = [],
+  long_trips: Set<Trip> = Set(),
 }
 
 pub fn parse(text: Str) -> Tournament {
@@ -85,6 +87,8 @@ fn Tournament.read_line(edit self, line: Str, edit open_pot: Size?) {
     ("different", some("days")) => @add_pairing(:day, rest)
     ("opposite", some("halves")) => @add_pairing(:half, rest)
     ("different", some("quarters")) => @add_pairing(:quarter, rest)
+    ("long", some(words)) if words.starts_with("trip ") =>
+      @add_trips(@teams.find(words.trim_prefix("trip ")), rest)
     else => fail Mistake { message: "\"{heading}:\" isn't a kind of line that a tournament has" }
   }
 }
@@ -213,6 +217,16 @@ fn Tournament.add_pairing(edit self, scope: Scope, list: Str) {
   @pairings.push(Pairing { scope, teams })
 }
 
+fn Tournament.add_trips(edit self, team: Team, list: Str) {
+  for other in @teams.find_each(list) {
+    if other == team {
+      fail Mistake { message: "\"{@teams.all[team]}\" can't be far from itself" }
+    }
+
+    @long_trips.add(Trip { first: min(team, other), second: max(team, other) })
+  }
+}
+
 fn Tournament.check_is_given(self, scope: Scope) {
   if scope is not :group and @parts(scope).all.is_empty() {
     fail Mistake { message: "no line above says which groups are in each {scope.name}" }
@@ -315,7 +329,7 @@ pub fn Tournament.rules(self) -> Rules {
   }
 
   all = @pot_rules() + @restriction_rules() + @limit_rules() + @pairing_rules()
-  Rules { group_count: @group_count(), all }
+  Rules { group_count: @group_count(), all, long_trips: @long_trips.keys() }
 }
 
 spec fn keeps_all(all: [Rule], places: [Group?]) -> Bool {

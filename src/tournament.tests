@@ -48,6 +48,7 @@ test "odd names are read back as they were written, wherever they're used" {
     host {name}: {name}
     day {name}: B, {name}
     different days: Play-off, {name}
+    long trip {name}: Play-off
     only {name}: B, {name}
     limit {region} per day: no limit
     set {name} 2: {name}
@@ -58,6 +59,7 @@ test "odd names are read back as they were written, wherever they're used" {
   expect tournament.entries[1].regions.sorted() == [0, 1]
   expect tournament.pairings[0].teams == [1, 0]
   expect tournament.set_teams == [[0]] and tournament.quotas[3].subject == :set(0)
+  expect tournament.long_trips.keys() == [Trip { first: 0, second: 1 }]
   expect tournament.restrictions == [Restriction { team: 0, groups: [1, 0] }]
   expect tournament.quotas[2] == Quota { subject: :region(0), scope: :day, limit: Limit {} }
 }
@@ -112,7 +114,11 @@ test "a tournament with something missing is refused" {
 }
 
 test "a damaged file is read or refused, without a panic" (position: u16, new_byte: u8?) {
-  var bytes = (split_sample + "host Spain: A\nopposite halves: Japan, Italy").into_bytes()
+  special = three_quarters
+    + "quarter Q4: D, E\nonly a: B\nset S: a, b\nlimit S per quarter: 0 to 1\n"
+    + "different groups: a, b\ndifferent quarters: c, d\nlong trip a: b, c"
+  var bytes =
+    each(split_sample + "host Spain: A\nopposite halves: Japan, Italy", special).into_bytes()
   at = Int(position) % bytes.size
   if new_byte is some(byte) { bytes[at] = byte } else { bytes.truncate(at) }
   tournament = parse(bytes.utf8_lossy()) catch Mistake(_) { return }
@@ -227,4 +233,15 @@ test "mistakes in sets are refused" {
   expect mistake_in(cold + "set Hot: Peru") == "line 14: no team is named \"Peru\""
   expect mistake_in(cold + "set Hot: Japan, Japan") == "line 14: team \"Japan\" is listed twice"
   expect mistake_in(cold + "pot 3:\nChile (Cold)") == "line 15: no region is named \"Cold\""
+}
+
+test "mistakes in long trips are refused" {
+  expect mistake_in(sample + "\nlong trip Peru: Japan") == "line 12: no team is named \"Peru\""
+  expect mistake_in(sample + "\nlong trip Japan: Peru") == "line 12: no team is named \"Peru\""
+  expect mistake_in(sample + "\nlong trip Japan: Spain, JAPAN")
+    == "line 12: \"Japan\" can't be far from itself"
+  expect mistake_in(sample + "\nlong trip Japan: Spain, Spain")
+    == "line 12: team \"Spain\" is listed twice"
+  expect mistake_in(sample + "\nlong trip: Spain, Japan")
+    == "line 12: \"long trip:\" isn't a kind of line that a tournament has"
 }

@@ -9,6 +9,7 @@ pub spec fn Tournament.is_valid_draw(self, places: [Group?]) -> Bool {
     and @keeps_restrictions(places)
     and @keeps_limits(places)
     and @keeps_pairings(places)
+    and @keeps_long_trips(places)
 }
 
 pub spec fn Tournament.keeps_hosts(self, places: [Group?]) -> Bool {
@@ -38,6 +39,17 @@ spec fn Tournament.keeps_limits(self, places: [Group?]) -> Bool {
 
 spec fn Tournament.keeps_pairings(self, places: [Group?]) -> Bool {
   every pairing in @pairings { @keeps_pairing(places, pairing) }
+}
+
+spec fn Tournament.keeps_long_trips(self, places: [Group?]) -> Bool {
+  every group in 0..@groups.all.size { @distant_pairs(places, group) <= 1 }
+}
+
+spec fn Tournament.distant_pairs(self, places: [Group?], group: Int) -> Int {
+  @long_trips.keys().count(
+    trip => @is_in_part(places, trip.first, :group, group)
+      and @is_in_part(places, trip.second, :group, group)
+  )
 }
 
 spec fn Tournament.keeps_pot(self, places: [Group?], pot: Int) -> Bool {
