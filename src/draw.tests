@@ -40,11 +40,12 @@ test "a draw that can't be finished doesn't start" {
 }
 
 const world_cup: [u8] = embed "../examples/world-cup-2026.txt"
+const qualifying: [u8] = embed "../examples/european-qualifying.txt"
 
 // Time is simulated here, so this counts steps. A thousand take a few milliseconds.
-test "no World Cup placement needs a long search, in pot order or in any other" {
+test "no placement in a real draw needs a long search, in pot order or in any other" {
   set_time_limit(120s)
-  cup = tournament.parse(world_cup.utf8_lossy())
+  cup = tournament.parse(each(world_cup, qualifying).utf8_lossy())
   for seed in 0..20 {
     var teams = order.from_seed(cup, u64(seed)), rng = random.new(seed)
     if seed % 2 == 1 { rng.shuffle(edit teams) }

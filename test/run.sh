@@ -58,6 +58,22 @@ for seed in $(seq 30); do
   done
 done
 
+# No qualifying group has a clash, a finalist out of place, three winter venues or two trips to
+# Kazakhstan.
+winter='Belarus|Estonia|Faroe|Finland|Iceland|Latvia|Lithuania|Norway|Ukraine'
+far='England|France|Iceland|Portugal|Spain|Wales|Ireland|Scotland'
+for seed in $(seq 30); do
+  expect_exit 0 "$PROGRAM" "$examples/european-qualifying.txt" --seed "$seed"
+  if tail -n 10 out | grep -E \
+    -e 'Armenia.*Azerbaijan|Spain.*Gibraltar|Ukraine.*Belarus|(Serbia|Bosnia).*Kosovo' \
+    -e '^[F-J] +(Switzerland|Portugal|Netherlands|England)' \
+    -e "(($winter).*){3}" -e "(($far).*){2}Kazakhstan"
+  then
+    echo "seed $seed breaks a condition"
+    exit 1
+  fi
+done
+
 # A team that comes down a pipe is answered while the pipe is still open.
 mkfifo balls answers
 "$PROGRAM" "$examples/small.txt" --order - < balls > answers 2> err &
