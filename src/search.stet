@@ -8,6 +8,7 @@ part search_proof
 import ./prices
 import ./rules { Group, Places, Rules, Team, endings_use_options, is_dead_end, is_ending }
 import ./shares { Shares }
+import ./trip_limits { with_trip_limits }
 import ./trips
 
 pub type Outlook = ending(Places) | dead_end | unknown
@@ -42,10 +43,11 @@ pub fn look_ahead(rules: Rules, places: [Group?], may_go_on: fn() -> Bool) -> Ou
 // Claims can't name a closure's calls, so the search always asks through this.
 pub fn has_time(may_go_on: fn() -> Bool) -> Bool { may_go_on() }
 
-// Counting is weakest on play-off winners and paired teams, which are under the most limits. So
-// those start out as the most difficult, and are placed while a mistake is still cheap.
+// Counting is weakest on play-off winners, paired teams and remote teams, which are under the most
+// limits. So those start out as the most difficult, and are placed while a mistake is still cheap.
 fn limits_on(rules: Rules, team: Team) -> Int {
   rules.all.count(rule => rule.least == 0 and rule.teams.has(team))
+    + rules.long_trips.count(trip => trip.first == team or trip.second == team)
 }
 
 fn explore(
@@ -63,7 +65,13 @@ fn explore(
     <= tree_size(rules.group_count, waiting_count(places))
   decreases waiting_count(places)
 
-  (team, groups) = match next_step(rules, places, effort, may_go_on) {
+  step = if rules.long_trips.is_empty() {
+    next_step(rules, places, effort, may_go_on)
+  } else {
+    next_step(with_trip_limits(rules, places), places, effort, may_go_on)
+  }
+
+  (team, groups) = match step {
     :stop(outlook) => return outlook
     :branch(team, groups) => (team, groups)
   }

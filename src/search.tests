@@ -1,4 +1,5 @@
 import ./rules { Rule, Zones }
+import ./trips { Trip }
 
 // Two groups and two pots, where teams 0 and 1 are in the first pot.
 fn two_by_two(rule: Rule) -> Rules {
@@ -88,4 +89,24 @@ test "refutes a triangle of pairings, which counting can't" {
   }))
 
   expect within_steps(500, sixteen_by_four(pairings), List.filled(64, none)) == :dead_end
+}
+
+fn with_remote_team(remote: Team, others: Set<Team>) -> Rules {
+  Rules {
+    ..sixteen_by_four([]),
+    long_trips: others.map(other => Trip { first: other, second: remote }),
+  }
+}
+
+test "soon sees that a team can't be far from the whole of two pots" {
+  nobody: Places = List.filled(64, none)
+  expect within_steps(500, with_remote_team(63, teams_in(0, 32)), nobody) == :dead_end
+  expect within_steps(500, with_remote_team(63, teams_in(0, 31)), nobody) is :ending(ending)
+    and ending[31] == ending[63]
+}
+
+test "sees at once that hosts have filled a group with two long trips" {
+  var places: Places = List.filled(64, none)
+  for host in [0, 16, 32, 48] { places[host] = 0 }
+  expect within_steps(2, with_remote_team(48, Set.of([0, 16])), places) == :dead_end
 }
