@@ -93,13 +93,14 @@ pub fn Rule.minimum(name: Str, teams: Set<Team>, zones: Zones, least: Size) -> R
       == every zone in 0..zones.count { in_zone(teams, zones, places, zone) >= least }
   }
 
+  rule = for_each_zone(:minimum(name, zones.scope), teams, zones, least, teams.size)
   prove every places: Places {
     every zone in 0..zones.count { in_zone(teams, zones, places, zone) <= teams.size }
   } by {
-    zone_is_within_set(teams, zones, places, zone)
+    zone_is_within_set(rule, places, zone)
   }
 
-  for_each_zone(:minimum(name, zones.scope), teams, zones, least, teams.size)
+  rule
 }
 
 // No two of these teams share a zone.
@@ -122,7 +123,7 @@ pub fn Rule.restriction(team: Team, groups: List<Group>, group_count: Size) -> R
   }
 
   zone_of = List<Size>.filled_by(group_count, group => if groups.has(Size(group)) { 1 } else { 0 })
-  Rule {
+  rule = Rule {
     kind: :restriction(groups),
     teams: Set.of([team]),
     zone_of,
@@ -130,6 +131,16 @@ pub fn Rule.restriction(team: Team, groups: List<Group>, group_count: Size) -> R
     least: 0,
     most: [0, 1],
   }
+
+  prove every places: Places {
+    count_in(rule, places, 0) == Int(is_in(rule, places, team, 0))
+      and count_in(rule, places, 1) <= 1
+  } by {
+    counts_one_team(rule, places, team, 0)
+    counts_one_team(rule, places, team, 1)
+  }
+
+  rule
 }
 
 fn for_each_zone(kind: Kind, teams: Set<Team>, zones: Zones, least: Size, most: Size) -> Rule {
@@ -293,6 +304,12 @@ pub proof fn endings_use_options(rules: Rules, places: [Group?], ending: [Group?
   claim ending[team] is some(group) and is_option(rules, places, team, group)
 
   if places[team] is none and ending[team] is some(group) {
+    prove every trip in rules.long_trips {
+      if trips.would_hold(trip, places, team, group) { trips.holds(trip, ending, group) }
+    }
+
+    prove rules.long_trips.count(trip => trips.would_hold(trip, places, team, group))
+      <= trips.trips_in(rules.long_trips, ending, group)
     prove every rule in rules.all { not bars(rule, places, team, group) } by {
       if rule.teams.has(team) { count_grows(rule, places, ending, team, rule.zone_of[group]) }
     }
@@ -313,11 +330,25 @@ proof fn count_grows(rule: Rule, places: [Group?], ending: [Group?], team: Int, 
   )
 }
 
-proof fn zone_is_within_set(teams: Set<Team>, zones: Zones, places: [Group?], zone: Int) {
-  claim in_zone(teams, zones, places, zone) <= teams.size
+proof fn counts_one_team(rule: Rule, places: [Group?], team: Team, zone: Int) {
+  require every member in rule.teams { member == team }
+  claim count_in(rule, places, zone) == Int(is_in(rule, places, team, zone))
 
-  members = range_list(0, places.size).filter(team => is_member(teams, zones, places, team, zone))
-  pigeonhole(members, team => team, teams.keys().map(team => Int(team)))
+  if is_in(rule, places, team, zone) {
+    count_differs_at(
+      range_list(0, places.size),
+      team,
+      _ => false,
+      t => is_in(rule, places, t, zone),
+    )
+  }
+}
+
+pub proof fn zone_is_within_set(rule: Rule, places: [Group?], zone: Int) {
+  claim count_in(rule, places, zone) <= rule.teams.size
+
+  members = range_list(0, places.size).filter(team => is_in(rule, places, team, zone))
+  pigeonhole(members, team => team, rule.teams.keys().map(team => Int(team)))
 }
 
 // Two teams from one pot never share a group, and two paired teams never share a zone.

@@ -8,8 +8,12 @@ pub spec fn is_at(places: [Group?], team: Int, group: Int) -> Bool {
   0 <= team < places.size and places[team] is some(own) and own == group
 }
 
+pub spec fn holds(trip: Trip, places: [Group?], group: Int) -> Bool {
+  is_at(places, trip.first, group) and is_at(places, trip.second, group)
+}
+
 pub spec fn trips_in(trips: [Trip], places: [Group?], group: Int) -> Int {
-  trips.count(trip => is_at(places, trip.first, group) and is_at(places, trip.second, group))
+  trips.count(trip => holds(trip, places, group))
 }
 
 pub spec fn keeps_trips(trips: [Trip], places: [Group?], group_count: Size) -> Bool {
@@ -46,7 +50,11 @@ pub fn are_kept(trips: [Trip], places: [Group?], group_count: Size) -> Bool {
   claim result == keeps_trips(trips, places, group_count)
 
   var counts = List.filled(group_count, 0)
-  for trip in trips {
+  for at, trip in trips {
+    invariant every group in 0..group_count {
+      counts[group] == trips_in(trips[..at], places, group)
+    }
+
     if trip.group(places) is some(group) { counts[group] += 1 }
   }
 
@@ -59,9 +67,24 @@ pub fn open_groups(trips: [Trip], places: [Group?], team: Team, group_count: Siz
   claim every group in 0..group_count { result[group] == not trips_bar(trips, places, team, group) }
 
   var counts = List.filled(group_count, 0)
-  for trip in trips {
+  for at, trip in trips {
+    invariant every group in 0..group_count {
+      counts[group] == trips[..at].count(done => would_hold(done, places, team, group))
+    }
+
     if trip.group_with(places, team) is some(group) { counts[group] += 1 }
   }
 
   counts.map(count => count <= 1)
+}
+
+// No group holds two different trips, whether or not they share a team.
+pub proof fn trips_are_apart(trips: [Trip], places: [Group?], group: Int, one: Trip, other: Trip) {
+  require trips_in(trips, places, group) <= 1, trips.has(one), trips.has(other), one != other
+  claim not (holds(one, places, group) and holds(other, places, group))
+
+  if holds(one, places, group) and holds(other, places, group) {
+    held = trips.filter(trip => holds(trip, places, group))
+    prove held.has(one) and held.has(other)
+  }
 }
