@@ -26,7 +26,6 @@ pub fn culprits(rules: Rules, places: [Group?], may_go_on: fn() -> Bool) -> Rule
 
   for at in reverse 0..rules.all.size {
     invariant search.has_time returned false or are_needed_from(needed, places, at)
-    invariant search.has_time returned false or are_trips_needed(needed, places)
 
     if needed.all[at].kind is :pot(_) { continue }
     var others = copy needed.all

@@ -137,7 +137,6 @@ pub fn Rule.restriction(team: Team, groups: List<Group>, group_count: Size) -> R
       and count_in(rule, places, 1) <= 1
   } by {
     counts_one_team(rule, places, team, 0)
-    counts_one_team(rule, places, team, 1)
   }
 
   rule
@@ -304,10 +303,6 @@ pub proof fn endings_use_options(rules: Rules, places: [Group?], ending: [Group?
   claim ending[team] is some(group) and is_option(rules, places, team, group)
 
   if places[team] is none and ending[team] is some(group) {
-    prove every trip in rules.long_trips {
-      if trips.would_hold(trip, places, team, group) { trips.holds(trip, ending, group) }
-    }
-
     prove rules.long_trips.count(trip => trips.would_hold(trip, places, team, group))
       <= trips.trips_in(rules.long_trips, ending, group)
     prove every rule in rules.all { not bars(rule, places, team, group) } by {

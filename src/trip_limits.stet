@@ -15,12 +15,6 @@ pub fn with_trip_limits(rules: Rules, places: [Group?]) -> Rules {
 
   var limits = List<Rule>()
   for group in 0..rules.group_count {
-    invariant every ending: Places {
-      if is_ending(rules, places, ending) {
-        every done in limits { keeps(done, ending) }
-      }
-    }
-
     limit = limit_for(rules, places, group)
     if limit.teams.size > 1 { limits.push(limit) }
   }

@@ -82,9 +82,4 @@ pub fn open_groups(trips: [Trip], places: [Group?], team: Team, group_count: Siz
 pub proof fn trips_are_apart(trips: [Trip], places: [Group?], group: Int, one: Trip, other: Trip) {
   require trips_in(trips, places, group) <= 1, trips.has(one), trips.has(other), one != other
   claim not (holds(one, places, group) and holds(other, places, group))
-
-  if holds(one, places, group) and holds(other, places, group) {
-    held = trips.filter(trip => holds(trip, places, group))
-    prove held.has(one) and held.has(other)
-  }
 }
