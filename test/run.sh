@@ -101,3 +101,22 @@ expect_exit 0 "$PROGRAM" large --seed 1
 
 expect_exit 3 "$PROGRAM" large --seed 1 --time-limit 100us
 expect_text err 'ran out of time'
+
+# The same teams, with every kind of special condition.
+awk 'function list(prefix, from, to,   text) {
+  for (text = prefix from; ++from < to;) text = text ", " prefix from
+  return text
+}
+BEGIN {
+  for (n = 0; n < 4; n++) {
+    print "quarter Q" n ": " list("G", 8 * n, 8 * n + 8)
+    print "only T1-" n ": " list("G", 0, 8)
+    print "different groups: T2-" n ", T5-" n
+    print "long trip T4-" n ": " list("T0-", 0, 12) ", " list("T3-", 0, 12)
+  }
+  print "different quarters: " list("T0-", 0, 4)
+  print "set Winter: " list("T2-", 0, 14) ", " list("T3-", 10, 24)
+  print "limit Winter per group: at most 1\nlimit Winter per quarter: exactly 7"
+}' >> large
+expect_exit 0 "$PROGRAM" large --seed 1
+[ "$(grep -c 'goes to group' out)" = 192 ]
