@@ -9,10 +9,11 @@ is explained.
 Build it with `stet build`, which writes the program to tmp/main.
 
     tmp/main examples/world-cup-2026.txt --seed 2026                # a random draw
+    tmp/main examples/european-qualifying.txt --seed 1              # one with special conditions
     tmp/main examples/small.txt --order examples/small-order.txt    # the order of a live draw
     tmp/main examples/small.txt --order -                           # type each team as it's drawn
 
-A seed is a number from 0 to 2^64 - 1. An order has one team's name on each line. The second
+A seed is a number from 0 to 2^64 - 1. An order has one team's name on each line. The third
 command's output ends like this:
 
     Ghana (pot 2, Africa) goes to group C.
@@ -29,8 +30,9 @@ command's output ends like this:
 
 The look-ahead has 30 seconds for each team, which `--time-limit 5m` changes. If it runs out, the
 draw stops and says so, and running it again with more time gives the same groups up to there. A
-whole World Cup draw takes a few hundredths of a second, and one of 256 teams can take a minute. A
-contrived tournament, with dozens of play-off winners or interlocking pairings, can run out of time.
+whole World Cup or qualifying draw takes a few hundredths of a second. One of 256 teams can take a
+minute, or several with hundreds of special conditions. A contrived tournament, with dozens of
+play-off winners, interlocking pairings or interlocking long trips, can run out of time.
 
 | Exit code | Meaning |
 |-|-|
@@ -75,15 +77,47 @@ A name has to be introduced above the lines that use it. Names match whatever th
 contain commas or colons. The brackets that end a team's line always hold its regions, so any brackets
 in a region's name have to come in pairs.
 
+### Special conditions
+
+These lines are optional too. They get the same look-ahead and explanations as the others.
+
+    # A clash. No two of these teams share a group.
+    different groups: Spain, Gibraltar
+
+    # If there are quarters, there are four. Each group is in one, and each lies within one half.
+    quarter Q1: A, B
+    quarter Q2: C, D
+    quarter Q3: E, F
+    quarter Q4: G, H
+    different quarters: Spain, France
+
+    # A restriction. A team has one at most, and still waits its turn.
+    only Spain: B, C
+
+    # Sets may overlap. Each needs a limit line, and a name that no other set or region has.
+    set Winter: Norway, Finland, Iceland
+
+    # A limit on a set or a region, per group, day, half or quarter, in any of a region's five forms.
+    # All the limits on a name hold, besides a region's own.
+    limit Winter per group: at most 2
+    limit Europe per quarter: 3 to 4
+
+    # Kazakhstan makes a distant pair with each of these. A group holds one distant pair at most.
+    long trip Kazakhstan: Portugal, Iceland
+
+A limit or a pairing on days, halves or quarters has to be below a line that gives them.
+
 ## What's proved, and what's tested
 
-A *valid draw* has every host in its group, one team from each pot in each group, paired teams on
-different days or in opposite halves, and every regional limit kept whoever wins the play-offs.
+A *valid draw* has every host in its group, every restricted team in one of its groups, and one team
+from each pot in each group. Paired teams are in different groups, days, halves or quarters, no group
+holds two distant pairs, and every limit on a region or a set is kept whoever wins the play-offs.
 
 These are proved for every tournament and every order of teams:
 
 - The draw works to all of the tournament's rules and hosts, and to no others. Counting a play-off
-  winner toward each maximum and no minimum is exactly what it takes to keep the limits whoever wins.
+  winner toward each region's maximum and no region's minimum is exactly what it takes to keep the
+  limits whoever wins.
 - The draw never gets stuck. From its start and after each placement, it can still become a valid
   draw, and if the command succeeds, it is one. The search's way to finish is checked against the
   rules on every call, and that check is proved right.
@@ -102,9 +136,9 @@ These are proved for every tournament and every order of teams:
 The proofs begin once the tournament has been read, and end where the results are put into words.
 They don't rule out a crash, or say that an answer comes soon. So these are only tested:
 
-- Reading the files, the wording, the lines under a dead end, the table and the exit codes. On 4,000
+- Reading the files, the wording, the lines under a dead end, the table and the exit codes. On 8,000
   small tournaments, each line that's printed is compared with a model that lists every draw. That
-  includes the rule, teams, day or half that a reason names.
+  includes which rule a reason names first, and the teams, day, half or quarter that it names.
 - That a check does stop at its time limit, and what's printed then. The whole command is run out of
   time at one step after another of small draws, and compared with the same model.
 - That the look-ahead answers in good time, and that nothing crashes.
@@ -114,7 +148,7 @@ They don't rule out a crash, or say that an answer comes soon. So these are only
 ## The code
 
 src/tournament.stet reads a tournament and turns it into rules, and src/tournament_spec.stet says
-what a valid draw of it is. src/rules.stet defines the rules, and src/draw.stet places a team.
-src/search.stet looks ahead, guided by src/shares.stet, and src/prices.stet rules out dead ends by
-counting. src/blame.stet and src/report.stet explain the skips, and src/audit.tests checks what
-they print.
+what a valid draw of it is. src/rules.stet and src/trips.stet define the rules, and src/draw.stet
+places a team. src/search.stet looks ahead, guided by src/shares.stet, and src/prices.stet rules out
+dead ends by counting, which src/trip_limits.stet extends to long trips. src/blame.stet and
+src/report.stet explain the skips, and src/audit.tests checks what they print.
