@@ -2,17 +2,20 @@
 
 ## Open questions about the spec
 
-- **Must each half hold two quarters?** No. Each quarter has to lie within one half, so a bracket with
-  three quarters in one half is accepted.
-- **How does a shortage name a day, half or quarter?** By its bare name, as it does a group: "Friday
-  would still need a team from Winter". That reads poorly if the days are named 1 and 2.
+- **What if a newcomer breaks a regional limit where the old team was drawn?** The ticket doesn't say,
+  and rules 2 and 8 forbid both showing those groups and drawing others. So the draw is told as
+  usual, but no replacement at all is made. The table has the old names, a message names the newcomer
+  and the limit, and the exit code is 2. Organizers have no way to waive a limit for a newcomer.
+- **Has a draw stopped early if its order has a mistake after the last team?** Yes. The exit code is
+  2, which doesn't mean a complete draw, so nobody is replaced.
 
 ## Rules that must always hold
 
 1. Every group ends up with exactly one team from each pot.
 2. A finished draw keeps every condition, whoever wins the play-offs. Every host is in its own group,
    and every restricted team in one of its groups. No group, day, half or quarter breaks a limit on
-   a region or a set, paired teams are apart, and no group holds two distant pairs.
+   a region or a set, paired teams are apart, and no group holds two distant pairs. That goes for
+   a table with newcomers too.
 3. The draw never gets stuck: after each placement, there's a way to place all the other teams.
 4. A team goes to the first group that it can. A group is only skipped if no draw could finish with
    the team there, and every skipped group gets a true reason.
@@ -20,11 +23,13 @@
 6. If the check runs out of time, the draw stops and says so. It never guesses, and never gives up
    before its time limit.
 7. The same tournament, with the same seed or the same order, always gives the same groups.
+8. A replacement never changes another team's group, for any seed or order.
 
 ## Other rules that a user would notice
 
 - A host's position is a group. The draw gives out no seats such as A1 to A4.
 - A group's one day stands for its place in the broadcast schedule, however often it plays.
+- A half needn't hold two quarters, so long as each quarter lies within one half.
 - A play-off winner counts toward the maximum of each of its regions and toward no region's minimum,
   so the limits hold whoever wins. It counts fully toward a set that names it.
 - A restricted team waits its turn, even if it has just one group. A host outside its groups makes
@@ -59,3 +64,8 @@
   minimum, they say how many teams each group, day, half or quarter lacks, and who could go there.
   They also say which of those teams share a pot, if they have too few groups there for all of them
   to go, and too few to make up what it lacks.
+- A shortage names a day, half or quarter by its bare name, as it does a group: "Friday would still
+  need a team from Winter".
+- A newcomer may list several regions, and then counts as a play-off winner does.
+- The limits are checked with all the newcomers in place, so one replacement can make room for
+  another. If several limits would break, the message names the first, in the order used for skips.
