@@ -614,6 +614,41 @@ test "hosts with two long trips between them make the draw impossible" with scen
   })
 }
 
+const play_off_cup = """
+  groups: A, B
+  region Europe: at most 2
+  region Africa, Asia: at most 1
+  pot 1:
+    Japan (Asia)
+    Spain (Europe)
+  pot 2:
+    Italy (Europe)
+    Play-off winner (Africa, Asia)
+
+  """
+
+const ghana_wins = play_off_cup + "replace Play-off winner: Ghana (Africa)\n"
+
+test "a mistake in a replacement is refused before anything is drawn" with scenarios {
+  (text, message) = each(
+    (
+      copy "groups: A\npot 1:\n  Yugoslavia\nreplace Yugoslavia: Sweden\npot 2:\n  Sweden\n",
+      "line 6: there's already a newcomer named \"Sweden\"",
+    ),
+    (
+      ghana_wins + "replace Play-off winner: Iraq (Asia)\n",
+      "line 11: \"Play-off winner\" is already replaced",
+    ),
+    (
+      play_off_cup + "replace Play-off winner: Ghana\n",
+      "line 10: newcomer \"Ghana\" has no region",
+    ),
+  )
+  with_cup(text, () => {
+    expect run_command("cup --seed 1") == refusal(2, "cup: {message}")
+  })
+}
+
 fn order_file(teams: [Int]) -> Text { teams.map(team => "T{team}\n").join("") }
 
 fn check_against_model(seed: Int, generate: fn(edit random.Rng) -> Model) -> CommandResult {

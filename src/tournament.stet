@@ -23,8 +23,11 @@ type Restriction { team: Team, groups: List<Group> }
 
 type Pairing { scope: Scope, teams: List<Team> }
 
-// `entries` has an item for each team, and `set_teams` has one for each set. `quotas` has each
-// region's own, and then the limit lines.
+// Once the draw is complete, a newcomer from these regions takes this team's place.
+pub data Replacement { team: Team, regions: List<Size> }
+
+// `entries` has an item for each team, `replacements` for each newcomer, and `set_teams` for each
+// set. `quotas` has each region's own, and then the limit lines.
 pub type Tournament {
   pub readonly groups: Names = Names("group"),
   pub readonly regions: Names = Names("region"),
@@ -34,6 +37,8 @@ pub type Tournament {
   pub readonly days: Split = Split("day"),
   pub readonly halves: Split = Split("half"),
   pub readonly quarters: Split = Split("quarter"),
+  pub readonly replacements: List<Replacement> = [],
+  newcomers: Names = Names("newcomer"),
   sets: Names = Names("set"),
   set_teams: List<List<Team>> = [],
   restrictions: List<Restriction> = [],
@@ -78,6 +83,7 @@ fn Tournament.read_line(edit self, line: Str, edit open_pot: Size?) {
     }
     ("host", some(team)) => @add_host(@teams.find(team), @groups.find(rest))
     ("only", some(team)) => @add_restriction(@teams.find(team), rest)
+    ("replace", some(team)) => @add_replacement(@teams.find(team), rest)
     ("set", some(set)) => @add_set(set, rest)
     ("limit", some(what)) => @add_limit(what, parse_limit(rest))
     ("day", some(day)) => @days.add(day, @groups, rest)
@@ -160,15 +166,35 @@ fn Tournament.add_limit(edit self, heading: Str, limit: Limit) {
 }
 
 // Reads "Name", "Name (Region)" or "Name (Region, Region)".
+fn Tournament.parse_team(self, text: Str) -> (Text, List<Size>) {
+  (name, list) = cut_last_brackets(text) else return (text, [])
+  (name, @regions.find_each(list))
+}
+
 fn Tournament.add_team(edit self, line: Str, pot: Size) {
-  if cut_last_brackets(line) is some((name, list)) {
-    regions = @regions.find_each(list)
-    _ = @teams.add(name)
-    @entries.push(Entry { pot, regions })
-  } else {
-    _ = @teams.add(line)
-    @entries.push(Entry { pot, regions: [] })
+  (name, regions) = @parse_team(line)
+  @newcomers.check_is_new(name)
+  _ = @teams.add(name)
+  @entries.push(Entry { pot, regions })
+}
+
+fn Tournament.add_replacement(edit self, team: Team, text: Str) {
+  if @replacements.any(replacement => replacement.team == team) {
+    fail Mistake { message: "\"{@teams.all[team]}\" is already replaced" }
   }
+
+  (name, regions) = @parse_team(text)
+  if name.has(':') {
+    fail Mistake { message: "a newcomer's name can't have a colon" }
+  }
+
+  @teams.check_is_new(name)
+  newcomer = @newcomers.add(name)
+  if regions.is_empty() and not @regions.all.is_empty() {
+    fail Mistake { message: "newcomer \"{@newcomers.all[newcomer]}\" has no region" }
+  }
+
+  @replacements.push(Replacement { team, regions })
 }
 
 // If the line ends in a pair of brackets, returns what's before them and what's inside them.

@@ -53,6 +53,7 @@ test "odd names are read back as they were written, wherever they're used" {
     limit {region} per day: no limit
     set {name} 2: {name}
     limit {name} 2 per group: no limit
+    replace {name}: new {name} ({region})
     """)
   expect tournament.teams.all == [name, "Play-off"]
   expect tournament.entries[0] == Entry { pot: 0, regions: [0], host_of: 0 }
@@ -62,6 +63,8 @@ test "odd names are read back as they were written, wherever they're used" {
   expect tournament.long_trips.keys() == [Trip { first: 0, second: 1 }]
   expect tournament.restrictions == [Restriction { team: 0, groups: [1, 0] }]
   expect tournament.quotas[2] == Quota { subject: :region(0), scope: :day, limit: Limit {} }
+  expect tournament.newcomers.all == ["new {name}"]
+  expect tournament.replacements == [Replacement { team: 0, regions: [0] }]
 }
 
 test "reads each form of limit" {
@@ -116,7 +119,7 @@ test "a tournament with something missing is refused" {
 test "a damaged file is read or refused, without a panic" (position: u16, new_byte: u8?) {
   special = three_quarters
     + "quarter Q4: D, E\nonly a: B\nset S: a, b\nlimit S per quarter: 0 to 1\n"
-    + "different groups: a, b\ndifferent quarters: c, d\nlong trip a: b, c"
+    + "different groups: a, b\ndifferent quarters: c, d\nlong trip a: b, c\nreplace a: f"
   var bytes =
     each(split_sample + "host Spain: A\nopposite halves: Japan, Italy", special).into_bytes()
   at = Int(position) % bytes.size
@@ -244,4 +247,60 @@ test "mistakes in long trips are refused" {
     == "line 12: team \"Spain\" is listed twice"
   expect mistake_in(sample + "\nlong trip: Spain, Japan")
     == "line 12: \"long trip:\" isn't a kind of line that a tournament has"
+}
+
+const replaced = sample + "\nreplace play-off #1: Ghana (africa)\n"
+
+test "reads replacements in the file's order" {
+  tournament = parse(replaced + "replace Spain: Play-off #2 (Asia, Europe)")
+  expect tournament.newcomers.all == ["Ghana", "Play-off #2"]
+  expect tournament.replacements
+    == [Replacement { team: 3, regions: [2] }, Replacement { team: 0, regions: [1, 0] }]
+  expect Tournament { ..tournament, replacements: [], newcomers: Names("newcomer") }
+    == parse(sample)
+}
+
+test "mistakes in replacements are refused" {
+  (line, message) = each(
+    ("replace Peru: Iraq (Asia)", "no team is named \"Peru\""),
+    ("replace PLAY-OFF #1: Iraq (Asia)", "\"Play-off #1\" is already replaced"),
+    ("replace Japan: ITALY (Europe)", "there's already a team named \"ITALY\""),
+    ("replace Japan: Japan (Africa)", "there's already a team named \"Japan\""),
+    ("replace Japan: Play-off #1 (Asia)", "there's already a team named \"Play-off #1\""),
+    ("replace Japan: ghana (Africa)", "there's already a newcomer named \"ghana\""),
+    ("replace Japan: Iraq", "newcomer \"Iraq\" has no region"),
+    ("replace Japan: Peru (America)", "no region is named \"America\""),
+    ("replace Japan: Iraq ()", "no region is named \"\""),
+    ("replace Japan: Iraq (Asia, asia)", "region \"Asia\" is listed twice"),
+    ("replace Japan:", "a newcomer needs a name"),
+    ("replace Japan: (Asia)", "a newcomer needs a name"),
+    ("replace Japan: Iraq: B (Asia)", "a newcomer's name can't have a colon"),
+    ("replace Japan: a, b (Asia)", "a newcomer's name can't have a comma or a control character"),
+    ("replace: Iraq (Asia)", "\"replace:\" isn't a kind of line that a tournament has"),
+  )
+  expect mistake_in(replaced + line) == "line 13: {message}"
+}
+
+test "a newcomer has no region if the tournament has none" {
+  expect mistake_in("groups: A\npot 1:\na\nreplace a: b") == "no mistake"
+  expect mistake_in("groups: A\npot 1:\na\nreplace a: b (X)") == "line 4: no region is named \"X\""
+}
+
+test "other lines know a replaced team by its old name alone" {
+  line = each(
+    "host WHO: A",
+    "only WHO: A",
+    "set S: WHO\nlimit S per group: no limit",
+    "different groups: Spain, WHO",
+    "long trip WHO: Spain",
+  )
+  expect mistake_in(replaced + line.replace("WHO", "Play-off #1")) == "no mistake"
+  expect mistake_in(replaced + line.replace("WHO", "Ghana"))
+    == "line 13: no team is named \"Ghana\""
+}
+
+test "neither a newcomer nor a team from below can be replaced" {
+  expect mistake_in(replaced + "replace Ghana: Mali (Africa)")
+    == "line 13: no team is named \"Ghana\""
+  expect mistake_in("groups: A\nreplace a: b\npot 1:\na") == "line 2: no team is named \"a\""
 }
