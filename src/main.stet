@@ -185,6 +185,13 @@ fn Ceremony.draw_teams(edit self, options: Options) {
   }
 }
 
+// Announces the replacements, and returns the tournament with its newcomers.
+fn Ceremony.replace_teams(self) -> Tournament {
+  replaced = @tournament.with_newcomers()
+  print(report.replacements(@tournament, replaced, @draw.places))
+  replaced
+}
+
 // Once the draw has started, the groups are printed however it ends.
 fn run(options: Options) {
   // The group that's announced for a team is the first that it has in any valid draw still open.
@@ -230,9 +237,15 @@ fn run(options: Options) {
   claim if fails Stop { trouble: :out_of_time, .. } { has_taken(options.time_limit) }
 
   var ceremony = Ceremony.start(read_tournament(options.tournament), options.time_limit)
-  var stopped: Stop? = none
-  ceremony.draw_teams(options) catch e { stopped = e }
-  print("\n" + report.groups(ceremony.tournament, ceremony.draw.places))
+  var lineup = copy ceremony.tournament, stopped: Stop? = none
+  {
+    ceremony.draw_teams(options)
+    lineup = ceremony.replace_teams()
+  } catch e {
+    stopped = e
+  }
+
+  print("\n" + report.groups(lineup, ceremony.draw.places))
   if stopped is some(reason) { fail reason }
 }
 

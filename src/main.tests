@@ -649,6 +649,111 @@ test "a mistake in a replacement is refused before anything is drawn" with scena
   })
 }
 
+const first_three = """
+  Japan (pot 1, Asia) goes to group A.
+  Spain (pot 1, Europe) goes to group B.
+    Skipped A: already filled from pot 1.
+  Play-off winner (pot 2, Africa/Asia) goes to group B.
+    Skipped A: it has Japan, and the rule is at most 1 from Asia in a group.
+  """
+
+const play_off_order = "Japan\nSpain\nPlay-off winner\nItaly\n"
+
+test "a play-off's winner takes its place after the draw" with scenarios {
+  stdout = """
+    {first_three}
+    Italy (pot 2, Europe) goes to group A.
+    Ghana (pot 2, Africa) replaces Play-off winner in group B.
+
+    Group  Pot 1  Pot 2
+    A      Japan  Italy
+    B      Spain  Ghana
+
+    """
+  with_cup(ghana_wins, () => {
+    expect run_command("cup --order -", input: play_off_order) == CommandResult { stdout }
+  })
+}
+
+test "replacements are announced in the file's order, and a host can have one" with scenarios {
+  lines = "replace italy: Senegal (africa)\nreplace Spain: Portugal (Europe)\nhost Spain: B\n"
+  stdout = """
+    Spain (pot 1, Europe) is a host, in group B.
+    Japan (pot 1, Asia) goes to group A.
+    Italy (pot 2, Europe) goes to group A.
+    Play-off winner (pot 2, Africa/Asia) goes to group B.
+      Skipped A: already filled from pot 2.
+    Senegal (pot 2, Africa) replaces Italy in group A.
+    Portugal (pot 1, Europe) replaces Spain in group B.
+
+    Group  Pot 1     Pot 2
+    A      Japan     Senegal
+    B      Portugal  Play-off winner
+
+    """
+  input = "Japan\nItaly\nPlay-off winner\n"
+  with_cup(play_off_cup + lines, () => {
+    expect run_command("cup --order -", input: input) == CommandResult { stdout }
+  })
+}
+
+test "a team is replaced after a seeded draw without regions" with scenarios {
+  text = "groups: A\npot 1:\n  Yugoslavia\npot 2:\n  Sweden\nreplace Yugoslavia: Denmark\n"
+  stdout = """
+    Yugoslavia (pot 1) goes to group A.
+    Sweden (pot 2) goes to group A.
+    Denmark (pot 1) replaces Yugoslavia in group A.
+
+    Group  Pot 1    Pot 2
+    A      Denmark  Sweden
+
+    """
+  with_cup(text, () => {
+    expect run_command("cup --seed 1") == CommandResult { stdout }
+  })
+}
+
+test "a draw that stops early replaces nobody" with scenarios {
+  stdout = """
+    {first_three}
+
+    Group  Pot 1  Pot 2
+    A      Japan  -
+    B      Spain  Play-off winner
+
+    """
+  stopped = refusal(4, "the order ended early. Still to be drawn: Italy.")
+  with_cup(ghana_wins, () => {
+    expect run_command("cup --order -", input: "Japan\nSpain\nPlay-off winner\n")
+      == CommandResult { ..stopped, stdout }
+  })
+}
+
+test "an order doesn't know a newcomer's name" with scenarios {
+  stdout = """
+    Japan (pot 1, Asia) goes to group A.
+
+    Group  Pot 1  Pot 2
+    A      Japan  -
+    B      -      -
+
+    """
+  stopped = refusal(2, "standard input: line 2: no team is named \"Ghana\"")
+  with_cup(ghana_wins, () => {
+    expect run_command("cup --order -", input: "Japan\nGhana\n")
+      == CommandResult { ..stopped, stdout }
+  })
+}
+
+test "an order with a mistake after its last team replaces nobody" with scenarios {
+  input = play_off_order + "Ghana"
+  with_cup(ghana_wins, () => {
+    scenarios.write_file("plain", play_off_cup)
+    result = run_command("cup --order -", input: input)
+    expect result.exit_code == 2 and result == run_command("plain --order -", input: input)
+  })
+}
+
 fn order_file(teams: [Int]) -> Text { teams.map(team => "T{team}\n").join("") }
 
 fn check_against_model(seed: Int, generate: fn(edit random.Rng) -> Model) -> CommandResult {
@@ -801,6 +906,22 @@ test "a draw that runs out of time midway exits with 3 and prints the groups so 
       expect run_command(command) == timeout("where Ghana can go", stdout)
       expect run_command("{command} --time-limit 31s") == run_command("cup --order order")
     }
+  })
+}
+
+test "a draw that runs out of time replaces nobody" with scenarios {
+  with_stalling_cup(cup, () => {
+    scenarios.write_file("order", live_order)
+    scenarios.write_file("later", cup + "\nreplace Spain: Portugal (Europe)")
+    var midway_stops = 0
+    for readings in 0..60 {
+      plain = run_command("READINGS={readings} cup --order order")
+      if plain.exit_code != 3 { continue }
+      expect run_command("READINGS={readings} later --order order") == plain
+      if plain.stdout.contains("A      Spain") { midway_stops += 1 }
+    }
+
+    expect midway_stops > 0
   })
 }
 

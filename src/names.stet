@@ -28,6 +28,15 @@ pub fn Names.add(edit self, written: Str) -> Size {
   @all.size - 1
 }
 
+// Gives a position another name, which has to be one that `add` would accept.
+pub fn Names.rename(edit self, at: Size, name: Str) {
+  _ = @positions.swap_remove(unicode.name_key(@all[at]))
+  _ = @turkish_positions.swap_remove(turkish_key(@all[at]))
+  @positions[unicode.name_key(name)] = at
+  @turkish_positions[turkish_key(name)] = at
+  @all[at] = name
+}
+
 pub fn Names.check_is_new(self, written: Str) {
   name = unicode.trim(written)
   if @position_of(name) is not none {
@@ -112,4 +121,13 @@ test "I and İ are different letters" {
   var groups = Names("group")
   expect groups.add("I") == 0 and groups.add("İ") == 1
   expect groups.find_each("I, İ") == [0, 1]
+}
+
+test "a new name takes over the old one's position" {
+  var teams = Names("team")
+  expect teams.add("Play-off") == 0 and teams.add("Haiti") == 1
+  teams.rename(0, "Türkiye")
+  expect teams.all == ["Türkiye", "Haiti"]
+  expect teams.find(each("TÜRKIYE", "TÜRKİYE")) == 0
+  expect teams.position_of("Play-off") is none
 }

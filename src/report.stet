@@ -55,6 +55,18 @@ pub fn placement(
   text + reasons
 }
 
+// Announces the replacements in a complete draw. `replaced` is the tournament once they're made.
+pub fn replacements(drawn: Tournament, replaced: Tournament, places: [Group?]) -> Text {
+  var text = ""
+  for replacement in drawn.replacements {
+    team = replacement.team
+    group = drawn.groups.all[places[team] else panic("the draw is complete")]
+    text.add("{label(replaced, team)} replaces {drawn.teams.all[team]} in group {group}.\n")
+  }
+
+  text
+}
+
 // Says why the draw can't start.
 pub fn impossible(tournament: Tournament, may_go_on: fn() -> Bool) -> Text {
   places = tournament.hosts()

@@ -334,6 +334,18 @@ pub fn Tournament.hosts(self) -> Places {
   @entries.map(entry => entry.host_of)
 }
 
+// The tournament once its replacements are made. A newcomer has the old team's number, and so its
+// group, its pot and its part in every line that names it.
+pub fn Tournament.with_newcomers(self) -> Tournament {
+  var teams = copy @teams, entries = copy @entries
+  for newcomer, replacement in @replacements {
+    teams.rename(replacement.team, @newcomers.all[newcomer])
+    entries[replacement.team].regions = replacement.regions
+  }
+
+  Tournament { ..self, teams, entries, replacements: [], newcomers: Names("newcomer") }
+}
+
 fn Tournament.teams_where(self, is_wanted: fn(Entry) -> Bool) -> List<Team> {
   claim every team: Team {
     result.has(team) == (team < @entries.size and is_wanted(@entries[team]))
