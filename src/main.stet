@@ -185,9 +185,14 @@ fn Ceremony.draw_teams(edit self, options: Options) {
   }
 }
 
-// Announces the replacements, and returns the tournament with its newcomers.
+// Announces the replacements, and returns the tournament with its newcomers. Nobody can be moved to
+// make room for one, so if their regions would break a limit, no replacement is made.
 fn Ceremony.replace_teams(self) -> Tournament {
   replaced = @tournament.with_newcomers()
+  if not replaced.rules().are_met_by(@draw.places) {
+    fail stop(:bad_input, report.misfits(@tournament, replaced, @draw.places))
+  }
+
   print(report.replacements(@tournament, replaced, @draw.places))
   replaced
 }

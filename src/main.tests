@@ -754,6 +754,48 @@ test "an order with a mistake after its last team replaces nobody" with scenario
   })
 }
 
+// Checks that these replace lines are refused after the draw, and change nothing that's printed.
+fn check_misfit(text: Str, lines: Str, input: Str, message: Str) {
+  with_cup(text + lines, () => {
+    scenarios.write_file("plain", text)
+    stdout = run_command("plain --order -", input: input).stdout
+    expect run_command("cup --order -", input: input)
+      == CommandResult { ..refusal(2, "{message} No team has been replaced."), stdout }
+  })
+}
+
+test "a newcomer that would break a maximum stops every replacement" with scenarios {
+  lines = "replace Play-off winner: Ghana (Africa)\n"
+    + "replace Italy: Iraq ({each("Asia", "Europe, Asia")})"
+  message = "Iraq can't replace Italy: group A would have Japan and Iraq, "
+    + "and the rule is at most 1 from Asia in a group."
+  check_misfit(play_off_cup, lines, play_off_order, message)
+}
+
+test "a replacement can't leave a group below a minimum" with scenarios {
+  lines = "replace Italy: Senegal ({each("Africa", "Europe, Africa")})"
+  message = "Senegal can't replace Italy: group A would fall short, "
+    + "and the rule is at least 1 from Europe in each group."
+  check_misfit(play_off_cup.replace("at most 2", "1 to 2"), lines, play_off_order, message)
+}
+
+test "newcomers that each fit alone can break a day's limit together" with scenarios {
+  text = play_off_cup + "day Friday: A, B\nlimit Europe per day: at most 3\n"
+  lines = "replace Play-off winner: Wales (Europe)\nreplace Japan: Malta (Europe)\n"
+    + "replace Spain: Portugal (Europe)"
+  message = "Malta and Wales can't replace Japan and Play-off winner: "
+    + "day Friday would have Malta, Portugal, Italy and Wales, "
+    + "and the rule is at most 3 from Europe in a day."
+  check_misfit(text, lines, play_off_order, message)
+}
+
+test "a later replacement can make room for an earlier one" with scenarios {
+  with_cup(play_off_cup + "replace Italy: Iraq (Asia)\nreplace Japan: Wales (Europe)", () => {
+    result = run_command("cup --order -", input: play_off_order)
+    expect result.exit_code == 0 and result.stdout.contains("A      Wales  Iraq\n")
+  })
+}
+
 fn order_file(teams: [Int]) -> Text { teams.map(team => "T{team}\n").join("") }
 
 fn check_against_model(seed: Int, generate: fn(edit random.Rng) -> Model) -> CommandResult {

@@ -67,6 +67,29 @@ pub fn replacements(drawn: Tournament, replaced: Tournament, places: [Group?]) -
   text
 }
 
+// Names the first limit that the replacements would break, and the newcomers that it's due to.
+pub fn misfits(drawn: Tournament, replaced: Tournament, places: [Group?]) -> Text {
+  for at, rule in replaced.rules().all {
+    (:maximum(_, scope) | :minimum(_, scope)) = rule.kind else continue
+    for zone, count in rule.counts(places) {
+      if rule.least <= count <= rule.most[zone] { continue }
+      before = teams_in_zone(drawn.rules().all[at], places, zone)
+      after = teams_in_zone(rule, places, zone)
+      (teams, outcome) = if count < rule.least {
+        (before.filter(team => not after.has(team)), copy "fall short")
+      } else {
+        (after.filter(team => not before.has(team)), "have {replaced.teams.list(after)}")
+      }
+
+      return "{replaced.teams.list(teams)} can't replace {drawn.teams.list(teams)}: "
+        + "{scope.name} {drawn.parts(scope).all[zone]} would {outcome}, "
+        + "and the rule is {wording(replaced, rule)}. No team has been replaced."
+    }
+  }
+
+  panic("newcomers can only break a limit")
+}
+
 // Says why the draw can't start.
 pub fn impossible(tournament: Tournament, may_go_on: fn() -> Bool) -> Text {
   places = tournament.hosts()
