@@ -9,6 +9,7 @@ pub type Audit {
   draws: List<List<Int>>,
   unread: List<Text>,
   was_hurried: Bool,
+  has_newcomers: Bool = false,
 }
 
 // An explanation that `was_hurried` by the time limit may blame more rules than it needs to.
@@ -31,10 +32,49 @@ pub fn Audit.check_draw(edit self, order: [Int]) {
   }
 
   for team in order { @check_placement(team) }
+  if @waiting().is_empty() and @misfits() is none { @check_replacements() }
   expect @next_line() == ""
   heading = "Group " + numbers(@model.pots).map(pot => "Pot {pot}").join(" ")
   expect @unread.map(line => line.words().list().join(" "))
     == [heading] + numbers(@model.groups).map(group => @row(group))
+}
+
+fn Audit.bring_in_newcomers(edit self) {
+  @model = @model.after_replacements()
+  @has_newcomers = true
+}
+
+fn Audit.check_replacements(edit self) {
+  @bring_in_newcomers()
+  for team in @model.newcomers.keys() {
+    expect @next_line() == "{@label(team)} replaces T{team} in group G{@places[team]}."
+  }
+}
+
+// If a complete draw's newcomers would break a rule, returns the message that refuses them.
+pub fn Audit.misfits(self) -> Text? {
+  var later = copy self
+  later.bring_in_newcomers()
+  draw = @teams().map(team => @places[team])
+  rules = @model.rules()
+  rule = try rules.first_where(it => not later.model.keeps([it], draw))
+  per = per_of(rule)
+  for part, groups in @model.parts(per) {
+    (had, has) = (@present(rule, groups[0]), later.present(rule, groups[0]))
+    (blamed, outcome) = match rule {
+      :at_most(_, _, most) if has.size > most =>
+        (Set.of(has).difference(Set.of(had)).keys(), "have {later.names(has)}")
+      :at_least(_, _, least) if has.size < least =>
+        (Set.of(had).difference(Set.of(has)).keys(), copy "fall short")
+      else => continue
+    }
+
+    place = if per is :group { "group G{part}" } else { "{per.name} {part}" }
+    return "{later.names(blamed)} can't replace {@names(blamed)}: {place} would {outcome}, "
+      + "and the rule is {wording(rule)}. No team has been replaced."
+  }
+
+  panic("a broken rule is broken somewhere")
 }
 
 fn Audit.check_placement(edit self, team: Int) {
@@ -205,8 +245,15 @@ fn Audit.next_line(edit self) -> Text {
   @unread.remove(0)
 }
 
+fn Audit.name(self, team: Int) -> Text {
+  if @has_newcomers and @model.newcomers.has(team) { "N{team}" } else { "T{team}" }
+}
+
+fn Audit.names(self, teams: [Int]) -> Text { joined(teams.map(team => @name(team))) }
+
 fn Audit.label(self, team: Int) -> Text {
-  "T{team} (pot {@pot_of(team)}, {@model.regions_of[team].map(region => "R{region}").join("/")})"
+  regions = @model.regions_of[team].map(region => "R{region}").join("/")
+  "{@name(team)} (pot {@pot_of(team)}, {regions})"
 }
 
 fn Audit.clash(self, rule: Rule, team: Int, group: Int) -> Text {
@@ -223,7 +270,7 @@ fn Audit.clash(self, rule: Rule, team: Int, group: Int) -> Text {
 }
 
 fn Audit.row(self, group: Int) -> Text {
-  cells = numbers(@model.pots).map(pot => @holder(pot, group).map(team => "T{team}") else "-")
+  cells = numbers(@model.pots).map(pot => @holder(pot, group).map(team => @name(team)) else "-")
   "G{group} {cells.join(" ")}"
 }
 
@@ -237,8 +284,9 @@ fn wording(rule: Rule) -> Text {
   }
 }
 
-fn listed(prefix: Str, items: [Int]) -> Text {
-  var names = items.map(item => "{prefix}{item}")
+fn listed(prefix: Str, items: [Int]) -> Text { joined(items.map(item => "{prefix}{item}")) }
+
+fn joined(take names: List<Text>) -> Text {
   last = names.pop() else panic("a list names something")
   if names.is_empty() { last } else { "{names.join(", ")} and {last}" }
 }

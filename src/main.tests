@@ -811,8 +811,12 @@ fn check_against_model(seed: Int, generate: fn(edit random.Rng) -> Model) -> Com
   if seats.size < small.hosts.size {
     expect result.exit_code == 2 and result.stdout == ""
   } else if audit.is_possible() {
-    expect result.exit_code == 0 and result.stderr == ""
     audit.check_draw(teams)
+    if audit.misfits() is some(message) {
+      expect result.exit_code == 2 and result.stderr == "draw: {message}\n"
+    } else {
+      expect result.exit_code == 0 and result.stderr == ""
+    }
   } else {
     expect result.exit_code == 1 and result.stdout == ""
     audit.check_refusal(result.stderr)
@@ -876,6 +880,19 @@ test "a draw with special conditions matches the model too" with scenarios {
       "finish with different quarters",
     ] {
       expect results.count(result => result.stdout.contains(phrase)) > 10
+    }
+  })
+}
+
+test "a draw with replacements matches the model too" with scenarios {
+  set_time_limit(120s)
+  with_cup("", () => {
+    results = List.filled_by(3000, seed => check_against_model(seed, Model.generate_replaced))
+    expect results.count(result => result.stdout.contains(" replaces ")) > 300
+    for phrase in [
+      "would have", "would fall short", ": group ", ": day ", ": half ", ": quarter ",
+    ] {
+      expect results.count(result => result.stderr.contains(phrase)) > 10
     }
   })
 }

@@ -21,6 +21,7 @@ pub type Model {
   limits: List<(Who, Per, Bounds)> = [],
   pairings: List<(Per, List<Int>)> = [],
   far_from: List<(Int, List<Int>)> = [],
+  pub newcomers: Map<Int, List<Int>> = Map(),  // the regions of each replaced team's newcomer
 }
 
 pub fn numbers(count: Size) -> List<Int> { List.filled_by(count, number => Int(number)) }
@@ -181,6 +182,34 @@ fn Model.add_limit(edit self, edit rng: random.Rng, who: Who) {
   @limits.push((who, per, bounds))
 }
 
+// Makes any of those tournaments, and replaces a few of its teams with newcomers from anywhere.
+pub fn Model.generate_replaced(edit rng: random.Rng) -> Model {
+  var model = match rng.below(3) {
+    0 => Model.generate(edit rng)
+    1 => Model.generate_tight(edit rng)
+    else => Model.generate_special(edit rng)
+  }
+
+  // Too few of them would otherwise limit a region per quarter.
+  if not model.quarter_of.is_empty() {
+    for region in 0..model.regions.size { model.add_limit(edit rng, :region(region)) }
+  }
+
+  for _ in 0..rng.between(1, 4) {
+    (team, size) = (rng.below(model.regions_of.size), 1 + Int(rng.chance(0.15)))
+    model.newcomers[team] = rng.sample(numbers(model.regions.size), size)
+  }
+
+  model
+}
+
+// A newcomer has its own regions, and otherwise stands for the old team.
+pub fn Model.after_replacements(self) -> Model {
+  var later = copy self
+  for team, regions in @newcomers { later.regions_of[team] = regions }
+  later
+}
+
 // Returns every team but the hosts, in a random order that may mix the pots.
 pub fn Model.random_order(self, edit rng: random.Rng) -> List<Int> {
   var teams = numbers(@groups * @pots).filter(team => not @hosts.has(team))
@@ -229,6 +258,10 @@ pub fn Model.file(self) -> Text {
   for team, regions in @regions_of {
     if team % @groups == 0 { text.add("pot {team / @groups}:\n") }
     text.add("T{team} ({names("R", regions)})\n")
+  }
+
+  for team, regions in @newcomers {
+    text.add("replace T{team}: N{team} ({names("R", regions)})\n")
   }
 
   for team, group in @hosts { text.add("host T{team}: G{group}\n") }
