@@ -146,6 +146,8 @@ fn Ceremony.place(edit self, team: Team) {
 // line would change the order of the draw.
 fn Ceremony.follow(edit self, source: cli.FileOrDash) {
   claim identical(@tournament, old @tournament) and follows(@draw.places, old @draw.places)
+  claim if succeeds { Ceremony.place never failed }
+  claim if fails Stop { trouble: :out_of_time, .. } { has_taken(@time_limit) }
 
   is_typed = source.file() is none and Terminal.is_terminal(:input)
   name = source.file()?.text() else "standard input"
@@ -174,6 +176,8 @@ fn Ceremony.draw_teams(edit self, options: Options) {
   claim identical(@tournament, old @tournament) and follows(@draw.places, old @draw.places)
   claim if succeeds { @tournament.is_valid_draw(@draw.places) }
   claim never fails Stop { trouble: :impossible, .. }
+  claim if succeeds { Ceremony.place never failed }
+  claim if fails Stop { trouble: :out_of_time, .. } { has_taken(@time_limit) }
 
   if options.seed is some(seed) {
     for team in order.from_seed(@tournament, seed) { @place(team) }
@@ -188,6 +192,16 @@ fn Ceremony.draw_teams(edit self, options: Options) {
 // Announces the replacements, and returns the tournament with its newcomers. Nobody can be moved to
 // make room for one, so if their regions would break a limit, no replacement is made.
 fn Ceremony.replace_teams(self) -> Tournament {
+  claim if succeeds {
+    @tournament.turns_into(result) and result.is_valid_draw(@draw.places)
+  }
+
+  claim if fails { fails Stop { trouble: :bad_input | :lost_output, .. } }
+  claim if fails Stop { trouble: :bad_input, .. } {
+    report.replacements never called
+      and not @tournament.with_newcomers().is_valid_draw(@draw.places)
+  }
+
   replaced = @tournament.with_newcomers()
   if not replaced.rules().are_met_by(@draw.places) {
     fail stop(:bad_input, report.misfits(@tournament, replaced, @draw.places))
@@ -213,11 +227,24 @@ fn run(options: Options) {
       }
   }
 
-  // The groups that are shown can become a valid draw of the tournament that was read.
+  // The groups that are shown can become a valid draw of the tournament that was read, with its
+  // newcomers if they were announced.
   claim before report.groups(shown, places) {
     last read_tournament returned given
-      and identical(shown, given)
+      and (if Ceremony.replace_teams returned _ {
+        given.turns_into(shown)
+      } else {
+        identical(shown, given)
+      })
       and any ending: Places { can_become(shown, places, ending) }
+  }
+
+  // Replacements wait until the draw is complete, and then change nobody's group.
+  claim if succeeds { Ceremony.replace_teams returned _ }
+  claim before Ceremony.replace_teams(drawn) { drawn.tournament.is_valid_draw(drawn.draw.places) }
+  claim before report.groups(_, places) {
+    (every Ceremony.replace_teams(drawn) returned _ { places == drawn.draw.places })
+      and every Ceremony.replace_teams(drawn) failed _ { places == drawn.draw.places }
   }
 
   // If the command succeeds, they already are one.

@@ -1,5 +1,5 @@
 // Reads a tournament file, whose form README.md describes, and turns it into rules.
-part tournament_spec, play_offs_proof
+part tournament_spec, play_offs_proof, replacements_proof
 
 import unicode
 import ./names { Mistake, Names }
@@ -337,8 +337,16 @@ pub fn Tournament.hosts(self) -> Places {
 // The tournament once its replacements are made. A newcomer has the old team's number, and so its
 // group, its pot and its part in every line that names it.
 pub fn Tournament.with_newcomers(self) -> Tournament {
+  claim @turns_into(result)
+
   var teams = copy @teams, entries = copy @entries
   for newcomer, replacement in @replacements {
+    invariant entries.size == @entries.size and every team, entry in @entries {
+      entries[team].pot == entry.pot
+        and entries[team].host_of == entry.host_of
+        and @is_held_by(newcomer, team, teams, entries[team])
+    }
+
     teams.rename(replacement.team, @newcomers.all[newcomer])
     entries[replacement.team].regions = replacement.regions
   }
