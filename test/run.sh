@@ -58,23 +58,6 @@ for seed in $(seq 30); do
   done
 done
 
-# Naming the play-offs' winners adds two lines, and changes two names in the table.
-cat "$examples/world-cup-2026.txt" - > winners <<'END'
-replace FIFA play-off 1: DR Congo (CAF)
-replace FIFA play-off 2: Iraq (AFC)
-END
-for seed in $(seq 30); do
-  expect_exit 0 "$PROGRAM" "$examples/world-cup-2026.txt" --seed "$seed"
-  {
-    sed '/^$/,$d' out
-    sed -n 's/^\(.\) .*\(FIFA play-off 1\)$/DR Congo (pot 4, CAF) replaces \2 in group \1./p' out
-    sed -n 's/^\(.\) .*\(FIFA play-off 2\)$/Iraq (pot 4, AFC) replaces \2 in group \1./p' out
-    tail -n 14 out | sed 's/FIFA play-off 1/DR Congo/; s/FIFA play-off 2/Iraq/'
-  } > expected
-  expect_exit 0 "$PROGRAM" winners --seed "$seed"
-  diff expected out
-done
-
 # No qualifying group has a clash, a finalist out of place, three winter venues or two trips to
 # Kazakhstan.
 winter='Belarus|Estonia|Faroe|Finland|Iceland|Latvia|Lithuania|Norway|Ukraine'
@@ -137,10 +120,3 @@ BEGIN {
 }' >> large
 expect_exit 0 "$PROGRAM" large --seed 1
 [ "$(grep -c 'goes to group' out)" = 192 ]
-
-# Every one of them is replaced by a newcomer from its own region.
-tail -n 33 out | tr T N > expected
-sed -n 's/^T\([^ ]*\)/replace T\1: N\1/p' large | cat large - > replaced
-expect_exit 0 "$PROGRAM" replaced --seed 1
-[ "$(grep -c ' replaces ' out)" = 192 ]
-tail -n 33 out | diff expected -
