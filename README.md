@@ -38,7 +38,7 @@ play-off winners, interlocking pairings or interlocking long trips, can run out 
 |-|-|
 | 0 | The draw is complete. |
 | 1 | The rules allow no draw. |
-| 2 | The command line, the tournament or the order has a mistake, or can't be read. |
+| 2 | The command line, the tournament or the order has a mistake, or can't be read. Or a newcomer would break a limit. |
 | 3 | The look-ahead ran out of time. |
 | 4 | The order ended before every team was drawn. |
 | 5 | The output couldn't be written. |
@@ -107,6 +107,29 @@ These lines are optional too. They get the same look-ahead and explanations as t
 
 A limit or a pairing on days, halves or quarters has to be below a line that gives them.
 
+### Replacing a team after the draw
+
+When a play-off has been won, or a team withdraws, add a line like this and run the draw again with
+the same seed or order. Don't edit the pot, since that can change the groups.
+
+    replace FIFA play-off 1: DR Congo (CAF)
+
+It names a team from above, which may be a host, and then the newcomer, written as a team in a pot
+is. A team can be replaced once, and a newcomer needs a name that no team or other newcomer has. The
+newcomer takes the old team's place, and stands for it in sets, pairings, restrictions and long
+trips. Other lines, and the order of a live draw, go on using the old name.
+
+The draw runs and is told under the old names. Once it's complete, each replacement is announced in
+the file's order, and the table shows the newcomers. A draw that stops early replaces nobody.
+
+    DR Congo (pot 4, CAF) replaces FIFA play-off 1 in group J.
+
+The regional limits still hold, and no team is moved to make room. So if the newcomers together would
+break a limit, none of them is brought in. The table has the old names, the exit code is 2, and the
+message says why:
+
+    draw: Nigeria can't replace Iran: group A would have Nigeria and Algeria, and the rule is at most 1 from CAF in a group. No team has been replaced.
+
 ## What's proved, and what's tested
 
 A *valid draw* has every host in its group, every restricted team in one of its groups, and one team
@@ -132,18 +155,25 @@ These are proved for every tournament and every order of teams:
   finish.
 - The rules picked to explain a dead end are enough to cause it, together with the pots. Unless time
   runs out while they're being picked, none of them could be left out of the explanation.
+- Replace lines don't change which draws are valid, so they don't change the group that a team gets
+  in a given order. Replacements are made only once the draw is complete, and move nobody. Each
+  newcomer has its old team's place, and every other team keeps its name and regions.
+- A table with newcomers is a valid draw too. That's checked on every call, the check is proved
+  right, and replacements that pass it are never refused after the draw. They always pass if each
+  newcomer is from a region that its old team listed.
 
 The proofs begin once the tournament has been read, and end where the results are put into words.
 They don't rule out a crash, or say that an answer comes soon. So these are only tested:
 
-- Reading the files, the wording, the lines under a dead end, the table and the exit codes. On 8,000
+- Reading the files, the wording, the lines under a dead end, the table and the exit codes. On 11,000
   small tournaments, each line that's printed is compared with a model that lists every draw. That
   includes which rule a reason names first, and the teams, day, half or quarter that it names.
 - That a check does stop at its time limit, and what's printed then. The whole command is run out of
   time at one step after another of small draws, and compared with the same model.
 - That the look-ahead answers in good time, and that nothing crashes.
 - That teams are placed in the order that was given. That a seed draws each team once and always in
-  the same order, and that in a small draw all orders are about equally likely.
+  the same order, with or without replace lines, and that in a small draw all orders are about equally
+  likely.
 
 ## The code
 
@@ -152,3 +182,4 @@ what a valid draw of it is. src/rules.stet and src/trips.stet define the rules, 
 places a team. src/search.stet looks ahead, guided by src/shares.stet, and src/prices.stet rules out
 dead ends by counting, which src/trip_limits.stet extends to long trips. src/blame.stet and
 src/report.stet explain the skips, and src/audit.tests checks what they print.
+src/replacements_proof.stet says what it means to replace teams.
