@@ -136,40 +136,44 @@ A *valid draw* has every host in its group, every restricted team in one of its 
 from each pot in each group. Paired teams are in different groups, days, halves or quarters, no group
 holds two distant pairs, and every limit on a region or a set is kept whoever wins the play-offs.
 
-These are proved for every tournament and every order of teams:
+These are proved for every tournament, once its file has been read, and for every order of teams:
 
-- The draw works to all of the tournament's rules and hosts, and to no others. Counting a play-off
-  winner toward each region's maximum and no region's minimum is exactly what it takes to keep the
-  limits whoever wins.
+- The draw follows all of the tournament's rules and hosts, and no others. A play-off winner counts
+  toward the maximum of each of its regions and toward no region's minimum, which is exactly what it
+  takes to keep the limits whoever wins.
 - The draw never gets stuck. From its start and after each placement, it can still become a valid
-  draw, and if the command succeeds, it is one. The search's way to finish is checked against the
-  rules on every call, and that check is proved right.
+  draw, and if the command succeeds, it is one. Each way to finish that the look-ahead finds is checked
+  against the rules, and that check is proved right.
 - A team goes to the first group that it can. No valid draw could have had it in an earlier one,
   given the teams already placed.
 - A tournament is only called impossible if it has no valid draw.
 - Placing a team moves no other.
-- A check only runs out of time once the clock has moved on by the whole time limit. It then places
-  nobody, no later team is placed, and the command doesn't succeed.
-- Without a time limit, the look-ahead would neither give up nor go on forever.
-- Each skipped group has a reason. Either the rule that's found has no room there, or no draw could
-  finish.
-- The rules picked to explain a dead end are enough to cause it, together with the pots. Unless time
-  runs out while they're being picked, none of them could be left out of the explanation.
-- Replace lines don't change which draws are valid, so they don't change the group that a team gets
-  in a given order. Replacements are made only once the draw is complete, and move nobody. Each
-  newcomer has its old team's place, and every other team keeps its name and regions.
-- A table with newcomers is a valid draw too. That's checked on every call, the check is proved
-  right, and replacements that pass it are never refused after the draw. They always pass if each
-  newcomer is from a region that its old team listed.
+- The draw only stops for lack of time once the whole time limit has passed. That team isn't placed,
+  nor is any later one, and the command doesn't succeed.
+- Given unlimited time, the look-ahead would neither give up nor go on forever.
+- Each skipped group has a true reason. Either a rule keeps the team out of it, or it's a *dead end*:
+  no draw could finish with the team there.
+- The rules picked to explain a dead end are enough to cause it, given the pots and the teams already
+  placed. None of them could be left out, unless time runs out while they're being picked. All the
+  long trips count as one rule.
+- The draw takes no account of replacements, so in a given order each team gets the same group with
+  or without them. That reading a replace line changes nothing else in the tournament is only tested.
+- Replacements are made only once the draw is complete, and move nobody. Each newcomer has its old
+  team's place, and every other team keeps its name and regions.
+- The groups with their newcomers are a valid draw too. That's checked on every run, by a check
+  that's proved right, and it refuses only newcomers that would break a rule. It refuses none if each
+  newcomer comes only from regions that its old team listed.
 
-The proofs begin once the tournament has been read, and end where the results are put into words.
-They don't rule out a crash, or say that an answer comes soon. So these are only tested:
+The proofs end where the results are put into words. They don't rule out a crash, or say that an
+answer comes soon. So these are only tested:
 
 - Reading the files, the wording, the lines under a dead end, the table and the exit codes. On 11,000
   small tournaments, each line that's printed is compared with a model that lists every draw. That
   includes which rule a reason names first, and the teams, day, half or quarter that it names.
-- That a check does stop at its time limit, and what's printed then. The whole command is run out of
-  time at one step after another of small draws, and compared with the same model.
+- That the explanation printed for a dead end is the one for that team and group, and that picking
+  its rules gets the rest of the team's time.
+- That the look-ahead does stop at its time limit, and what's printed then. Small draws are made to
+  run out of time at one step after another, and compared with the same model.
 - That the look-ahead answers in good time, and that nothing crashes.
 - That teams are placed in the order that was given. That a seed draws each team once and always in
   the same order, with or without replace lines, and that in a small draw all orders are about equally
