@@ -42,3 +42,61 @@ README.md or NOTES.md allows each of these, but each could hurt a user.
 Two small things are accepted without a word. A group's name may have a colon, which README.md says
 that names can't. And a comment at the end of a line can become part of a name, as in
 `replace Yugoslavia: Denmark # late entry`. Both show in the table.
+
+## 2027-01-08, of 19d5cf5
+
+**One bug found.** This review looked where the one above didn't, mostly at tight conditions.
+
+### Bug: long trips between two regions can stall a World Cup draw for minutes
+
+Take the World Cup example, and make each of its eight Asian teams far from each European team. This
+comes down to "a group with an Asian team has just one from Europe".
+
+    cup=examples/world-cup-2026.txt
+    teams() { sed -n "s/^  \(.*\) ($1)\$/\1/p" $cup; }
+    far_from_europe() {
+      cat $cup
+      teams $1 | sed "s/.*/long trip &: $(teams UEFA | paste -sd,)/"
+    }
+    far_from_europe AFC > tmp/asia.txt
+    tmp/main tmp/asia.txt --seed 91
+
+- **The right answer** is a complete draw, in which Colombia, the 13th team drawn, skips D as a dead
+  end and goes to E. A plain Python search, which treats teams of the same pot and regions as alike,
+  found that and placed all the later teams in 12 seconds. The program accepts its groups as valid.
+- **The program** places 12 teams, and stops with exit code 3: "ran out of time (30s) while checking
+  where Colombia can go". It advises a longer limit, but `--time-limit 9m` stops at the same team.
+  Seeds 223, 236, 346 and 433 also stop in pot 2 after 30 seconds, which makes 5 of the seeds 1 to
+  500. The others finish within seconds, so a rehearsal is unlikely to warn the organizers, and a live
+  draw would be left half done.
+
+A tournament that has no draw can stall too, as with `far_from_europe CAF` and `--seed 1`.
+
+- **The right answer** is exit code 1. The 16 European teams go one or two to a group, so four groups
+  have two, and can't take an African team. That leaves eight groups for nine African teams.
+- **The program** ends with exit code 3, "while checking that the rules allow a draw", even with
+  `--time-limit 9m`.
+
+No answer was wrong, and the stop is announced as SPEC.md asks. README.md does warn that a contrived
+tournament with interlocking long trips can run out of time. But this is its own 48-team example with
+one plain travel rule, and it takes minutes where seconds would do.
+
+### What else was tried
+
+- 2,200 tournaments in eleven families, with a time limit of 2 seconds. None crashed.
+  - None of these ran out of time: club cups with pairings by both day and half, webs of such
+    pairings, two to four groups of up to 16 teams, regions spread evenly over halves, quarters and
+    days, and the qualifying example with long trips by real distances of 1,600 to 4,000 km.
+  - Of 200 World Cups with long trips between one to four pairs of regions, 67 ran out of time. So did
+    5 of 600 other tournaments with many long trips.
+- 120 seeded draws with special conditions were replayed as live orders, cut short, and given time
+  limits of 2 ms or less. Each put its teams in the same groups as far as it got.
+- Tabs, doubled and invisible spaces, bare carriage returns, empty names, a draw of hosts alone, two
+  newcomers in one group, closed input and output, and a tournament and order on the same pipe.
+
+### For the owner to decide
+
+The four points above still stand, and the third is easier to meet than it looked. Make just Australia,
+New Zealand, Japan and South Korea far from the World Cup's 16 European and nine African teams. The
+refusal is right, but takes the whole 30 seconds and blames all eleven rules. Given the time, it takes
+4 minutes 41 seconds, and names the three that matter.
