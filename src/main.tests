@@ -984,6 +984,41 @@ test "a draw that runs out of time replaces nobody" with scenarios {
   })
 }
 
+// Returns the different results of a command, as its time runs out at one step after another.
+fn stalled_results(arguments: Str, input: Str = "") -> List<CommandResult> {
+  var results = List<CommandResult>()
+  for readings in 0..100 {
+    results.push_unique(run_command("READINGS={readings} {arguments}", input: input))
+  }
+
+  results
+}
+
+test "a refusal says so if its explanation was cut short" with scenarios {
+  opening = "no draw of these pots can have"
+  (needless, needed) = ("at most 1 from Europe in a group", "at least 1 from America in each group")
+  caveat = "Time ran out, so some of these rules may play no part."
+  with_stalling_cup(cup.replace("no limit", "at least 1"), () => {
+    results = stalled_results("cup --seed 1")
+    expect results.has(refusal(1, "{opening} {needless}, and {needed}. {caveat}"))
+    expect results.last() == refusal(1, "{opening} {needed}")
+  })
+}
+
+test "a dead end says so if its explanation was cut short" with scenarios {
+  lines = """
+      Skipped B: the draw couldn't finish with at most 1 from Europe in a group, and at most 1 from Asia in a group.
+        Iran would have no group left.
+        Time ran out, so some of these rules may play no part.
+    Iran (pot 2, Asia) goes to group B.
+    """
+  with_stalling_cup(cup, () => {
+    results = stalled_results("cup --order -", live_order)
+    expect results.any(result => result.exit_code == 0 and result.stdout.contains(lines))
+    expect results.last() is some(unhurried) and not unhurried.stdout.contains("Time ran out")
+  })
+}
+
 test "whenever the time runs out, all that was printed matches the model" with scenarios {
   set_time_limit(120s)
   is_seeded = each(false, true)
