@@ -12,7 +12,9 @@ pub type Audit {
   has_newcomers: Bool = false,
 }
 
-// An explanation that `was_hurried` by the time limit may blame more rules than it needs to.
+const caveat = "Time ran out, so some of these rules may play no part."
+
+// An explanation may only have the caveat if the run `was_hurried` by the time limit.
 pub fn Audit.new(model: Model, stdout: Str, was_hurried: Bool = false) -> Audit {
   unread = stdout.lines().map(line => copy line)
   Audit { model, places: model.hosts, draws: model.all_draws(), unread, was_hurried }
@@ -22,7 +24,9 @@ pub fn Audit.is_possible(self) -> Bool { @can_keep(@model.rules(), @draws) }
 
 pub fn Audit.check_refusal(self, stderr: Str) {
   given = if @places.is_empty() { "pots" } else { "pots and hosts" }
-  _ = @check_blame(stderr, "draw: no draw of these {given} can have ", "\n", @draws)
+  is_cut_short = stderr.contains(caveat)
+  ending = if is_cut_short { ". {caveat}\n" } else { copy "\n" }
+  _ = @check_blame(stderr, "draw: no draw of these {given} can have ", ending, @draws, is_cut_short)
 }
 
 // Checks the output of a draw that placed these teams, and no more.
@@ -104,11 +108,13 @@ fn Audit.check_placement(edit self, team: Int) {
 
 fn Audit.check_dead_end(edit self, team: Int, group: Int) {
   line = @next_line()
-  opening = "  Skipped G{group}: the draw couldn't finish with "
-  blamed = @check_blame(line, opening, ".", @draws_with(team, group))
-
   var details = List<Text>()
   while @unread.first() is some(next) and next.starts_with("    ") { details.push(@next_line()) }
+  is_cut_short = details.last() == "    {caveat}"
+  if is_cut_short { _ = details.pop() }
+
+  opening = "  Skipped G{group}: the draw couldn't finish with "
+  blamed = @check_blame(line, opening, ".", @draws_with(team, group), is_cut_short)
   @places[team] = group
   expected = @groups_left(blamed) + blamed.flat_map(rule => @shortages(rule, blamed))
   _ = @places.swap_remove(team)
@@ -116,8 +122,16 @@ fn Audit.check_dead_end(edit self, team: Int, group: Int) {
 }
 
 // Returns the rules that the line names, which have to be in the model's order. No draw keeps them
-// all, but without any one, some draw does.
-fn Audit.check_blame(self, line: Str, opening: Str, ending: Str, draws: [List<Int>]) -> List<Rule> {
+// all, but without any one, some draw does, unless the explanation says that it `is_cut_short`.
+fn Audit.check_blame(
+  self,
+  line: Str,
+  opening: Str,
+  ending: Str,
+  draws: [List<Int>],
+  is_cut_short: Bool,
+) -> List<Rule> {
+  expect @was_hurried or not is_cut_short
   expect line.starts_with(opening) and line.ends_with(ending)
   var later = @model.rules(), blamed = List<Rule>()
   for named in line.trim_prefix(opening).trim_suffix(ending).split_text(", and ") {
@@ -128,7 +142,7 @@ fn Audit.check_blame(self, line: Str, opening: Str, ending: Str, draws: [List<In
 
   expect not @can_keep(blamed, draws)
   for at in 0..blamed.size {
-    expect @was_hurried or @can_keep(blamed[..at] + blamed[at + 1..], draws)
+    expect is_cut_short or @can_keep(blamed[..at] + blamed[at + 1..], draws)
   }
 
   blamed

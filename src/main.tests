@@ -1061,3 +1061,26 @@ test "whenever the time runs out, all that was printed matches the model" with s
     expect midway_stops > 200 and longer_explanations > 20
   })
 }
+
+test "whenever the time runs out, a refusal matches the model" with scenarios {
+  set_time_limit(120s)
+  with_stalling_cup("", () => {
+    var cut_short = 0
+    for seed in 0..100 {
+      var rng = random.new(seed)
+      small = Model.generate_special(edit rng)
+      scenarios.write_file("cup", small.file())
+      unhurried = run_command("cup --seed 1")
+      if unhurried.exit_code != 1 { continue }
+      Audit(small, "").check_refusal(unhurried.stderr)
+      for result in stalled_results("cup --seed 1") {
+        if result == timeout("that the rules allow a draw", "") { continue }
+        expect result.exit_code == 1 and result.stdout == ""
+        Audit(small, "", was_hurried: true).check_refusal(result.stderr)
+        if result != unhurried { cut_short += 1 }
+      }
+    }
+
+    expect cut_short > 50
+  })
+}
