@@ -24,6 +24,8 @@
    before its time limit.
 7. The same tournament, with the same seed or the same order, always gives the same groups.
 8. A replacement never changes another team's group, for any seed or order.
+9. An explanation blames no rule needlessly, unless it says that time ran out. It says so only if
+   time did run out before its rules were narrowed down.
 
 ## Other rules that a user would notice
 
@@ -58,8 +60,8 @@
 - The first check, that the rules allow a draw, has a time limit of its own. Waiting for the next
   name of a live draw doesn't count.
 - Explaining a dead end uses what's left of that team's time, and the team's group is announced
-  after it. If that isn't enough, the explanation names more rules than it needs to, and the draw
-  goes on.
+  after it. If that isn't enough, the explanation says so and the draw goes on. It says so even if
+  the rules that it had no time to try were all needed, or there's just one.
 - The lines under a dead end go by the pots and the rules that it names, and by no other rule. For a
   minimum, they say how many teams each group, day, half or quarter lacks, and who could go there.
   They also say which of those teams share a pot, if they have too few groups there for all of them

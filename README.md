@@ -29,8 +29,11 @@ command's output ends like this:
     C      Japan   Ghana
 
 The look-ahead has 30 seconds for each team, which `--time-limit 5m` changes. If it runs out, the
-draw stops and says so, and running it again with more time gives the same groups up to there. A
-whole World Cup or qualifying draw takes a few hundredths of a second. One of 256 teams can take a
+draw stops and says so, and running it again with more time gives the same groups up to there. If it
+runs out while a refusal or a dead end is being explained, the explanation ends with "Time ran out,
+so some of these rules may play no part."
+
+A whole World Cup or qualifying draw takes a few hundredths of a second. One of 256 teams can take a
 minute, or several with hundreds of special conditions. A contrived tournament, with dozens of
 play-off winners, interlocking pairings or interlocking long trips, can run out of time.
 
@@ -154,8 +157,8 @@ These are proved for every tournament, once its file has been read, and for ever
 - Each skipped group has a true reason. Either a rule keeps the team out of it, or it's a *dead end*:
   no draw could finish with the team there.
 - The rules picked to explain a dead end are enough to cause it, given the pots and the teams already
-  placed. None of them could be left out, unless time runs out while they're being picked. All the
-  long trips count as one rule.
+  placed. None of them could be left out, unless they're marked as cut short, which only happens if
+  time runs out while they're being picked. All the long trips count as one rule.
 - The draw takes no account of replacements, so in a given order each team gets the same group with
   or without them. That reading a replace line changes nothing else in the tournament is only tested.
 - Replacements are made only once the draw is complete, and move nobody. Each newcomer has its old
@@ -170,8 +173,9 @@ answer comes soon. So these are only tested:
 - Reading the files, the wording, the lines under a dead end, the table and the exit codes. On 11,000
   small tournaments, each line that's printed is compared with a model that lists every draw. That
   includes which rule a reason names first, and the teams, day, half or quarter that it names.
-- That the explanation printed for a dead end is the one for that team and group, and that picking
-  its rules gets the rest of the team's time.
+- That the explanation printed for a dead end is the one for that team and group, that picking its
+  rules gets the rest of the team's time, and that it says "Time ran out" just when they're marked
+  as cut short.
 - That the look-ahead does stop at its time limit, and what's printed then. Small draws are made to
   run out of time at one step after another, and compared with the same model.
 - That the look-ahead answers in good time, and that nothing crashes.

@@ -3,29 +3,35 @@ import ./rules { Group, Places, Rules, follows, is_dead_end, is_ending, keeps }
 import ./search
 import ./trips { keeps_trips }
 
+// The rules that cause a dead end. If the search for them `is_cut_short`, some may play no part.
+pub data Culprits { rules: Rules, is_cut_short: Bool }
+
 // Drops each rule that the dead end doesn't need. The pots always stay, and so does a
-// rule that there's no time to try, which only makes the explanation longer.
-pub fn culprits(rules: Rules, places: [Group?], may_go_on: fn() -> Bool) -> Rules {
-  claim if is_dead_end(rules, places) { is_dead_end(result, places) }
-  claim result.group_count == rules.group_count
-  claim every rule in result.all { rules.all.has(rule) }
-  claim result.long_trips.is_empty() or result.long_trips == rules.long_trips
+// rule that there's no time to try.
+pub fn culprits(rules: Rules, places: [Group?], may_go_on: fn() -> Bool) -> Culprits {
+  claim if is_dead_end(rules, places) { is_dead_end(result.rules, places) }
+  claim result.rules.group_count == rules.group_count
+  claim every rule in result.rules.all { rules.all.has(rule) }
+  claim result.rules.long_trips.is_empty() or result.rules.long_trips == rules.long_trips
   claim every rule in rules.all {
-    if rule.kind is :pot(_) { result.all.has(rule) }
+    if rule.kind is :pot(_) { result.rules.all.has(rule) }
   }
 
-  // Unless time ran out, the dead end needs every rule that's left, apart from the pots.
-  claim search.has_time returned false or are_needed_from(result, places, 0)
-  claim search.has_time returned false or are_trips_needed(result, places)
+  // Unless it's cut short, the dead end needs every rule that's left, apart from the pots.
+  claim result.is_cut_short or are_needed_from(result.rules, places, 0)
+  claim result.is_cut_short or are_trips_needed(result.rules, places)
+  claim if result.is_cut_short { search.has_time returned false }
 
-  var needed = copy rules
+  var needed = copy rules, is_cut_short = false
   if not rules.long_trips.is_empty() {
     fewer = Rules { ..rules, long_trips: [] }
-    if search.look_ahead(fewer, places, may_go_on) is :dead_end { needed = fewer }
+    outlook = search.look_ahead(fewer, places, may_go_on)
+    if outlook is :dead_end { needed = fewer }
+    if outlook is :unknown { is_cut_short = true }
   }
 
   for at in reverse 0..rules.all.size {
-    invariant search.has_time returned false or are_needed_from(needed, places, at)
+    invariant is_cut_short or are_needed_from(needed, places, at)
 
     if needed.all[at].kind is :pot(_) { continue }
     var others = copy needed.all
@@ -34,9 +40,10 @@ pub fn culprits(rules: Rules, places: [Group?], may_go_on: fn() -> Bool) -> Rule
     outlook = search.look_ahead(fewer, places, may_go_on)
     proof if outlook is :ending(ending) { ending_shows_need(needed, fewer, places, at, ending) }
     if outlook is :dead_end { needed = fewer }
+    if outlook is :unknown { is_cut_short = true }
   }
 
-  needed
+  Culprits { rules: needed, is_cut_short }
 }
 
 // The draw could finish if it didn't have to keep the rule at this position.
@@ -82,5 +89,5 @@ pub fn culprits_given_time(rules: Rules, places: [Group?]) -> Rules {
   claim every at, rule in result.all { rule.kind is :pot(_) or is_needed(result, places, at) }
   claim are_trips_needed(result, places)
 
-  culprits(rules, places, () => true)
+  culprits(rules, places, () => true).rules
 }

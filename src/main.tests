@@ -1001,7 +1001,7 @@ test "a refusal says so if its explanation was cut short" with scenarios {
   with_stalling_cup(cup.replace("no limit", "at least 1"), () => {
     results = stalled_results("cup --seed 1")
     expect results.has(refusal(1, "{opening} {needless}, and {needed}. {caveat}"))
-    expect results.last() == refusal(1, "{opening} {needed}")
+    expect run_command("cup --seed 1") == refusal(1, "{opening} {needed}")
   })
 }
 
@@ -1015,7 +1015,7 @@ test "a dead end says so if its explanation was cut short" with scenarios {
   with_stalling_cup(cup, () => {
     results = stalled_results("cup --order -", live_order)
     expect results.any(result => result.exit_code == 0 and result.stdout.contains(lines))
-    expect results.last() is some(unhurried) and not unhurried.stdout.contains("Time ran out")
+    expect not run_command("cup --order -", input: live_order).stdout.contains("Time ran out")
   })
 }
 

@@ -6,6 +6,7 @@ import ./rules { Group, Rule, Rules, Scope, Team }
 import ./tournament { Tournament }
 
 const long_trip_wording = "at most 1 long trip in a group"
+const cut_short_wording = "Time ran out, so some of these rules may play no part."
 
 pub fn hosts(tournament: Tournament) -> Text {
   var text = ""
@@ -40,8 +41,10 @@ pub fn placement(
         var trial = copy before
         trial[team] = group
         culprits = blame.culprits(rules, trial, may_go_on)
-        reasons.add("{skipped}: the draw couldn't finish with {wordings(tournament, culprits)}.\n")
-        reasons.add(outlook(tournament, culprits, trial))
+        blamed = wordings(tournament, culprits.rules)
+        reasons.add("{skipped}: the draw couldn't finish with {blamed}.\n")
+        reasons.add(outlook(tournament, culprits.rules, trial))
+        if culprits.is_cut_short { reasons.add("    {cut_short_wording}\n") }
       }
     }
   }
@@ -95,7 +98,8 @@ pub fn impossible(tournament: Tournament, may_go_on: fn() -> Bool) -> Text {
   places = tournament.hosts()
   culprits = blame.culprits(tournament.rules(), places, may_go_on)
   given = if places.any(place => place is not none) { "these pots and hosts" } else { "these pots" }
-  "no draw of {given} can have {wordings(tournament, culprits)}"
+  message = "no draw of {given} can have {wordings(tournament, culprits.rules)}"
+  if culprits.is_cut_short { "{message}. {cut_short_wording}" } else { message }
 }
 
 // Shows what the culprits would leave open, with the tightest squeeze first.
