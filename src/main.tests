@@ -754,6 +754,28 @@ test "an order with a mistake after its last team replaces nobody" with scenario
   })
 }
 
+const yugoslavia = "groups: A, B\npot 1:\n  Yugoslavia\n  Sweden\nreplace Yugoslavia: Denmark\n"
+
+test "a mistake after an order's last team says that nobody was replaced" with scenarios {
+  (line, mistake) =
+    each(("Oops", "no team is named \"Oops\""), ("Sweden", "Sweden is already in group B"))
+  stdout = """
+    Yugoslavia (pot 1) goes to group A.
+    Sweden (pot 1) goes to group B.
+      Skipped A: already filled from pot 1.
+
+    Group  Pot 1
+    A      Yugoslavia
+    B      Sweden
+
+    """
+  stopped = refusal(2, "standard input: line 3: {mistake}. No team has been replaced.")
+  with_cup(yugoslavia, () => {
+    expect run_command("cup --order -", input: "Yugoslavia\nSweden\n{line}\n")
+      == CommandResult { ..stopped, stdout }
+  })
+}
+
 // Checks that these replace lines are refused after the draw, and change nothing that's printed.
 fn check_misfit(text: Str, lines: Str, input: Str, message: Str) {
   with_cup(text + lines, () => {
