@@ -776,6 +776,35 @@ test "a mistake after an order's last team says that nobody was replaced" with s
   })
 }
 
+// Whatever stops the draw, and wherever, the message is the one without replace lines. It only has
+// more to say if the table looks final.
+test "a full table has its newcomers, or the message says that it hasn't" with scenarios {
+  hosts = each("", "host Sweden: B\n", "host Sweden: B\nhost Yugoslavia: A\n")
+  lines: List<List<u8>> = [[], concat(["Oops"]), concat(["Denmark"]), concat(["Sweden"]), [255]]
+  with_cup(yugoslavia + hosts, () => {
+    scenarios.write_file("plain", yugoslavia.replace("replace", "# replace") + hosts)
+    for drawn in ["", "Yugoslavia\n", "Yugoslavia\nSweden\n"] {
+      for line in lines {
+        scenarios.write_file("order", concat([drawn, line]))
+        for source in ["order", "missing"] {
+          result = run_command("cup --order {source}")
+          var plain = run_command("plain --order {source}")
+          if plain.exit_code == 0 {
+            expect result.exit_code == 0 and result.stdout.contains("A      Denmark\n")
+            continue
+          }
+
+          if not plain.stdout.contains(" -\n") {
+            plain.stderr = "{plain.stderr.trim_end()}. No team has been replaced.\n"
+          }
+
+          expect result == plain
+        }
+      }
+    }
+  })
+}
+
 // Checks that these replace lines are refused after the draw, and change nothing that's printed.
 fn check_misfit(text: Str, lines: Str, input: Str, message: Str) {
   with_cup(text + lines, () => {
