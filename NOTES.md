@@ -68,6 +68,8 @@
   to go, and too few to make up what it lacks.
 - A shortage names a day, half or quarter by its bare name, as it does a group: "Friday would still
   need a team from Winter".
+- If every team is placed and the rest of the order can't be read, nobody is replaced, and the
+  message says so as it does for a mistake there.
 - A newcomer may list several regions, and then counts as a play-off winner does.
 - The limits are checked with all the newcomers in place, so one replacement can make room for
   another. If several limits would break, the message names the first, in the order used for skips.

@@ -123,7 +123,9 @@ newcomer takes the old team's place, and stands for it in sets, pairings, restri
 trips. Other lines, and the order of a live draw, go on using the old name.
 
 The draw runs and is told under the old names. Once it's complete, each replacement is announced in
-the file's order, and the table shows the newcomers. A draw that stops early replaces nobody.
+the file's order, and the table shows the newcomers. A draw that stops early replaces nobody. Nor
+does one whose order has a mistake after the last team, and then the message ends with "No team has
+been replaced."
 
     DR Congo (pot 4, CAF) replaces FIFA play-off 1 in group J.
 

@@ -157,9 +157,7 @@ fn Ceremony.follow(edit self, source: cli.FileOrDash) {
     while not (is_typed and @draw.is_complete()) and input.read_line() is some(line) {
       line_number += 1
       drawn = order.read_line(@tournament, @draw.places, line) catch e {
-        if not is_typed {
-          fail stop(:bad_input, "{name}: line {line_number}: {e.message}")
-        }
+        if not is_typed { fail @bad_order("{name}: line {line_number}: {e.message}") }
 
         log("{e.message}. Try again.")
         continue
@@ -168,7 +166,16 @@ fn Ceremony.follow(edit self, source: cli.FileOrDash) {
       if drawn is some(team) { @place(team) }
     }
   } catch io.Error(e) {
-    fail stop(:bad_input, "{e.unquoted()}")
+    fail @bad_order("{e.unquoted()}")
+  }
+}
+
+// Once every team is placed, the table looks final, although its newcomers are missing.
+fn Ceremony.bad_order(self, mistake: Str) -> Stop {
+  if @draw.is_complete() and not @tournament.replacements.is_empty() {
+    stop(:bad_input, "{mistake}. {report.nobody_replaced}")
+  } else {
+    stop(:bad_input, mistake)
   }
 }
 

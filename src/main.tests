@@ -749,8 +749,10 @@ test "an order with a mistake after its last team replaces nobody" with scenario
   input = play_off_order + "Ghana"
   with_cup(ghana_wins, () => {
     scenarios.write_file("plain", play_off_cup)
-    result = run_command("cup --order -", input: input)
-    expect result.exit_code == 2 and result == run_command("plain --order -", input: input)
+    stdout = run_command("plain --order -", input: input).stdout
+    message = "standard input: line 5: no team is named \"Ghana\". No team has been replaced."
+    expect run_command("cup --order -", input: input)
+      == CommandResult { ..refusal(2, message), stdout }
   })
 }
 

@@ -7,6 +7,7 @@ import ./tournament { Tournament }
 
 const long_trip_wording = "at most 1 long trip in a group"
 const cut_short_wording = "Time ran out, so some of these rules may play no part."
+pub const nobody_replaced = "No team has been replaced."
 
 pub fn hosts(tournament: Tournament) -> Text {
   var text = ""
@@ -86,7 +87,7 @@ pub fn misfits(drawn: Tournament, replaced: Tournament, places: [Group?]) -> Tex
 
       return "{replaced.teams.list(teams)} can't replace {drawn.teams.list(teams)}: "
         + "{scope.name} {drawn.parts(scope).all[zone]} would {outcome}, "
-        + "and the rule is {wording(replaced, rule)}. No team has been replaced."
+        + "and the rule is {wording(replaced, rule)}. {nobody_replaced}"
     }
   }
 
