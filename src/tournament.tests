@@ -34,7 +34,8 @@ test "a team can be from a region that has brackets in its name" {
 }
 
 const odd_names: List<Text> = [
-  "a", "a b", "a (b)", "(a) b", "a(b (c))", "(a)", "a #1", "pot 2", "a/b", "per", "a per half",
+  "a", "a b", "a (b)", "(a) b", "a(b (c))", "(a)", "a #1", "a# b", "a ## b", "pot 2", "a/b", "per",
+  "a per half",
 ]
 
 test "odd names are read back as they were written, wherever they're used" {
@@ -303,4 +304,43 @@ test "neither a newcomer nor a team from below can be replaced" {
   expect mistake_in(replaced + "replace Ghana: Mali (Africa)")
     == "line 13: no team is named \"Ghana\""
   expect mistake_in("groups: A\nreplace a: b\npot 1:\na") == "line 2: no team is named \"a\""
+}
+
+const every_kind_of_line = """
+  groups: A, B, C, D
+  region R, S: no limit
+  pot 1:
+  a (R)
+  b (R)
+  c (S)
+  d (R, S)
+  host a: A
+  only b: B, C
+  day X: A, B, C, D
+  half Y: A, B
+  half Z: C, D
+  quarter Q1: A
+  quarter Q2: B
+  quarter Q3: C
+  quarter Q4: D
+  set W: a, b
+  limit W per day: at most 2
+  different groups: a, b
+  different days: a, b
+  opposite halves: a, c
+  different quarters: a, d
+  long trip a: b, c
+  replace d: e (S)
+  """
+
+test "a # that stands alone is refused, wherever it is on any kind of line" {
+  (before, after) = (each(" ", "\t"), each(" note ", "\t", "\n", "\r\n"))
+  text = every_kind_of_line
+  expect mistake_in(text) == "no mistake"
+  for at in 1..=text.size {
+    if text[at - 1] == '\n' { continue }
+    line = text[..at].count("\n") + 1
+    expect mistake_in("{text[..at]}{before}#{after}{text[at..]}")
+      == "line {line}: a comment needs a line of its own"
+  }
 }
