@@ -80,6 +80,10 @@ A name has to be introduced above the lines that use it. Names match whatever th
 contain commas or colons. The brackets that end a team's line always hold its regions, so any brackets
 in a region's name have to come in pairs.
 
+A comment needs a line of its own, which begins with #. Any other line is refused if it has a # that
+stands alone, with a space or tab before it, and a space, a tab or the line's end after it. So
+"Winner #1" is a name.
+
 ### Special conditions
 
 These lines are optional too. They get the same look-ahead and explanations as the others.

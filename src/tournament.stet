@@ -61,8 +61,14 @@ pub fn parse(text: Str) -> Tournament {
   tournament
 }
 
+const spaces = ascii_set(" \t")
+
 // A line with no colon is a team, and any other line ends the pot that was open.
 fn Tournament.read_line(edit self, line: Str, edit open_pot: Size?) {
+  if line.split_in(spaces).has("#") {
+    fail Mistake { message: "a comment needs a line of its own" }
+  }
+
   (heading, some(rest)) = line.cut(':') else {
     pot = open_pot else fail Mistake { message: "expected a colon, or a pot above this team" }
     @add_team(line, pot)
