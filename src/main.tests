@@ -836,6 +836,13 @@ test "a name may have a # that doesn't stand alone, and a comment may have any" 
   })
 }
 
+test "a colon in a group's name is refused" with scenarios {
+  with_cup("groups: A: x, B\npot 1:\n  Yugoslavia\n  Sweden\n", () => {
+    expect run_command("cup --seed 1")
+      == refusal(2, "cup: line 1: a group's name can't have a colon")
+  })
+}
+
 // Checks that these replace lines are refused after the draw, and change nothing that's printed.
 fn check_misfit(text: Str, lines: Str, input: Str, message: Str) {
   with_cup(text + lines, () => {
