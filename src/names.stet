@@ -4,9 +4,12 @@ import unicode
 // Something wrong in what the organizers wrote.
 pub data Mistake { message: Text }
 
+// A colon ends a line's heading, so no heading could mention a name that had one.
+type Name = Text where not it.has(':')
+
 pub type Names {
   pub readonly noun: Text,
-  pub readonly all: List<Text> = [],
+  pub readonly all: List<Name> = [],
   positions: Map<Text, Size> = Map(),
   turkish_positions: Map<Text, Size> = Map(),
 }
