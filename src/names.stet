@@ -5,7 +5,7 @@ import unicode
 pub data Mistake { message: Text }
 
 // A colon ends a line's heading, so no heading could mention a name that had one.
-type Name = Text where not it.has(':')
+pub type Name = Text where not it.has(':')
 
 pub type Names {
   pub readonly noun: Text,
@@ -20,6 +20,10 @@ pub fn Names.new(noun: Str) -> Names { Names { noun } }
 pub fn Names.add(edit self, written: Str) -> Size {
   name = unicode.trim(written)
   if name.is_empty() { fail Mistake { message: "a {@noun} needs a name" } }
+  if name.has(':') {
+    fail Mistake { message: "a {@noun}'s name can't have a colon" }
+  }
+
   if name.chars.any(char => char == ',' or char.is_unsafe_to_print()) {
     fail Mistake { message: "a {@noun}'s name can't have a comma or a control character" }
   }
@@ -32,7 +36,7 @@ pub fn Names.add(edit self, written: Str) -> Size {
 }
 
 // Gives a position another name, which has to be one that `add` would accept.
-pub fn Names.rename(edit self, at: Size, name: Str) {
+pub fn Names.rename(edit self, at: Size, name: Name) {
   _ = @positions.swap_remove(unicode.name_key(@all[at]))
   _ = @turkish_positions.swap_remove(turkish_key(@all[at]))
   @positions[unicode.name_key(name)] = at

@@ -190,10 +190,6 @@ fn Tournament.add_replacement(edit self, team: Team, text: Str) {
   }
 
   (name, regions) = @parse_team(text)
-  if name.has(':') {
-    fail Mistake { message: "a newcomer's name can't have a colon" }
-  }
-
   @teams.check_is_new(name)
   newcomer = @newcomers.add(name)
   if regions.is_empty() and not @regions.all.is_empty() {
