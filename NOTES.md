@@ -2,12 +2,7 @@
 
 ## Open questions about the spec
 
-- **What if a newcomer breaks a regional limit where the old team was drawn?** The ticket doesn't say,
-  and rules 2 and 8 forbid both showing those groups and drawing others. So the draw is told as
-  usual, but no replacement at all is made. The table has the old names, a message names the newcomer
-  and the limit, and the exit code is 2. Organizers have no way to waive a limit for a newcomer.
-- **Has a draw stopped early if its order has a mistake after the last team?** Yes. The exit code is
-  2, which doesn't mean a complete draw, so nobody is replaced.
+None.
 
 ## Rules that must always hold
 

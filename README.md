@@ -134,10 +134,13 @@ been replaced."
     DR Congo (pot 4, CAF) replaces FIFA play-off 1 in group J.
 
 The regional limits still hold, and no team is moved to make room. So if the newcomers together would
-break a limit, none of them is brought in. The table has the old names, the exit code is 2, and the
-message says why:
+break a limit, none of them is brought in, and there's no way to waive it. The table has the old
+names, the exit code is 2, and the message says why:
 
     draw: Nigeria can't replace Iran: group A would have Nigeria and Algeria, and the rule is at most 1 from CAF in a group. No team has been replaced.
+
+**A newcomer's own clashes, sets and long trips aren't checked.** It only has the old team's, and no
+line can give it others. So check by hand that it may play the teams in its group.
 
 ## What's proved, and what's tested
 
