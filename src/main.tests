@@ -1173,3 +1173,96 @@ test "whenever the time runs out, a refusal matches the model" with scenarios {
     expect cut_short > 50
   })
 }
+
+// This clock moves on by 10 ms whenever it's read, so the usual time limit allows 3,000 steps. That
+// many take a second or two in a World Cup.
+shared type TickingClock { elapsed: Duration }
+
+TickingClock is Clock {
+  forward now, monotonic_micros
+
+  fn monotonic(edit self) -> MonotonicTime {
+    @elapsed += 10ms
+    Clock.monotonic() + @elapsed
+  }
+}
+
+fn ticking_main() -> u8 {
+  with Clock = TickingClock { elapsed: 0s } { main() }
+}
+
+// Draws the World Cup example with these lines added, and few steps to do it in.
+fn draw_world_cup(lines: Str, seed: Int) -> CommandResult {
+  var result = CommandResult {}
+  scenarios.run(
+    ticking_main,
+    autostart: false,
+    files: [("cup", world_cup.utf8_lossy() + lines)],
+    () => { result = run_command("cup --seed {seed}") },
+  )
+  result
+}
+
+fn teams_from(region: Str) -> List<Text> {
+  world_cup.utf8_lossy()
+    .lines()
+    .filter_map(line => copy try line.trim().strip_suffix(" ({region})"))
+}
+
+fn far_apart(teams: [Text], others: [Text]) -> Text {
+  teams.map(team => "long trip {team}: {others.join(", ")}\n").join("")
+}
+
+test "a World Cup with Asia far from Europe is drawn to the end" with scenarios {
+  set_time_limit(120s)
+  seed = each(91, 223, 236, 346, 433)
+  result = draw_world_cup(far_apart(teams_from("AFC"), teams_from("UEFA")), seed)
+  expect result.exit_code == 0 and not result.stdout.contains("Time ran out")
+  if seed == 91 {
+    expect result.stdout.contains("""
+      Colombia (pot 2, CONMEBOL) goes to group E.
+        Skipped A, B and C: already filled from pot 2.
+        Skipped D: the draw couldn't finish with
+      """)
+    expect result.stdout.lines().last()?.words().list().join(" ")
+      == "L Argentina Morocco Uzbekistan UEFA play-off C"
+  }
+}
+
+fn world_cup_refusal(rules: Str) -> CommandResult {
+  refusal(1, "no draw of these pots and hosts can have {rules}, and at most 1 long trip in a group")
+}
+
+test "that World Cup is refused if Colombia is a host in that dead end" with scenarios {
+  set_time_limit(120s)
+  hosts = """
+    host Ecuador: A
+    host Uruguay: B
+    host Brazil: C
+    host Austria: C
+    host France: E
+    host Germany: F
+    host Belgium: G
+    host Spain: H
+    host Netherlands: I
+    host England: J
+    host Portugal: K
+    host Argentina: L
+    host Colombia: D
+    """
+  expect draw_world_cup(far_apart(teams_from("AFC"), teams_from("UEFA")) + hosts, 1)
+    == world_cup_refusal("at most 2 from UEFA in a group, and at most 1 from CAF in a group")
+}
+
+test "a World Cup with Africa far from Europe is refused" with scenarios {
+  set_time_limit(120s)
+  expect draw_world_cup(far_apart(teams_from("CAF"), teams_from("UEFA")), 1)
+    == world_cup_refusal("at most 2 from UEFA in a group, and at least 1 from UEFA in each group")
+}
+
+test "a World Cup with four teams far from two regions is refused for three rules" with scenarios {
+  set_time_limit(120s)
+  remote: List<Text> = ["Australia", "New Zealand", "Japan", "South Korea"]
+  expect draw_world_cup(far_apart(remote, teams_from("UEFA") + teams_from("CAF")), 1)
+    == world_cup_refusal("at least 1 from UEFA in each group, and at most 1 from CAF in a group")
+}
