@@ -1266,3 +1266,27 @@ test "a World Cup with four teams far from two regions is refused for three rule
   expect draw_world_cup(far_apart(remote, teams_from("UEFA") + teams_from("CAF")), 1)
     == world_cup_refusal("at least 1 from UEFA in each group, and at most 1 from CAF in a group")
 }
+
+test "a World Cup with long trips between any regions is soon drawn or refused" with scenarios {
+  set_time_limit(120s)
+  regions = ["AFC", "CAF", "CONCACAF", "CONMEBOL", "OFC", "UEFA"].map(region => teams_from(region))
+  var pairs = List<Text>()
+  for at, teams in regions {
+    for others in regions[..at] { pairs.push(far_apart(teams, others)) }
+  }
+
+  // Each pair of regions comes alone, and then some come together.
+  var cups = copy pairs, rng = random.new(1), exit_codes = List<Int>()
+  for count in [2, 3, 4] {
+    for _ in 0..8 { cups.push(rng.sample(pairs, count).join("")) }
+  }
+
+  for seed, lines in cups {
+    result = draw_world_cup(lines, seed)
+    expect not (result.stdout + result.stderr).contains("Time ran out")
+    expect result.exit_code == if result.stdout.is_empty() { 1 } else { 0 }
+    exit_codes.push(result.exit_code)
+  }
+
+  expect exit_codes.count(code => code == 0) > 10 and exit_codes.count(code => code == 1) > 10
+}
