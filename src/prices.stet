@@ -7,6 +7,7 @@
 // such arguments over several pots, regions and pairings. Any prices at all are safe to try.
 part prices_proof
 
+import ./lineups { Lineups }
 import ./rules { Group, Places, Rule, Rules, Team }
 import ./rules {
   are_options, count_in, endings_use_options, is_dead_end, is_ending, is_finished, is_in,
@@ -51,6 +52,31 @@ pub fn rule_out(
   }
 
   least_paid > most_collected(rules, prices)
+}
+
+// Give each team a purse, from which it pays its bill and hands what's left to its group. A group
+// can get no more than it would from its best lineup. If the purses hold more than the zones and
+// the groups can take between them, there's no ending. Any purses at all are safe to try.
+pub fn rule_out_lineups(
+  rules: Rules,
+  options: [List<Bool>],
+  lineups: Lineups,
+  prices: Prices,
+  purses: [Int],
+) -> Bool {
+  all_bills = List.filled_by(options.size, team => bills(rules, prices, Size(team)))
+  var most_left = 0
+  for group in 0..rules.group_count {
+    left = List<Int?>.filled_by(options.size, team => if options[team][group] {
+      purses[team] - all_bills[team][group]
+    } else {
+      none
+    })
+
+    most_left += lineups.highest_worth(left) else return true
+  }
+
+  purses.sum() - most_left > most_collected(rules, prices)
 }
 
 // Returns what the team would pay in each group.
