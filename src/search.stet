@@ -2,14 +2,22 @@
 //
 // It backtracks, and tries at each step to rule out the rest by counting. Since an unlucky early
 // choice can waste any amount of time, it starts again with more effort when an attempt runs
-// long, and then begins with the teams that gave it trouble.
+// long, and then begins with the teams that gave it trouble. With long trips, an attempt that runs
+// long is followed by one that counts whole lineups.
 part search_proof
 
+import ./lineups { Lineups }
 import ./prices
 import ./rules { Group, Places, Rules, Team, endings_use_options, is_dead_end, is_ending }
-import ./shares { Shares }
+import ./shares { Lottery, Shares }
 import ./trip_limits { with_trip_limits }
 import ./trips
+
+// The first attempt's allowance for lineups, which doubles with each later one.
+const forks_per_team = 32
+
+// With more, a step would be too slow for the time limit to be kept.
+const most_forks = 100_000
 
 pub type Outlook = ending(Places) | dead_end | unknown
 
@@ -32,12 +40,32 @@ pub fn look_ahead(rules: Rules, places: [Group?], may_go_on: fn() -> Bool) -> Ou
 
     effort.rounds = 4 + 4 * attempt
     effort.failures_left = 8 << attempt
-    outlook = explore(rules, places, edit effort, may_go_on)
+    outlook = explore(rules, places, none, edit effort, may_go_on)
     if outlook is not :unknown { return outlook }
+
+    closer = explore_lineups(rules, places, effort, attempt, may_go_on)
+    if closer is not :unknown { return closer }
     attempt += 1
   }
 
   :unknown
+}
+
+// Makes the same attempt again with the groups' lineups. Each step then sees much more of the long
+// trips, but takes time for every fork. So this is left out until the lineups fit the attempt's
+// allowance, and the more of that they take, the sooner it gives up.
+fn explore_lineups(
+  rules: Rules,
+  places: [Group?],
+  take effort: Effort,
+  attempt: Int,
+  may_go_on: fn() -> Bool,
+) -> Outlook {
+  if rules.long_trips.is_empty() or not has_time(may_go_on) { return :unknown }
+  allowance = (forks_per_team * places.size) << attempt
+  lineups = Lineups.of(rules, places.size, min(allowance, most_forks)) else return :unknown
+  effort.failures_left = 2 * allowance / lineups.fork_count()
+  explore(rules, places, Lottery(lineups, rules.group_count, places.size), edit effort, may_go_on)
 }
 
 // Claims can't name a closure's calls, so the search always asks through this.
@@ -53,6 +81,7 @@ fn limits_on(rules: Rules, team: Team) -> Int {
 fn explore(
   rules: Rules,
   places: [Group?],
+  take lottery: Lottery?,
   edit effort: Effort,
   may_go_on: fn() -> Bool,
 ) -> Outlook {
@@ -66,9 +95,9 @@ fn explore(
   decreases waiting_count(places)
 
   step = if rules.long_trips.is_empty() {
-    next_step(rules, places, effort, may_go_on)
+    next_step(rules, places, edit lottery, effort, may_go_on)
   } else {
-    next_step(with_trip_limits(rules, places), places, effort, may_go_on)
+    next_step(with_trip_limits(rules, places), places, edit lottery, effort, may_go_on)
   }
 
   (team, groups) = match step {
@@ -89,7 +118,7 @@ fn explore(
     if effort.failures_left <= 0 { return :unknown }
     var next = copy places
     next[team] = group
-    outlook = explore(rules, next, edit effort, may_go_on)
+    outlook = explore(rules, next, copy lottery, edit effort, may_go_on)
     if outlook is not :dead_end { return outlook }
     effort.difficulty[team] += 1
     effort.failures_left -= 1
@@ -102,7 +131,13 @@ fn explore(
 type Step = stop(Outlook) | branch(Team, List<Group>)
 
 // This is apart from `explore` so that its large tables are freed before the search goes deeper.
-fn next_step(rules: Rules, places: [Group?], effort: Effort, may_go_on: fn() -> Bool) -> Step {
+fn next_step(
+  rules: Rules,
+  places: [Group?],
+  edit lottery: Lottery?,
+  effort: Effort,
+  may_go_on: fn() -> Bool,
+) -> Step {
   claim if result is :stop(:ending(ending)) { is_ending(rules, places, ending) }
   claim if result is :stop(:dead_end) { is_dead_end(rules, places) }
   claim if result is :stop(:unknown) { has_time returned false }
@@ -120,9 +155,17 @@ fn next_step(rules: Rules, places: [Group?], effort: Effort, may_go_on: fn() -> 
   var shares = Shares(rules, places, options)
   for _ in 0..effort.rounds {
     if not has_time(may_go_on) { return :stop(:unknown) }
-    suggested = shares.run_round(rules)
+    is_ruled_out = if edit lottery is some(drawn) {
+      (suggested, purses) = shares.run_lottery_round(rules, options, edit drawn)
+      not shares.is_settled
+        and prices.rule_out_lineups(rules, options, drawn.lineups, suggested, purses)
+    } else {
+      suggested = shares.run_round(rules)
+      not shares.is_settled and prices.rule_out(rules, options, suggested, proof_only(places))
+    }
+
+    if is_ruled_out { return :stop(:dead_end) }
     if shares.is_settled { break }
-    if prices.rule_out(rules, options, suggested, proof_only(places)) { return :stop(:dead_end) }
   }
 
   team = next_team(places, shares, effort.difficulty)

@@ -1,3 +1,6 @@
+import random
+import ./model { Model }
+import ./tournament
 import ./rules { Rule, Zones }
 import ./trips { Trip }
 
@@ -109,4 +112,29 @@ test "sees at once that hosts have filled a group with two long trips" {
   var places: Places = List.filled(64, none)
   for host in [0, 16, 32, 48] { places[host] = 0 }
   expect within_steps(2, with_remote_team(48, Set.of([0, 16])), places) == :dead_end
+}
+
+// A small tournament seldom gets as far as the lineups, so this starts with them.
+test "an attempt with lineups agrees with a model that lists every draw" {
+  set_time_limit(120s)
+  var endings = 0, dead_ends = 0
+  for seed in 0..2000 {
+    var rng = random.new(seed)
+    small = Model.generate_special(edit rng)
+    cup = tournament.parse(small.file()) catch _ { continue }
+    (rules, places) = (cup.rules(), cup.hosts())
+    if rules.long_trips.is_empty() { continue }
+    draws = small.all_draws().filter(draw => small.keeps(small.rules(), draw))
+    effort = Effort { difficulty: List.filled(places.size, 0), rounds: 8 }
+    outlook = explore_lineups(rules, places, effort, 10, () => true)
+    if outlook is :ending(ending) {
+      expect draws.has(ending.filter_map(place => place.map(group => Int(group))))
+      endings += 1
+    } else {
+      expect outlook is :dead_end and draws.is_empty()
+      dead_ends += 1
+    }
+  }
+
+  expect endings > 100 and dead_ends > 100
 }

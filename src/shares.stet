@@ -6,6 +6,7 @@
 // are scaled in every sweep, and the logarithms of those factors are prices that show the dead end.
 //
 // Nothing here has to be right. A poor guess or a rounding error can only slow the search down.
+import ./lineups { Lineups }
 import ./prices { Prices }
 import ./rules { Group, Rule, Rules, Team }
 
@@ -20,6 +21,10 @@ const smallest_share = 1e-9
 // The shares have settled when the zones are off by less than this many teams in all.
 const tolerance = 0.05
 
+// A lineup's teams are all weighted anew at once, so they divide a step between them. From 2 up,
+// the weights could swing back and forth for ever.
+const lineup_step = 1.9
+
 // Prices are whole numbers, so that they can be checked exactly.
 const price_unit = 1e6
 
@@ -30,6 +35,17 @@ pub type Shares {
   rows: List<List<F64>>,
   remainders: List<Remainder>,
   pub readonly is_settled: Bool = false,
+}
+
+// Picks each group's lineup by chance, with a weight for each team in that group. The weights are
+// handed down from one step of the search to the next, which then has less to fit.
+pub type Lottery { pub readonly lineups: Frozen<Lineups>, weights: List<List<F64>> }
+
+pub fn Lottery.new(take lineups: Lineups, group_count: Size, team_count: Size) -> Lottery {
+  Lottery {
+    lineups: Frozen.of(lineups),
+    weights: List.filled(group_count, List.filled(team_count, 1.0)),
+  }
 }
 
 // A placed team's row is empty.
@@ -56,11 +72,7 @@ fn remainder(rule: Rule, places: [Group?]) -> Remainder {
 pub fn Shares.run_round(edit self, rules: Rules) -> Prices {
   var products = rules.all.map(rule => List.filled(rule.zone_count, 1.0))
   for _ in 0..sweeps_in_a_round {
-    var error = 0.0
-    for at, rule in rules.all {
-      error += fit(edit @rows, rule, @remainders[at], edit products[at])
-    }
-
+    error = @fit_rules(rules, edit products)
     for edit row in @rows { normalize(edit row) }
     @is_settled = error < tolerance
     if @is_settled { break }
@@ -69,8 +81,70 @@ pub fn Shares.run_round(edit self, rules: Rules) -> Prices {
   products.map(row => row.map(product => price_for(product)))
 }
 
+// Like `run_round`, but each sweep takes its shares from the lottery, so that they keep the rule on
+// long trips too, and passes its factors on to the lottery's weights. Also returns a purse for each
+// team, which is larger the more that its shares had to be scaled up.
+pub fn Shares.run_lottery_round(
+  edit self,
+  rules: Rules,
+  options: [List<Bool>],
+  edit lottery: Lottery,
+) -> (Prices, List<Int>) {
+  var products = rules.all.map(rule => List.filled(rule.zone_count, 1.0))
+  var team_products = List.filled(@rows.size, 1.0)
+  step = lineup_step * F64(rules.group_count) / F64(@rows.size)
+  for _ in 0..sweeps_in_a_round {
+    chances = List.filled_by(rules.group_count, group => lottery.chances(options, group))
+    for team, edit row in @rows {
+      for group, edit share in row { share = chances[group][team] }
+    }
+
+    var error = @fit_rules(rules, edit products)
+    for team, edit row in @rows {
+      if row.is_empty() { continue }
+      var total = 0.0
+      for share in row { total += share }
+      error += (total - 1.0).abs()
+      factor = (1.0 / total).clamp(1.0 / largest_factor, largest_factor)
+      team_products[team] *= factor
+      for group, edit share in row {
+        share *= factor
+        if share > 0.0 {
+          lottery.weights[group][team] *= (share / chances[group][team]).pow(step)
+        }
+      }
+    }
+
+    // The teams can be off here, as well as the zones.
+    @is_settled = error < 2.0 * tolerance
+    if @is_settled { break }
+  }
+
+  prices = products.map(row => row.map(product => price_for(product)))
+  (prices, team_products.map(product => -price_for(product)))
+}
+
+// Returns each team's chance of being in the group.
+fn Lottery.chances(self, options: [List<Bool>], group: Group) -> List<F64> {
+  var weights = copy @weights[group]
+  for team, is_option in options {
+    if not is_option[group] { weights[team] = 0.0 }
+  }
+
+  @lineups.chances(weights)
+}
+
 fn price_for(product: F64) -> Int {
   (-product.ln() * price_unit).to_int() else panic("each factor is positive and finite")
+}
+
+fn Shares.fit_rules(edit self, rules: Rules, edit products: [List<F64>]) -> F64 {
+  var error = 0.0
+  for at, rule in rules.all {
+    error += fit(edit @rows, rule, @remainders[at], edit products[at])
+  }
+
+  error
 }
 
 // Scales the shares to fit one rule, multiplies `products` by the factors that it used, and returns
