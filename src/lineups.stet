@@ -3,8 +3,10 @@
 // There are too many to list, so they're kept as paths. A path takes each team in turn, and either
 // lets it join or leaves it out. Paths merge wherever they leave the same room for the later teams,
 // so teams that are alike, such as a region's, add few forks.
-import ./rules { Group, Rule, Rules, Team }
-import ./trips { Trip }
+part lineups_proof
+
+import ./rules { Group, Places, Rule, Rules, Team, count_in, is_ending, is_finished, keeps }
+import ./trips { Trip, holds, is_at, trips_in }
 
 // Which of the next team's forks a path goes on to, or none if that choice would break a rule.
 data Fork { if_out: Size?, if_in: Size? }
@@ -24,15 +26,71 @@ data Room { gaps: List<Gap>, trips: Int, brings: List<Int> }
 
 // How a team bears on the room. For each limit, it says whether that counts the team, and how many
 // later teams it counts. `far` has the number of long trips to each later team.
-data Entrant { team: Team, is_counted: List<Bool>, later: List<Int>, far: List<Int> }
+type Entrant {
+  team: Team,
+  is_counted: List<Bool>,
+  later: List<Int>,
+  far: List<Int>,
+  limits: ProofOnly<List<Rule>>,
+  trips: ProofOnly<List<Trip>>,
+}
+  claim @is_counted.size == @limits.size and @later.size == @limits.size
+  claim every at, rule in @limits {
+    @is_counted[at] == rule.teams.has(@team)
+      and @later[at] == rule.teams.keys().count(other => other > @team)
+  }
+
+  claim every other, count in @far {
+    count == @trips.count(trip => trip.first == @team and trip.second == other)
+  }
+
+// The different rooms that one team's forks lead to.
+type Rooms { all: List<Room> = [], positions: Map<Room, Size> = Map() }
+  claim every room, at in @positions { at < @all.size and @all[at] == room }
 
 // Returns none if that would take more than `most_forks`.
 pub fn Lineups.of(rules: Rules, team_count: Size, most_forks: Int) -> Lineups? {
+  claim if result is some(lineups) {
+    every places: Places {
+      if places.size == team_count { lineups.cover(rules, places) }
+    }
+  }
+
   limits = rules.all.filter(rule => is_per_group(rule))
   gaps = limits.map(rule => Gap { least: rule.least, most: rule.most.max() else 0 })
   var rooms: List<Room> = [Room { gaps, trips: 0, brings: List.filled(team_count, 0) }]
   var turns = List<Turn>(), fork_count = 0
+  prove every ending: Places {
+    every group: Group {
+      if is_finished(rules, ending) and ending.size == team_count and group < rules.group_count {
+        rooms[0].fits(limits, rules.long_trips, ending, group, 0)
+      }
+    }
+  } by {
+    prove every at, gap in rooms[0].gaps {
+      gap.least <= counted_from(limits[at], ending, group, 0) <= gap.most
+    } by {
+      limit_is_kept(limits[at], ending, group)
+    }
+  }
+
   for team in 0..team_count {
+    invariant turns.size == team and every ending: Places {
+      every group: Group {
+        if is_finished(rules, ending) and ending.size == team_count and group < rules.group_count {
+          leads_on(
+            path_end(turns, ending, group),
+            rooms,
+            limits,
+            rules.long_trips,
+            ending,
+            group,
+            team,
+          )
+        }
+      }
+    }
+
     fork_count += rooms.size
     if fork_count > most_forks { return none }
     (forks, next_rooms) = fork_each(rooms, Entrant(limits, rules.long_trips, team, team_count))
@@ -44,6 +102,8 @@ pub fn Lineups.of(rules: Rules, team_count: Size, most_forks: Int) -> Lineups? {
 }
 
 fn is_per_group(rule: Rule) -> Bool {
+  claim result == every group, zone in rule.zone_of { zone == group }
+
   for group, zone in rule.zone_of {
     if zone != group { return false }
   }
@@ -52,8 +112,14 @@ fn is_per_group(rule: Rule) -> Bool {
 }
 
 fn Entrant.new(limits: [Rule], trips: [Trip], team: Team, team_count: Size) -> Entrant {
+  claim result.team == team and identical(result.limits, limits) and result.trips == trips
+
   var far = List.filled(team_count, 0)
-  for trip in trips {
+  for at, trip in trips {
+    invariant every other, count in far {
+      count == trips[..at].count(done => done.first == team and done.second == other)
+    }
+
     if trip.first == team { far[trip.second] += 1 }
   }
 
@@ -62,38 +128,76 @@ fn Entrant.new(limits: [Rule], trips: [Trip], team: Team, team_count: Size) -> E
     is_counted: limits.map(rule => rule.teams.has(team)),
     later: limits.map(rule => rule.teams.keys().count(other => other > team)),
     far,
+    limits: proof_only(limits),
+    trips: proof_only(trips),
   }
 }
 
 // Returns a fork for each room, and the different rooms that those lead to.
 fn fork_each(rooms: [Room], entrant: Entrant) -> (List<Fork>, List<Room>) {
-  var positions = Map<Room, Size>(), forks = List<Fork>()
+  claim result.0.size == rooms.size
+  claim every at, fork in result.0 { entrant.passes(rooms[at], fork, result.1) }
+
+  var next = Rooms {}, forks = List<Fork>()
   for room in rooms {
-    if_out = position_of(room.after(entrant, joins: false), edit positions)
-    if_in = position_of(room.after(entrant, joins: true), edit positions)
+    invariant every at, fork in forks { entrant.passes(rooms[at], fork, next.all) }
+
+    if_out = next.add(room.after(entrant, joins: false))
+    if_in = next.add(room.after(entrant, joins: true))
     forks.push(Fork { if_out, if_in })
   }
 
-  (forks, positions.keys())
+  (forks, next.all)
 }
 
-fn position_of(room: Room?, edit positions: Map<Room, Size>) -> Size? {
-  next = positions.size
-  positions.get_or_insert(try room, next)
+// Returns the room's position, which is new only if the room is.
+fn Rooms.add(edit self, found: Room?) -> Size? {
+  claim @all.size >= old @all.size and every at, room in old @all { @all[at] == room }
+  claim if found is some(room) { result is some(at) and at < @all.size and @all[at] == room }
+
+  room = try found
+  if @positions.get(room) is some(at) { return at }
+  @positions[room] = @all.size
+  @all.push(room)
+  @all.size - 1
 }
 
 // Forgets whatever no later team could notice, so that more paths merge.
 fn Room.after(self, entrant: Entrant, joins: Bool) -> Room? {
+  claim every ending: Places {
+    every group: Group {
+      if @fits(entrant.limits, entrant.trips, ending, group, entrant.team)
+          and joins == is_at(ending, entrant.team, group)
+          and entrant.team < ending.size {
+        result is some(next)
+          and next.fits(entrant.limits, entrant.trips, ending, group, entrant.team + 1)
+      }
+    }
+  } by {
+    trips_move_on(entrant.trips, ending, group, entrant.team)
+    prove every rule in entrant.limits { counts_move(rule, ending, group, entrant.team) } by {
+      counting_moves_on(rule, ending, group, entrant.team)
+    }
+
+    prove every other in 0..ending.size {
+      trips_to_move(entrant.trips, ending, group, entrant.team, other)
+    } by {
+      trips_to_move_on(entrant.trips, ending, group, entrant.team, other)
+    }
+  }
+
   trips = @trips + if joins { @brings[entrant.team] } else { 0 }
   if trips > 1 { return none }
 
-  var gaps = List<Gap>()
-  for at, gap in @gaps {
+  gaps = List.filled_by(@gaps.size, at => {
     taken = Int(joins and entrant.is_counted[at])
-    left = Gap { least: max(gap.least - taken, 0), most: min(gap.most - taken, entrant.later[at]) }
-    if left.least > left.most { return none }
-    gaps.push(left)
-  }
+    Gap {
+      least: max(@gaps[at].least - taken, 0),
+      most: min(@gaps[at].most - taken, entrant.later[at]),
+    }
+  })
+
+  if gaps.any(gap => gap.least > gap.most) { return none }
 
   brings = List.filled_by(@brings.size, other => {
     count = @brings[other] + if joins { entrant.far[other] } else { 0 }
@@ -108,21 +212,47 @@ pub fn Lineups.fork_count(self) -> Int { @turns.sum(turn => turn.forks.size) }
 // Returns the most that the teams of a lineup are worth together, or none if there's no lineup. A
 // team can only join if it has a worth.
 pub fn Lineups.highest_worth(self, worths: [Int?]) -> Int? {
+  claim every ending: Places {
+    every group: Group {
+      if @have(ending, group) and are_priced(worths, ending, group) {
+        result is some(most) and worth_in(worths, ending, group, @turns.size) <= most
+      }
+    }
+  }
+
   var highest: List<Int?> = [0]
   for team, turn in @turns {
-    var onward = List<Int?>.filled(turn.next_count, none)
-    for at, fork in turn.forks {
-      so_far = highest[at] else continue
-      if fork.if_out is some(next) { onward[next] = max(so_far, onward[next] else so_far) }
-      if fork.if_in is some(next) and worths[team] is some(worth) {
-        onward[next] = max(so_far + worth, onward[next] else (so_far + worth))
+    invariant every ending: Places {
+      every group: Group {
+        if path_end(@turns[..team], ending, group) is some(at)
+            and are_priced(worths, ending, group) {
+          reaches(highest, at, worth_in(worths, ending, group, team))
+        }
       }
     }
 
-    highest = onward
+    highest = turn.highest_after(highest, worths[team])
   }
 
   highest.filter_map(it => it).max()
+}
+
+// Given the highest worth of a path to each of these forks, returns the same for the next team's.
+fn Turn.highest_after(self, highest: [Int?], worth: Int?) -> List<Int?> {
+  claim every at, fork in @forks { carries(fork, highest.get(at), worth, result) }
+
+  var onward = List<Int?>.filled(@next_count, none)
+  for at, fork in @forks {
+    invariant every done in 0..at { carries(@forks[done], highest.get(done), worth, onward) }
+
+    so_far = highest[at] else continue
+    if fork.if_out is some(next) { onward[next] = max(so_far, onward[next] else so_far) }
+    if fork.if_in is some(next) and worth is some(added) {
+      onward[next] = max(so_far + added, onward[next] else (so_far + added))
+    }
+  }
+
+  onward
 }
 
 // Returns each team's chance of being in a lineup that's picked at random, in proportion to the
