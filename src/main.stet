@@ -284,6 +284,11 @@ fn run(options: Options) {
     stopped = e
   }
 
+  prove can_become(
+    lineup,
+    ceremony.draw.places,
+    if stopped is none { ceremony.draw.places } else { ceremony.draw.ending },
+  )
   print("\n" + report.groups(lineup, ceremony.draw.places))
   if stopped is some(reason) { fail reason }
 }

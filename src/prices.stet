@@ -7,11 +7,12 @@
 // such arguments over several pots, regions and pairings. Any prices at all are safe to try.
 part prices_proof
 
-import ./lineups { Lineups }
+import ./lineups { Lineups, are_priced, worth_in, worth_of }
 import ./rules { Group, Places, Rule, Rules, Team }
 import ./rules {
   are_options, count_in, endings_use_options, is_dead_end, is_ending, is_finished, is_in,
 }
+import ./trips { is_at }
 
 // A row for each rule, with a price for each of its zones. A price may be negative.
 pub type Prices = List<List<Int>>
@@ -63,17 +64,56 @@ pub fn rule_out_lineups(
   lineups: Lineups,
   prices: Prices,
   purses: [Int],
+  places: ProofOnly<Places>,
 ) -> Bool {
+  require purses.size == options.size
+  proved require are_options(options, rules, places) and lineups.cover(rules, places)
+  claim if result { is_dead_end(rules, places) }
+
   all_bills = List.filled_by(options.size, team => bills(rules, prices, Size(team)))
   var most_left = 0
   for group in 0..rules.group_count {
+    invariant every ending: Places {
+      if is_ending(rules, places, ending) {
+        range_list(0, group).sum(done => left_to(rules, prices, purses, ending, done)) <= most_left
+      }
+    }
+
     left = List<Int?>.filled_by(options.size, team => if options[team][group] {
       purses[team] - all_bills[team][group]
     } else {
       none
     })
 
+    prove every ending: Places {
+      if is_ending(rules, places, ending) {
+        lineups.have(ending, group)
+          and are_priced(left, ending, group)
+          and worth_in(left, ending, group, ending.size)
+            == left_to(rules, prices, purses, ending, group)
+      }
+    } by {
+      prove every team in 0..ending.size {
+        not is_at(ending, team, group) or options[team][group]
+      } by {
+        endings_use_options(rules, places, ending, team)
+      }
+
+      sum_same(
+        range_list(0, ending.size),
+        team => worth_of(left, ending, group, team),
+        team => left_by(rules, prices, purses, ending, team, group),
+      )
+    }
+
     most_left += lineups.highest_worth(left) else return true
+  }
+
+  prove every ending: Places {
+    if is_ending(rules, places, ending) { purses.sum() - most_left <= income_limit(rules, prices) }
+  } by {
+    income_is_limited(rules, prices, ending)
+    purses_are_spent(rules, prices, purses, ending)
   }
 
   purses.sum() - most_left > most_collected(rules, prices)

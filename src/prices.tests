@@ -45,7 +45,7 @@ fn are_lineups_ruled_out(far: List<Team>, prices: Prices, purses: List<Int>) -> 
 
   places: Places = List.filled(6, none)
   lineups = Lineups.of(rules, 6, 100) else panic("there are few lineups")
-  rule_out_lineups(rules, rules.options(places), lineups, prices, purses)
+  rule_out_lineups(rules, rules.options(places), lineups, prices, purses, proof_only(places))
 }
 
 test "a purse shows that a team is in no lineup" {

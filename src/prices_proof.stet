@@ -117,3 +117,73 @@ proof fn all_pay_the_same(rule: Rule, each_pays: Int, ending: [Group?], zone: In
   claim range_list(0, end).sum(team => paid_in(rule, each_pays, ending, team, zone))
     == each_pays * range_list(0, end).count(team => is_in(rule, ending, team, zone))
 }
+
+// What the team hands to a group, once it has paid its bill.
+spec fn left_by(
+  rules: Rules,
+  prices: Prices,
+  purses: [Int],
+  ending: [Group?],
+  team: Int,
+  group: Int,
+) -> Int {
+  if is_at(ending, team, group) and purses.get(team) is some(purse) {
+    purse - bill(rules, prices, team, group)
+  } else {
+    0
+  }
+}
+
+spec fn left_to(rules: Rules, prices: Prices, purses: [Int], ending: [Group?], group: Int) -> Int {
+  range_list(0, ending.size).sum(team => left_by(rules, prices, purses, ending, team, group))
+}
+
+// Every purse goes to the zones and the groups.
+proof fn purses_are_spent(rules: Rules, prices: Prices, purses: [Int], ending: [Group?]) {
+  require is_finished(rules, ending), purses.size == ending.size
+  claim purses.sum()
+    == range_list(0, ending.size).sum(team => paid_by(rules, prices, ending, team))
+      + range_list(0, rules.group_count).sum(group => left_to(rules, prices, purses, ending, group))
+
+  teams = range_list(0, ending.size)
+  groups = range_list(0, rules.group_count)
+  prove every team in 0..ending.size {
+    (purses.get(team) else 0) - paid_by(rules, prices, ending, team)
+      == groups.sum(group => left_by(rules, prices, purses, ending, team, group))
+  } by {
+    leaves_to_one_group(rules, prices, purses, ending, team, rules.group_count)
+  }
+
+  sum_by_rows_or_columns(
+    teams,
+    groups,
+    (team, group) => left_by(rules, prices, purses, ending, team, group),
+    team => (purses.get(team) else 0) - paid_by(rules, prices, ending, team),
+    group => left_to(rules, prices, purses, ending, group),
+  )
+  purses_add_up(rules, prices, purses, ending, ending.size)
+}
+
+proof fn purses_add_up(rules: Rules, prices: Prices, purses: [Int], ending: [Group?], end: Int) {
+  require 0 <= end <= purses.size
+  claim range_list(0, end)
+      .sum(team => (purses.get(team) else 0) - paid_by(rules, prices, ending, team))
+    == purses[..end].sum() - range_list(0, end).sum(team => paid_by(rules, prices, ending, team))
+}
+
+proof fn leaves_to_one_group(
+  rules: Rules,
+  prices: Prices,
+  purses: [Int],
+  ending: [Group?],
+  team: Int,
+  end: Int,
+) {
+  require 0 <= team < purses.size, 0 <= group_in(ending, team)
+  claim range_list(0, end).sum(group => left_by(rules, prices, purses, ending, team, group))
+    == if group_in(ending, team) < end {
+      purses[team] - paid_by(rules, prices, ending, team)
+    } else {
+      0
+    }
+}

@@ -61,6 +61,9 @@ fn explore_lineups(
   attempt: Int,
   may_go_on: fn() -> Bool,
 ) -> Outlook {
+  claim if result is :ending(ending) { is_ending(rules, places, ending) }
+  claim if result is :dead_end { is_dead_end(rules, places) }
+
   if rules.long_trips.is_empty() or not has_time(may_go_on) { return :unknown }
   allowance = (forks_per_team * places.size) << attempt
   lineups = Lineups.of(rules, places.size, min(allowance, most_forks)) else return :unknown
@@ -85,6 +88,7 @@ fn explore(
   edit effort: Effort,
   may_go_on: fn() -> Bool,
 ) -> Outlook {
+  proved require if lottery is some(drawn) { drawn.lineups.cover(rules, places) }
   claim if result is :ending(ending) { is_ending(rules, places, ending) }
   claim if result is :dead_end { is_dead_end(rules, places) }
 
@@ -138,6 +142,8 @@ fn next_step(
   effort: Effort,
   may_go_on: fn() -> Bool,
 ) -> Step {
+  proved require if lottery is some(drawn) { drawn.lineups.cover(rules, places) }
+  claim if lottery is some(drawn) { drawn.lineups.cover(rules, places) }
   claim if result is :stop(:ending(ending)) { is_ending(rules, places, ending) }
   claim if result is :stop(:dead_end) { is_dead_end(rules, places) }
   claim if result is :stop(:unknown) { has_time returned false }
@@ -158,7 +164,14 @@ fn next_step(
     is_ruled_out = if edit lottery is some(drawn) {
       (suggested, purses) = shares.run_lottery_round(rules, options, edit drawn)
       not shares.is_settled
-        and prices.rule_out_lineups(rules, options, drawn.lineups, suggested, purses)
+        and prices.rule_out_lineups(
+          rules,
+          options,
+          drawn.lineups,
+          suggested,
+          purses,
+          proof_only(places),
+        )
     } else {
       suggested = shares.run_round(rules)
       not shares.is_settled and prices.rule_out(rules, options, suggested, proof_only(places))
