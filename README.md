@@ -33,9 +33,19 @@ draw stops and says so, and running it again with more time gives the same group
 runs out while a refusal or a dead end is being explained, the explanation ends with "Time ran out,
 so some of these rules may play no part."
 
-A whole World Cup or qualifying draw takes a few hundredths of a second. One of 256 teams can take a
-minute, or several with hundreds of special conditions. A contrived tournament, with dozens of
-play-off winners, interlocking pairings or interlocking long trips, can run out of time.
+A whole World Cup or qualifying draw takes a few hundredths of a second. With long trips between
+whole regions, a World Cup is drawn or refused in a second or two at most. A draw of 256 teams can
+take a minute, or several with hundreds of special conditions. These kinds of tournament may still
+run out of time:
+
+- One with hundreds of long trips that go team by team, so that few teams are far from the same
+  others, and that leave few ways to fill a group. A World Cup like that can take seconds for a team,
+  and one with more pots or groups can take minutes.
+- One far larger than a World Cup, whose long trips and limits only just allow a draw, or only just
+  don't.
+- One with many interlocking pairings, such as a line for each pair among seven teams that have to
+  play on six different days.
+- One with dozens of play-off winners.
 
 | Exit code | Meaning |
 |-|-|
@@ -187,7 +197,8 @@ answer comes soon. So these are only tested:
   as cut short.
 - That the look-ahead does stop at its time limit, and what's printed then. Small draws are made to
   run out of time at one step after another, and compared with the same model.
-- That the look-ahead answers in good time, and that nothing crashes.
+- That the look-ahead answers in good time, and that nothing crashes. That includes World Cups with
+  long trips between one to four pairs of regions, and `slow/long_trips.sh` draws one from 500 seeds.
 - That teams are placed in the order that was given. That a seed draws each team once and always in
   the same order, with or without replace lines, and that in a small draw all orders are about equally
   likely.
@@ -197,6 +208,7 @@ answer comes soon. So these are only tested:
 src/tournament.stet reads a tournament and turns it into rules, and src/tournament_spec.stet says
 what a valid draw of it is. src/rules.stet and src/trips.stet define the rules, and src/draw.stet
 places a team. src/search.stet looks ahead, guided by src/shares.stet, and src/prices.stet rules out
-dead ends by counting, which src/trip_limits.stet extends to long trips. src/blame.stet and
-src/report.stet explain the skips, and src/audit.tests checks what they print.
-src/replacements_proof.stet says what it means to replace teams.
+dead ends by counting, which src/trip_limits.stet extends to long trips. If that isn't enough, both
+go by the lineups that a group could have, from src/lineups.stet. src/blame.stet and src/report.stet
+explain the skips, and src/audit.tests checks what they print. src/replacements_proof.stet says what
+it means to replace teams.

@@ -22,7 +22,7 @@ const smallest_share = 1e-9
 const tolerance = 0.05
 
 // A lineup's teams are all weighted anew at once, so they divide a step between them. From 2 up,
-// the weights could swing back and forth for ever.
+// the weights could swing back and forth forever.
 const lineup_step = 1.9
 
 // Prices are whole numbers, so that they can be checked exactly.
