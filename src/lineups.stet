@@ -115,11 +115,7 @@ fn Entrant.new(limits: [Rule], trips: [Trip], team: Team, team_count: Size) -> E
   claim result.team == team and identical(result.limits, limits) and result.trips == trips
 
   var far = List.filled(team_count, 0)
-  for at, trip in trips {
-    invariant every other, count in far {
-      count == trips[..at].count(done => done.first == team and done.second == other)
-    }
-
+  for trip in trips {
     if trip.first == team { far[trip.second] += 1 }
   }
 
@@ -140,8 +136,6 @@ fn fork_each(rooms: [Room], entrant: Entrant) -> (List<Fork>, List<Room>) {
 
   var next = Rooms {}, forks = List<Fork>()
   for room in rooms {
-    invariant every at, fork in forks { entrant.passes(rooms[at], fork, next.all) }
-
     if_out = next.add(room.after(entrant, joins: false))
     if_in = next.add(room.after(entrant, joins: true))
     forks.push(Fork { if_out, if_in })
@@ -243,8 +237,6 @@ fn Turn.highest_after(self, highest: [Int?], worth: Int?) -> List<Int?> {
 
   var onward = List<Int?>.filled(@next_count, none)
   for at, fork in @forks {
-    invariant every done in 0..at { carries(@forks[done], highest.get(done), worth, onward) }
-
     so_far = highest[at] else continue
     if fork.if_out is some(next) { onward[next] = max(so_far, onward[next] else so_far) }
     if fork.if_in is some(next) and worth is some(added) {

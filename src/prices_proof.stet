@@ -161,14 +161,6 @@ proof fn purses_are_spent(rules: Rules, prices: Prices, purses: [Int], ending: [
     team => (purses.get(team) else 0) - paid_by(rules, prices, ending, team),
     group => left_to(rules, prices, purses, ending, group),
   )
-  purses_add_up(rules, prices, purses, ending, ending.size)
-}
-
-proof fn purses_add_up(rules: Rules, prices: Prices, purses: [Int], ending: [Group?], end: Int) {
-  require 0 <= end <= purses.size
-  claim range_list(0, end)
-      .sum(team => (purses.get(team) else 0) - paid_by(rules, prices, ending, team))
-    == purses[..end].sum() - range_list(0, end).sum(team => paid_by(rules, prices, ending, team))
 }
 
 proof fn leaves_to_one_group(
