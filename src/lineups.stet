@@ -25,7 +25,8 @@ data Gap { least: Int, most: Int }
 data Room { gaps: List<Gap>, trips: Int, brings: List<Int> }
 
 // How a team bears on the room. For each limit, it says whether that counts the team, and how many
-// later teams it counts. `far` has the number of long trips to each later team.
+// later teams it counts. `far` has the number of long trips to each later team. The last two
+// fields only tell proofs what the others were worked out from.
 type Entrant {
   team: Team,
   is_counted: List<Bool>,

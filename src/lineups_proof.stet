@@ -110,6 +110,7 @@ spec fn reaches(highest: [Int?], at: Int, worth: Int) -> Bool {
   0 <= at < highest.size and highest[at] is some(most) and worth <= most
 }
 
+// What a path was worth `before` the fork is carried along both of its branches.
 spec fn carries(fork: Fork, before: Int??, worth: Int?, onward: [Int?]) -> Bool {
   some(some(so_far)) = before else return true
   (if fork.if_out is some(next) { reaches(onward, next, so_far) } else { true })
@@ -120,6 +121,7 @@ spec fn carries(fork: Fork, before: Int??, worth: Int?, onward: [Int?]) -> Bool 
     }
 }
 
+// The teams from this one on are this one and the later ones, which the rule has only so many of.
 spec fn counts_move(rule: Rule, ending: [Group?], group: Int, team: Int) -> Bool {
   counted_from(rule, ending, group, team)
       == counted_from(rule, ending, group, team + 1)
@@ -141,6 +143,7 @@ proof fn counting_moves_on(rule: Rule, ending: [Group?], group: Int, team: Int) 
   )
 }
 
+// A team that joins adds the trips that it brings.
 proof fn trips_move_on(trips: [Trip], ending: [Group?], group: Int, team: Int) {
   claim trips_before(trips, ending, group, team + 1)
     == trips_before(trips, ending, group, team)
@@ -152,6 +155,7 @@ proof fn trips_to_move_on(trips: [Trip], ending: [Group?], group: Int, team: Int
   claim trips_to_move(trips, ending, group, team, other)
 }
 
+// A team that joins adds its own trips to what another would bring.
 spec fn trips_to_move(trips: [Trip], ending: [Group?], group: Int, team: Int, other: Int) -> Bool {
   trips_to(trips, ending, group, team + 1, other)
     == trips_to(trips, ending, group, team, other)
