@@ -20,9 +20,22 @@ const cup = """
     Iran (Asia)
   """
 
-// Runs a test's commands on a machine where the file named cup has this text.
-fn with_cup(text: Str, scene: fn()) {
-  scenarios.run(main, autostart: false, files: [("cup", text)], scene)
+// Runs a test's commands on a machine where the file named cup has this text. To give them another
+// clock, pass a `program` that provides it around main.
+fn with_cup(text: Str, program: concurrent fn() -> u8 = main, scene: fn()) {
+  scenarios.run(program, autostart: false, files: [("cup", text)], scene)
+}
+
+// Runs a command as if the file named cup had no replace lines.
+fn run_without_replacements(command: Str, input: Str = "") -> CommandResult {
+  text = scenarios.read_file("cup") else panic("with_cup wrote it")
+  scenarios.write_file("plain", text.replace("\nreplace ", "\n# replace "))
+  run_command(command.replace("cup ", "plain "), input: input)
+}
+
+fn timeout_message(time_limit: Str, question: Str) -> Text {
+  "ran out of time ({time_limit}) while checking {question}. "
+    + "The draw has stopped. Run it again with a longer --time-limit."
 }
 
 fn refusal(exit_code: u8, message: Str) -> CommandResult {
@@ -123,8 +136,7 @@ test "a bad command line is refused" with scenarios {
 
 test "a first check that runs out of time stops the draw" with scenarios {
   with_cup(cup, () => {
-    message = "ran out of time (0s) while checking that the rules allow a draw. "
-      + "The draw has stopped. Run it again with a longer --time-limit."
+    message = timeout_message("0s", "that the rules allow a draw")
     expect run_command("cup --seed 1 --time-limit 0s") == refusal(3, message)
   })
 }
@@ -745,22 +757,14 @@ test "an order doesn't know a newcomer's name" with scenarios {
   })
 }
 
-test "an order with a mistake after its last team replaces nobody" with scenarios {
-  input = play_off_order + "Ghana"
-  with_cup(ghana_wins, () => {
-    scenarios.write_file("plain", play_off_cup)
-    stdout = run_command("plain --order -", input: input).stdout
-    message = "standard input: line 5: no team is named \"Ghana\". No team has been replaced."
-    expect run_command("cup --order -", input: input)
-      == CommandResult { ..refusal(2, message), stdout }
-  })
-}
-
 const yugoslavia = "groups: A, B\npot 1:\n  Yugoslavia\n  Sweden\nreplace Yugoslavia: Denmark\n"
 
 test "a mistake after an order's last team says that nobody was replaced" with scenarios {
-  (line, mistake) =
-    each(("Oops", "no team is named \"Oops\""), ("Sweden", "Sweden is already in group B"))
+  (line, mistake) = each(
+    ("Oops", "no team is named \"Oops\""),
+    ("Denmark", "no team is named \"Denmark\""),
+    ("Sweden", "Sweden is already in group B"),
+  )
   stdout = """
     Yugoslavia (pot 1) goes to group A.
     Sweden (pot 1) goes to group B.
@@ -773,7 +777,7 @@ test "a mistake after an order's last team says that nobody was replaced" with s
     """
   stopped = refusal(2, "standard input: line 3: {mistake}. No team has been replaced.")
   with_cup(yugoslavia, () => {
-    expect run_command("cup --order -", input: "Yugoslavia\nSweden\n{line}\n")
+    expect run_command("cup --order -", input: "Yugoslavia\nSweden\n{line}{each("", "\n")}")
       == CommandResult { ..stopped, stdout }
   })
 }
@@ -784,13 +788,12 @@ test "a full table has its newcomers, or the message says that it hasn't" with s
   hosts = each("", "host Sweden: B\n", "host Sweden: B\nhost Yugoslavia: A\n")
   lines: List<List<u8>> = [[], concat(["Oops"]), concat(["Denmark"]), concat(["Sweden"]), [255]]
   with_cup(yugoslavia + hosts, () => {
-    scenarios.write_file("plain", yugoslavia.replace("replace", "# replace") + hosts)
     for drawn in ["", "Yugoslavia\n", "Yugoslavia\nSweden\n"] {
       for line in lines {
         scenarios.write_file("order", concat([drawn, line]))
         for source in ["order", "missing"] {
           result = run_command("cup --order {source}")
-          var plain = run_command("plain --order {source}")
+          var plain = run_without_replacements("cup --order {source}")
           if plain.exit_code == 0 {
             expect result.exit_code == 0 and result.stdout.contains("A      Denmark\n")
             continue
@@ -846,8 +849,7 @@ test "a colon in a group's name is refused" with scenarios {
 // Checks that these replace lines are refused after the draw, and change nothing that's printed.
 fn check_misfit(text: Str, lines: Str, input: Str, message: Str) {
   with_cup(text + lines, () => {
-    scenarios.write_file("plain", text)
-    stdout = run_command("plain --order -", input: input).stdout
+    stdout = run_without_replacements("cup --order -", input).stdout
     expect run_command("cup --order -", input: input)
       == CommandResult { ..refusal(2, "{message} No team has been replaced."), stdout }
   })
@@ -994,8 +996,7 @@ test "a later check that runs out of time stops the draw, and places nobody"
   // This team's group in the known ending isn't the first, so an earlier one has to be checked.
   team = ceremony.draw.ending.find(2) else panic("a team ends up in group C")
   name = copy ceremony.tournament.teams.all[team]
-  message = "ran out of time (0s) while checking where {name} can go. "
-    + "The draw has stopped. Run it again with a longer --time-limit."
+  message = timeout_message("0s", "where {name} can go")
   expect ceremony.place(team) fails Stop { trouble: :out_of_time, message }
   expect ceremony.draw.places.all(place => place is none)
 }
@@ -1012,20 +1013,14 @@ StallingClock is Clock {
   }
 }
 
+// A command that begins with READINGS=n loses 30 seconds after its first n looks at the clock.
 fn stalling_main() -> u8 {
   readings_left = Env.get("READINGS")?.to_int() else 0
   with Clock = StallingClock { readings_left, stall: 30s } { main() }
 }
 
-// Here a command that begins with READINGS=n loses 30 seconds after its first n looks at the clock.
-fn with_stalling_cup(text: Str, scene: fn()) {
-  scenarios.run(stalling_main, autostart: false, files: [("cup", text)], scene)
-}
-
 fn timeout(question: Str, stdout: Str) -> CommandResult {
-  message = "ran out of time (30s) while checking {question}. "
-    + "The draw has stopped. Run it again with a longer --time-limit."
-  CommandResult { ..refusal(3, message), stdout }
+  CommandResult { ..refusal(3, timeout_message("30s", question)), stdout }
 }
 
 test "a draw that runs out of time midway exits with 3 and prints the groups so far"
@@ -1044,7 +1039,7 @@ test "a draw that runs out of time midway exits with 3 and prints the groups so 
     C      Japan   -
 
     """
-  with_stalling_cup(cup, () => {
+  with_cup(cup, stalling_main, () => {
     scenarios.write_file("order", live_order)
     commands = List
       .filled_by(60, readings => "READINGS={readings} cup --order order")
@@ -1058,14 +1053,14 @@ test "a draw that runs out of time midway exits with 3 and prints the groups so 
 }
 
 test "a draw that runs out of time replaces nobody" with scenarios {
-  with_stalling_cup(cup, () => {
+  with_cup(cup + "\nreplace Spain: Portugal (Europe)", stalling_main, () => {
     scenarios.write_file("order", live_order)
-    scenarios.write_file("later", cup + "\nreplace Spain: Portugal (Europe)")
     var midway_stops = 0
     for readings in 0..60 {
-      plain = run_command("READINGS={readings} cup --order order")
+      command = "READINGS={readings} cup --order order"
+      plain = run_without_replacements(command)
       if plain.exit_code != 3 { continue }
-      expect run_command("READINGS={readings} later --order order") == plain
+      expect run_command(command) == plain
       if plain.stdout.contains("A      Spain") { midway_stops += 1 }
     }
 
@@ -1087,7 +1082,7 @@ test "a refusal says so if its explanation was cut short" with scenarios {
   opening = "no draw of these pots can have"
   (needless, needed) = ("at most 1 from Europe in a group", "at least 1 from America in each group")
   caveat = "Time ran out, so some of these rules may play no part."
-  with_stalling_cup(cup.replace("no limit", "at least 1"), () => {
+  with_cup(cup.replace("no limit", "at least 1"), stalling_main, () => {
     results = stalled_results("cup --seed 1")
     expect results.has(refusal(1, "{opening} {needless}, and {needed}. {caveat}"))
     expect run_command("cup --seed 1") == refusal(1, "{opening} {needed}")
@@ -1101,7 +1096,7 @@ test "a dead end says so if its explanation was cut short" with scenarios {
         Time ran out, so some of these rules may play no part.
     Iran (pot 2, Asia) goes to group B.
     """
-  with_stalling_cup(cup, () => {
+  with_cup(cup, stalling_main, () => {
     results = stalled_results("cup --order -", live_order)
     expect results.any(result => result.exit_code == 0 and result.stdout.contains(lines))
     expect not run_command("cup --order -", input: live_order).stdout.contains("Time ran out")
@@ -1111,7 +1106,7 @@ test "a dead end says so if its explanation was cut short" with scenarios {
 test "whenever the time runs out, all that was printed matches the model" with scenarios {
   set_time_limit(120s)
   is_seeded = each(false, true)
-  with_stalling_cup("", () => {
+  with_cup("", stalling_main, () => {
     var midway_stops = 0, longer_explanations = 0
     for seed in 0..30 {
       var rng = random.new(seed)
@@ -1153,7 +1148,7 @@ test "whenever the time runs out, all that was printed matches the model" with s
 
 test "whenever the time runs out, a refusal matches the model" with scenarios {
   set_time_limit(120s)
-  with_stalling_cup("", () => {
+  with_cup("", stalling_main, () => {
     var cut_short = 0
     for seed in 0..100 {
       var rng = random.new(seed)
@@ -1194,12 +1189,10 @@ fn ticking_main() -> u8 {
 // Draws the World Cup example with these lines added, and few steps to do it in.
 fn draw_world_cup(lines: Str, seed: Int) -> CommandResult {
   var result = CommandResult {}
-  scenarios.run(
-    ticking_main,
-    autostart: false,
-    files: [("cup", world_cup.utf8_lossy() + lines)],
-    () => { result = run_command("cup --seed {seed}") },
-  )
+  with_cup(world_cup.utf8_lossy() + lines, ticking_main, () => {
+    result = run_command("cup --seed {seed}")
+  })
+
   result
 }
 
