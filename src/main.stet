@@ -293,7 +293,7 @@ fn run(options: Options) {
   if stopped is some(reason) { fail reason }
 }
 
-fn main() -> u8 {
+pub fn main() -> u8 {
   options = cli.read<Options>("draw") catch e { return cli.report(e) }
   run(options) catch e {
     log(e.message)

@@ -1,46 +1,11 @@
 // These tests run the real main on a simulated machine.
 import random
 import system
-import tasks
-import server/scenarios { CommandResult, becomes_true, run_command, start_command }
+import server/scenarios { CommandResult, run_command, start_command }
 import ./audit { Audit }
+import ./end_to_end/machine { refusal, run_without_replacements, timeout_message, with_cup }
+import ./end_to_end/samples { cup, live_order, one_pot, pairings, yugoslavia }
 import ./model { Model }
-
-const cup = """
-  groups: A, B, C
-  region Europe, Asia, Africa: at most 1
-  region America: no limit
-  pot 1:
-    Brazil (America)
-    Japan (Asia)
-    Spain (Europe)
-  pot 2:
-    Chile (America)
-    Ghana (Africa)
-    Iran (Asia)
-  """
-
-// Runs a test's commands on a machine where the file named cup has this text. To give them another
-// clock, pass a `program` that provides it around main.
-fn with_cup(text: Str, program: concurrent fn() -> u8 = main, scene: fn()) {
-  scenarios.run(program, autostart: false, files: [("cup", text)], scene)
-}
-
-// Runs a command as if the file named cup had no replace lines.
-fn run_without_replacements(command: Str, input: Str = "") -> CommandResult {
-  text = scenarios.read_file("cup") else panic("with_cup wrote it")
-  scenarios.write_file("plain", text.replace("\nreplace ", "\n# replace "))
-  run_command(command.replace("cup ", "plain "), input: input)
-}
-
-fn timeout_message(time_limit: Str, question: Str) -> Text {
-  "ran out of time ({time_limit}) while checking {question}. "
-    + "The draw has stopped. Run it again with a longer --time-limit."
-}
-
-fn refusal(exit_code: u8, message: Str) -> CommandResult {
-  CommandResult { exit_code, stderr: "draw: {message}\n" }
-}
 
 test "a seed always gives the same draw" with scenarios {
   stdout = """
@@ -102,14 +67,6 @@ test "bad input is refused" with scenarios {
   })
 }
 
-test "an order that can't be read stops the draw" with scenarios {
-  with_cup(cup, () => {
-    stdout = run_command("cup --order -").stdout
-    expect run_command("cup --order other")
-      == CommandResult { ..refusal(2, "other: no such file or folder"), stdout }
-  })
-}
-
 test "a draw stops if its output is lost" with scenarios {
   with_cup(cup, () => {
     live = start_command("cup --order -", piped_input: "Spain\n", has_piped_output: true)
@@ -141,19 +98,6 @@ test "a first check that runs out of time stops the draw" with scenarios {
   })
 }
 
-const pairings = """
-
-  host Japan: A
-  host Brazil: B
-  host Spain: C
-  day Monday: A, C
-  day Friday: B
-  half Top: A
-  half Bottom: B, C
-  different days: Chile, Spain
-  opposite halves: Ghana, Brazil
-  """
-
 test "hosts keep their groups, and paired teams are kept apart" with scenarios {
   with_cup(cup + pairings, () => {
     stdout = """
@@ -173,36 +117,6 @@ test "hosts keep their groups, and paired teams are kept apart" with scenarios {
 
       """
     expect run_command("cup --seed 1") == CommandResult { stdout }
-  })
-}
-
-const live_order = "Spain\nBrazil\nJapan\n\n# Pot 2\n  chile \nGhana\nIran\n"
-
-test "a live order looks ahead, from a file or from standard input" with scenarios {
-  stdout = """
-    Spain (pot 1, Europe) goes to group A.
-    Brazil (pot 1, America) goes to group B.
-      Skipped A: already filled from pot 1.
-    Japan (pot 1, Asia) goes to group C.
-      Skipped A and B: already filled from pot 1.
-    Chile (pot 2, America) goes to group A.
-    Ghana (pot 2, Africa) goes to group C.
-      Skipped A: already filled from pot 2.
-      Skipped B: the draw couldn't finish with at most 1 from Asia in a group.
-        Iran would have no group left.
-    Iran (pot 2, Asia) goes to group B.
-      Skipped A: already filled from pot 2.
-
-    Group  Pot 1   Pot 2
-    A      Spain   Chile
-    B      Brazil  Iran
-    C      Japan   Ghana
-
-    """
-  with_cup(cup, () => {
-    scenarios.write_file("order", live_order)
-    expect run_command("cup --order order") == CommandResult { stdout }
-    expect run_command("cup --order -", input: live_order) == CommandResult { stdout }
   })
 }
 
@@ -262,73 +176,6 @@ test "a skip for a pairing names the groups that the pair would have left" with 
         Skipped A: the draw couldn't finish with opposite halves for Japan and Spain.
           Japan and Spain would have only B and C left.
       """)
-  })
-}
-
-test "an order that ends early prints the groups so far" with scenarios {
-  stdout = """
-    Iran (pot 2, Asia) goes to group A.
-    Japan (pot 1, Asia) goes to group B.
-      Skipped A: it has Iran, and the rule is at most 1 from Asia in a group.
-
-    Group  Pot 1  Pot 2
-    A      -      Iran
-    B      Japan  -
-    C      -      -
-
-    """
-  stopped = refusal(4, "the order ended early. Still to be drawn: Brazil, Spain, Chile and Ghana.")
-  with_cup(cup, () => {
-    expect run_command("cup --order -", input: "Iran\nJapan") == CommandResult { ..stopped, stdout }
-  })
-}
-
-test "a bad line stops an order, and nothing after it is placed" with scenarios {
-  (line, message) = each(
-    (copy "Irak".bytes, "no team is named \"Irak\""),
-    (copy "IRAN".bytes, "Iran is already in group A"),
-    (List.filled(1, u8(255)), "the line isn't UTF-8"),
-  )
-  with_cup(cup, () => {
-    stdout = run_command("cup --order -", input: "Iran").stdout
-    expect run_command("cup --order -", input: concat(["Iran\n", line, "\nJapan"]))
-      == CommandResult { ..refusal(2, "standard input: line 2: {message}"), stdout }
-  })
-}
-
-test "an order may name Türkiye in Turkish capitals" with scenarios {
-  with_cup(cup.replace("Spain", "Türkiye"), () => {
-    expect run_command("cup --order -", input: "TÜRKİYE")
-      == run_command("cup --order -", input: "Türkiye")
-  })
-}
-
-test "a line after the last team is still checked" with scenarios {
-  with_cup(cup, () => {
-    result = run_command("cup --order -", input: live_order + "Peru")
-    expect result.exit_code == 2 and result.stderr.contains("line 9: no team is named")
-  })
-}
-
-test "naming a host in the order changes nothing" with scenarios {
-  with_cup(cup + pairings, () => {
-    expect run_command("cup --order -", input: "Japan\nChile\nSpain\nGhana\nIran")
-      == run_command("cup --seed 1")
-  })
-}
-
-test "at a terminal, each team is answered at once, and a typo can be retried" with scenarios {
-  with_cup(cup, () => {
-    live = start_command("cup --order -", has_terminal: true)
-    live.type_text("Spain\r")
-    expect becomes_true(1s, () => live.stdout().contains("Spain (pot 1, Europe) goes to group A."))
-
-    // The time limit doesn't count the wait for the next ball.
-    _ = tasks.sleep(10m)
-    live.type_text("Brasil\rBrazil\rJapan\rChile\rGhana\rIran\r")
-    expect live.wait_for_exit(1s) == 0
-    expect live.terminal_output().contains("no team is named \"Brasil\". Try again.")
-    expect live.stdout().contains("C      Japan   Ghana")
   })
 }
 
@@ -443,8 +290,6 @@ test "a restricted team keeps to its groups, and others leave it room" with scen
     expect run_command("cup --order -", input: input) == CommandResult { stdout }
   })
 }
-
-const one_pot = "groups: A, B, C\npot 1:\n  Spain\n  France\n  England\n"
 
 test "a host outside its groups makes the draw impossible" with scenarios {
   with_cup(one_pot + "host Spain: A\nonly Spain: B, C\n", () => {
@@ -757,8 +602,6 @@ test "an order doesn't know a newcomer's name" with scenarios {
   })
 }
 
-const yugoslavia = "groups: A, B\npot 1:\n  Yugoslavia\n  Sweden\nreplace Yugoslavia: Denmark\n"
-
 test "a mistake after an order's last team says that nobody was replaced" with scenarios {
   (line, mistake) = each(
     ("Oops", "no team is named \"Oops\""),
@@ -807,42 +650,6 @@ test "a full table has its newcomers, or the message says that it hasn't" with s
         }
       }
     }
-  })
-}
-
-test "a comment at the end of a line is refused before anything is drawn" with scenarios {
-  (text, line) = each(
-    (yugoslavia.replace("Denmark", "Denmark # late entry"), 5),
-    (yugoslavia.replace("Sweden", "Sweden #"), 4),
-    (yugoslavia.replace("A, B", "A, B\t#\tin order"), 1),
-  )
-  with_cup(text, () => {
-    expect run_command("cup --seed 1")
-      == refusal(2, "cup: line {line}: a comment needs a line of its own")
-  })
-}
-
-test "a name may have a # that doesn't stand alone, and a comment may have any" with scenarios {
-  text = "groups: A, B\npot 1:\n  # Two play-offs # both in March\n  Winner #1\n  Winner #2\n"
-  stdout = """
-    Winner #2 (pot 1) goes to group A.
-    Winner #1 (pot 1) goes to group B.
-      Skipped A: already filled from pot 1.
-
-    Group  Pot 1
-    A      Winner #2
-    B      Winner #1
-
-    """
-  with_cup(text, () => {
-    expect run_command("cup --order -", input: "Winner #2\nWinner #1\n") == CommandResult { stdout }
-  })
-}
-
-test "a colon in a group's name is refused" with scenarios {
-  with_cup("groups: A: x, B\npot 1:\n  Yugoslavia\n  Sweden\n", () => {
-    expect run_command("cup --seed 1")
-      == refusal(2, "cup: line 1: a group's name can't have a colon")
   })
 }
 
