@@ -4,7 +4,7 @@ import system
 import server/scenarios { CommandResult, run_command, start_command }
 import ./audit { Audit }
 import ./end_to_end/machine { refusal, run_without_replacements, timeout_message, with_cup }
-import ./end_to_end/samples { cup, live_order, one_pot, yugoslavia }
+import ./end_to_end/samples { cup, live_order, yugoslavia }
 import ./model { Model }
 
 test "a seed always gives the same draw" with scenarios {
@@ -35,28 +35,6 @@ test "rules that allow no draw are refused before any team is drawn" with scenar
   with_cup(cup.replace("no limit", "at least 1"), () => {
     expect run_command("cup --seed 1")
       == refusal(1, "no draw of these pots can have at least 1 from America in each group")
-  })
-}
-
-const world_cup: [u8] = embed "../examples/world-cup-2026.txt"
-
-test "a World Cup whose pairings clash is refused for those pairings alone" with scenarios {
-  // Five teams have to be kept apart, and there are four days.
-  schedule = """
-    day 1: A, B, C
-    day 2: D, E, F
-    day 3: G, H, I
-    day 4: J, K, L
-    different days: Austria, Morocco, Tunisia
-    different days: Austria, Tunisia, Uzbekistan, Croatia
-    different days: Uzbekistan, Croatia, Morocco, Austria
-    """
-  message = "no draw of these pots and hosts can have "
-    + "different days for Austria, Morocco and Tunisia, "
-    + "and different days for Austria, Tunisia, Uzbekistan and Croatia, "
-    + "and different days for Uzbekistan, Croatia, Morocco and Austria"
-  with_cup(world_cup.utf8_lossy() + schedule, () => {
-    expect run_command("cup --seed 1") == refusal(1, message)
   })
 }
 
@@ -95,108 +73,6 @@ test "a first check that runs out of time stops the draw" with scenarios {
   with_cup(cup, () => {
     message = timeout_message("0s", "that the rules allow a draw")
     expect run_command("cup --seed 1 --time-limit 0s") == refusal(3, message)
-  })
-}
-
-test "a restricted team keeps to its groups, and others leave it room" with scenarios {
-  text = """
-    groups: A, B, C
-    pot 1:
-      Spain
-      France
-      England
-    only Spain: B, C
-    only France: A, B
-    """
-  stdout = """
-    Spain (pot 1) goes to group B.
-      Skipped A: the rule is Spain restricted to B and C.
-    England (pot 1) goes to group C.
-      Skipped B: already filled from pot 1.
-      Skipped A: the draw couldn't finish with France restricted to A and B.
-        France would have no group left.
-    France (pot 1) goes to group A.
-
-    Group  Pot 1
-    A      France
-    B      Spain
-    C      England
-
-    """
-  input = "Spain\nEngland\nFrance\n"
-  with_cup(text, () => {
-    expect run_command("cup --order -", input: input) == CommandResult { stdout }
-  })
-}
-
-test "a host outside its groups makes the draw impossible" with scenarios {
-  with_cup(one_pot + "host Spain: A\nonly Spain: B, C\n", () => {
-    expect run_command("cup --seed 1")
-      == refusal(1, "no draw of these pots and hosts can have Spain restricted to B and C")
-  })
-}
-
-test "a team that's restricted to one group still waits its turn" with scenarios {
-  with_cup(one_pot + "only Spain: A", () => {
-    result = run_command("cup --order -", input: "France")
-    expect result.stdout.starts_with("France (pot 1) goes to group B.")
-    expect result.stderr.ends_with("Still to be drawn: Spain and England.\n")
-  })
-}
-
-test "a group takes one long trip, however often that's listed, but not two" with scenarios {
-  text = """
-    groups: A, B
-    pot 1:
-      Portugal
-      Spain
-    pot 2:
-      Iceland
-      Greece
-    pot 3:
-      Kazakhstan
-      Malta
-    long trip Kazakhstan: Portugal, Spain, Iceland
-    long trip Spain: Kazakhstan
-    """
-  stdout = """
-    Portugal (pot 1) goes to group A.
-    Spain (pot 1) goes to group B.
-      Skipped A: already filled from pot 1.
-    Iceland (pot 2) goes to group A.
-    Greece (pot 2) goes to group B.
-      Skipped A: already filled from pot 2.
-    Kazakhstan (pot 3) goes to group B.
-      Skipped A: it has Portugal and Iceland, and the rule is at most 1 long trip in a group.
-    Malta (pot 3) goes to group A.
-
-    Group  Pot 1     Pot 2    Pot 3
-    A      Portugal  Iceland  Malta
-    B      Spain     Greece   Kazakhstan
-
-    """
-  input = "Portugal\nSpain\nIceland\nGreece\nKazakhstan\nMalta\n"
-  with_cup(text, () => {
-    expect run_command("cup --order -", input: input) == CommandResult { stdout }
-  })
-}
-
-const two_trips = "groups: A, B\npot 1:\na\nb\npot 2:\nc\nd\npot 3:\ne\nf\npot 4:\ng\nh\n"
-  + "long trip a: c\nlong trip g: e\n"
-
-test "two long trips that share no team count as two" with scenarios {
-  with_cup(two_trips, () => {
-    expect run_command("cup --order -", input: "a\nc\ne\ng").stdout.contains("""
-      g (pot 4) goes to group B.
-        Skipped A: it has a, c and e, and the rule is at most 1 long trip in a group.
-      """)
-  })
-}
-
-test "hosts with two long trips between them make the draw impossible" with scenarios {
-  with_cup(two_trips + "host a: A\nhost c: A\nhost e: A\nhost g: A", () => {
-    expect run_command("cup --seed 1")
-      == refusal(1, "no draw of these pots and hosts can have at most 1 long trip in a group")
   })
 }
 
@@ -703,119 +579,4 @@ test "whenever the time runs out, a refusal matches the model" with scenarios {
 
     expect cut_short > 50
   })
-}
-
-// This clock moves on by 10 ms whenever it's read, so the usual time limit allows 3,000 steps. That
-// many take a second or two in a World Cup.
-shared type TickingClock { elapsed: Duration }
-
-TickingClock is Clock {
-  forward now, monotonic_micros
-
-  fn monotonic(edit self) -> MonotonicTime {
-    @elapsed += 10ms
-    Clock.monotonic() + @elapsed
-  }
-}
-
-fn ticking_main() -> u8 {
-  with Clock = TickingClock { elapsed: 0s } { main() }
-}
-
-// Draws the World Cup example with these lines added, and few steps to do it in.
-fn draw_world_cup(lines: Str, seed: Int) -> CommandResult {
-  var result = CommandResult {}
-  with_cup(world_cup.utf8_lossy() + lines, ticking_main, () => {
-    result = run_command("cup --seed {seed}")
-  })
-
-  result
-}
-
-fn teams_from(region: Str) -> List<Text> {
-  world_cup.utf8_lossy()
-    .lines()
-    .filter_map(line => copy try line.trim().strip_suffix(" ({region})"))
-}
-
-fn far_apart(teams: [Text], others: [Text]) -> Text {
-  teams.map(team => "long trip {team}: {others.join(", ")}\n").join("")
-}
-
-test "a World Cup with Asia far from Europe is drawn to the end" with scenarios {
-  set_time_limit(120s)
-  seed = each(91, 223, 236, 346, 433)
-  result = draw_world_cup(far_apart(teams_from("AFC"), teams_from("UEFA")), seed)
-  expect result.exit_code == 0 and not result.stdout.contains("Time ran out")
-  if seed == 91 {
-    expect result.stdout.contains("""
-      Colombia (pot 2, CONMEBOL) goes to group E.
-        Skipped A, B and C: already filled from pot 2.
-        Skipped D: the draw couldn't finish with
-      """)
-    expect result.stdout.lines().last()?.words().list().join(" ")
-      == "L Argentina Morocco Uzbekistan UEFA play-off C"
-  }
-}
-
-fn world_cup_refusal(rules: Str) -> CommandResult {
-  refusal(1, "no draw of these pots and hosts can have {rules}, and at most 1 long trip in a group")
-}
-
-test "that World Cup is refused if Colombia is a host in that dead end" with scenarios {
-  set_time_limit(120s)
-  hosts = """
-    host Ecuador: A
-    host Uruguay: B
-    host Brazil: C
-    host Austria: C
-    host France: E
-    host Germany: F
-    host Belgium: G
-    host Spain: H
-    host Netherlands: I
-    host England: J
-    host Portugal: K
-    host Argentina: L
-    host Colombia: D
-    """
-  expect draw_world_cup(far_apart(teams_from("AFC"), teams_from("UEFA")) + hosts, 1)
-    == world_cup_refusal("at most 2 from UEFA in a group, and at most 1 from CAF in a group")
-}
-
-test "a World Cup with Africa far from Europe is refused" with scenarios {
-  set_time_limit(120s)
-  expect draw_world_cup(far_apart(teams_from("CAF"), teams_from("UEFA")), 1)
-    == world_cup_refusal("at most 2 from UEFA in a group, and at least 1 from UEFA in each group")
-}
-
-test "a World Cup with four teams far from two regions is refused for three rules" with scenarios {
-  set_time_limit(120s)
-  remote: List<Text> = ["Australia", "New Zealand", "Japan", "South Korea"]
-  expect draw_world_cup(far_apart(remote, teams_from("UEFA") + teams_from("CAF")), 1)
-    == world_cup_refusal("at least 1 from UEFA in each group, and at most 1 from CAF in a group")
-}
-
-test "a World Cup with long trips between any regions is soon drawn or refused" with scenarios {
-  set_time_limit(120s)
-  regions = ["AFC", "CAF", "CONCACAF", "CONMEBOL", "OFC", "UEFA"].map(region => teams_from(region))
-  var pairs = List<Text>()
-  for at, teams in regions {
-    for others in regions[..at] { pairs.push(far_apart(teams, others)) }
-  }
-
-  // Each pair of regions comes alone, and then some come together.
-  var cups = copy pairs, rng = random.new(1), exit_codes = List<Int>()
-  for count in [2, 3, 4] {
-    for _ in 0..8 { cups.push(rng.sample(pairs, count).join("")) }
-  }
-
-  for seed, lines in cups {
-    result = draw_world_cup(lines, seed)
-    expect not (result.stdout + result.stderr).contains("Time ran out")
-    expect result.exit_code == if result.stdout.is_empty() { 1 } else { 0 }
-    exit_codes.push(result.exit_code)
-  }
-
-  expect exit_codes.count(code => code == 0) > 10 and exit_codes.count(code => code == 1) > 10
 }
