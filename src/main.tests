@@ -1,11 +1,9 @@
 // These tests run the real main on a simulated machine.
-import random
 import system
 import server/scenarios { CommandResult, run_command, start_command }
-import ./audit { Audit }
-import ./end_to_end/machine { refusal, run_without_replacements, timeout_message, with_cup }
+import ./end_to_end/machine { refusal, run_without_replacements, with_cup }
 import ./end_to_end/samples { cup, live_order, yugoslavia }
-import ./model { Model }
+import ./end_to_end/stalling { stalling_main, timeout_message }
 
 test "a seed always gives the same draw" with scenarios {
   stdout = """
@@ -66,13 +64,6 @@ test "a bad command line is refused" with scenarios {
       result = run_command(arguments)
       expect result.exit_code == 2 and result.stdout == ""
     }
-  })
-}
-
-test "a first check that runs out of time stops the draw" with scenarios {
-  with_cup(cup, () => {
-    message = timeout_message("0s", "that the rules allow a draw")
-    expect run_command("cup --seed 1 --time-limit 0s") == refusal(3, message)
   })
 }
 
@@ -299,107 +290,6 @@ test "a later replacement can make room for an earlier one" with scenarios {
   })
 }
 
-fn order_file(teams: [Int]) -> Text { teams.map(team => "T{team}\n").join("") }
-
-fn check_against_model(seed: Int, generate: fn(edit random.Rng) -> Model) -> CommandResult {
-  var rng = random.new(seed)
-  small = generate(edit rng)
-  teams = small.random_order(edit rng)
-  scenarios.write_file("cup", small.file())
-  result = run_command("cup --order -", input: order_file(teams))
-
-  // Two hosts from one pot in one group are caught as the file is read.
-  seats = Set.of(small.hosts.map((team, group) => (team / small.groups, group)))
-  var audit = Audit(small, result.stdout)
-  if seats.size < small.hosts.size {
-    expect result.exit_code == 2 and result.stdout == ""
-  } else if audit.is_possible() {
-    audit.check_draw(teams)
-    if audit.misfits() is some(message) {
-      expect result.exit_code == 2 and result.stderr == "draw: {message}\n"
-    } else {
-      expect result.exit_code == 0 and result.stderr == ""
-    }
-  } else {
-    expect result.exit_code == 1 and result.stdout == ""
-    audit.check_refusal(result.stderr)
-  }
-
-  result
-}
-
-test "a draw and its reasons match a model that lists every draw" with scenarios {
-  set_time_limit(120s)
-  with_cup("", () => {
-    results = List.filled_by(2000, seed => check_against_model(seed, Model.generate))
-
-    // The comparison only means something if the tournaments reach each kind of outcome.
-    expect results.count(result => result.exit_code == 1) > 200
-    expect results.count(result => result.stdout.contains("and the rule is")) > 200
-    expect results.count(result => result.stdout.contains("couldn't")) > 200
-  })
-}
-
-test "a draw with high minimums and no slack matches the model too" with scenarios {
-  set_time_limit(120s)
-  with_cup("", () => {
-    results = List.filled_by(2000, seed => check_against_model(seed, Model.generate_tight))
-    for phrase in [
-      "at least 2",
-      "at least 3",
-      "at most 3",
-      "need 2 teams",
-      "share pot",
-      "none could go there",
-      "no group left",
-    ] {
-      expect results.count(result => result.stdout.contains(phrase)) > 10
-    }
-  })
-}
-
-test "a draw with special conditions matches the model too" with scenarios {
-  set_time_limit(120s)
-  with_cup("", () => {
-    results = List.filled_by(4000, seed => check_against_model(seed, Model.generate_special))
-    for phrase in [
-      "the rule is different groups",
-      "finish with different groups",
-      "its quarter (",
-      "from S0 in a group",
-      "from S0 in each day",
-      "teams from S0",
-      "in a day",
-      "in a half",
-      "in a quarter",
-      "in each day",
-      "in each half",
-      "in each quarter",
-      "the rule is at most 1 long trip",
-      "finish with at most 1 long trip",
-      ", and at most 1 long trip",
-      "the rule is T1 restricted",
-      "finish with T1 restricted",
-      "finish with different quarters",
-    ] {
-      expect results.count(result => result.stdout.contains(phrase)) > 10
-    }
-  })
-}
-
-test "a draw with replacements matches the model too" with scenarios {
-  set_time_limit(120s)
-  with_cup("", () => {
-    results = List.filled_by(3000, seed => check_against_model(seed, Model.generate_replaced))
-    expect results.count(result => result.stdout.contains(" replaces ")) > 300
-    for phrase in [
-      "would have", "would fall short", ": group ", ": day ", ": half ", ": quarter ",
-    ] {
-      expect results.count(result => result.stderr.contains(phrase)) > 10
-    }
-  })
-}
-
 test "a later check that runs out of time stops the draw, and places nobody"
     with Stdout = system.FakeStdout.new() {
   var ceremony = Ceremony.start(tournament.parse(cup), 1s)
@@ -411,57 +301,6 @@ test "a later check that runs out of time stops the draw, and places nobody"
   message = timeout_message("0s", "where {name} can go")
   expect ceremony.place(team) fails Stop { trouble: :out_of_time, message }
   expect ceremony.draw.places.all(place => place is none)
-}
-
-// A search takes no simulated time, so this clock jumps ahead once it has been read often enough.
-shared type StallingClock { readings_left: Int, stall: Duration }
-
-StallingClock is Clock {
-  forward now, monotonic_micros
-
-  fn monotonic(edit self) -> MonotonicTime {
-    @readings_left -= 1
-    Clock.monotonic() + if @readings_left < 0 { @stall } else { 0s }
-  }
-}
-
-// A command that begins with READINGS=n loses 30 seconds after its first n looks at the clock.
-fn stalling_main() -> u8 {
-  readings_left = Env.get("READINGS")?.to_int() else 0
-  with Clock = StallingClock { readings_left, stall: 30s } { main() }
-}
-
-fn timeout(question: Str, stdout: Str) -> CommandResult {
-  CommandResult { ..refusal(3, timeout_message("30s", question)), stdout }
-}
-
-test "a draw that runs out of time midway exits with 3 and prints the groups so far"
-    with scenarios {
-  stdout = """
-    Spain (pot 1, Europe) goes to group A.
-    Brazil (pot 1, America) goes to group B.
-      Skipped A: already filled from pot 1.
-    Japan (pot 1, Asia) goes to group C.
-      Skipped A and B: already filled from pot 1.
-    Chile (pot 2, America) goes to group A.
-
-    Group  Pot 1   Pot 2
-    A      Spain   Chile
-    B      Brazil  -
-    C      Japan   -
-
-    """
-  with_cup(cup, stalling_main, () => {
-    scenarios.write_file("order", live_order)
-    commands = List
-      .filled_by(60, readings => "READINGS={readings} cup --order order")
-      .filter(command => run_command(command).stderr.contains("Ghana"))
-    expect not commands.is_empty()
-    for command in commands {
-      expect run_command(command) == timeout("where Ghana can go", stdout)
-      expect run_command("{command} --time-limit 31s") == run_command("cup --order order")
-    }
-  })
 }
 
 test "a draw that runs out of time replaces nobody" with scenarios {
@@ -477,106 +316,5 @@ test "a draw that runs out of time replaces nobody" with scenarios {
     }
 
     expect midway_stops > 0
-  })
-}
-
-// Returns the different results of a command, as its time runs out at one step after another.
-fn stalled_results(arguments: Str, input: Str = "") -> List<CommandResult> {
-  var results = List<CommandResult>()
-  for readings in 0..100 {
-    results.push_unique(run_command("READINGS={readings} {arguments}", input: input))
-  }
-
-  results
-}
-
-test "a refusal says so if its explanation was cut short" with scenarios {
-  opening = "no draw of these pots can have"
-  (needless, needed) = ("at most 1 from Europe in a group", "at least 1 from America in each group")
-  caveat = "Time ran out, so some of these rules may play no part."
-  with_cup(cup.replace("no limit", "at least 1"), stalling_main, () => {
-    results = stalled_results("cup --seed 1")
-    expect results.has(refusal(1, "{opening} {needless}, and {needed}. {caveat}"))
-    expect run_command("cup --seed 1") == refusal(1, "{opening} {needed}")
-  })
-}
-
-test "a dead end says so if its explanation was cut short" with scenarios {
-  lines = """
-      Skipped B: the draw couldn't finish with at most 1 from Europe in a group, and at most 1 from Asia in a group.
-        Iran would have no group left.
-        Time ran out, so some of these rules may play no part.
-    Iran (pot 2, Asia) goes to group B.
-    """
-  with_cup(cup, stalling_main, () => {
-    results = stalled_results("cup --order -", live_order)
-    expect results.any(result => result.exit_code == 0 and result.stdout.contains(lines))
-    expect not run_command("cup --order -", input: live_order).stdout.contains("Time ran out")
-  })
-}
-
-test "whenever the time runs out, all that was printed matches the model" with scenarios {
-  set_time_limit(120s)
-  is_seeded = each(false, true)
-  with_cup("", stalling_main, () => {
-    var midway_stops = 0, longer_explanations = 0
-    for seed in 0..30 {
-      var rng = random.new(seed)
-      small = Model.generate_tight(edit rng)
-      if not Audit(small, "").is_possible() { continue }
-      (teams, source) = if is_seeded {
-        drawn = order.from_seed(tournament.parse(small.file()), u64(seed))
-        (drawn.map(team => Int(team)), "--seed {seed}")
-      } else {
-        (small.random_order(edit rng), copy "--order order")
-      }
-
-      scenarios.write_file("cup", small.file())
-      scenarios.write_file("order", order_file(teams))
-      unhurried = run_command("cup {source}")
-      for readings in 1..100 {
-        result = run_command("READINGS={readings} cup {source}")
-        placed = result.stdout.count(" goes to group ")
-        var audit = Audit(small, result.stdout, was_hurried: placed == teams.size)
-        if result.stdout == "" {
-          expect result == timeout("that the rules allow a draw", "")
-          continue
-        }
-
-        audit.check_draw(teams[..placed])
-        if teams.get(placed) is some(next) {
-          expect result == timeout("where T{next} can go", result.stdout)
-          midway_stops += 1
-        } else {
-          expect result.exit_code == 0 and result.stderr == ""
-          if result != unhurried { longer_explanations += 1 }
-        }
-      }
-    }
-
-    expect midway_stops > 200 and longer_explanations > 20
-  })
-}
-
-test "whenever the time runs out, a refusal matches the model" with scenarios {
-  set_time_limit(120s)
-  with_cup("", stalling_main, () => {
-    var cut_short = 0
-    for seed in 0..100 {
-      var rng = random.new(seed)
-      small = Model.generate_special(edit rng)
-      scenarios.write_file("cup", small.file())
-      unhurried = run_command("cup --seed 1")
-      if unhurried.exit_code != 1 { continue }
-      Audit(small, "").check_refusal(unhurried.stderr)
-      for result in stalled_results("cup --seed 1") {
-        if result == timeout("that the rules allow a draw", "") { continue }
-        expect result.exit_code == 1 and result.stdout == ""
-        Audit(small, "", was_hurried: true).check_refusal(result.stderr)
-        if result != unhurried { cut_short += 1 }
-      }
-    }
-
-    expect cut_short > 50
   })
 }

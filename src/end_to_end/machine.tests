@@ -18,8 +18,3 @@ pub fn run_without_replacements(command: Str, input: Str = "") -> CommandResult 
 pub fn refusal(exit_code: u8, message: Str) -> CommandResult {
   CommandResult { exit_code, stderr: "draw: {message}\n" }
 }
-
-pub fn timeout_message(time_limit: Str, question: Str) -> Text {
-  "ran out of time ({time_limit}) while checking {question}. "
-    + "The draw has stopped. Run it again with a longer --time-limit."
-}
