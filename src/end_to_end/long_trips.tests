@@ -39,6 +39,43 @@ test "a group takes one long trip, however often that's listed, but not two" wit
   })
 }
 
+test "a team skips the only group in which a later one would have just one trip" with scenarios {
+  text = """
+    groups: A, B
+    pot 1:
+      Portugal
+      Spain
+    pot 2:
+      Iceland
+      Greece
+    pot 3:
+      Kazakhstan
+      Malta
+    long trip Kazakhstan: Portugal, Spain, Iceland
+    """
+  stdout = """
+    Portugal (pot 1) goes to group A.
+    Spain (pot 1) goes to group B.
+      Skipped A: already filled from pot 1.
+    Greece (pot 2) goes to group A.
+    Iceland (pot 2) goes to group B.
+      Skipped A: already filled from pot 2.
+    Malta (pot 3) goes to group B.
+      Skipped A: the draw couldn't finish with at most 1 long trip in a group.
+        Kazakhstan would have no group left.
+    Kazakhstan (pot 3) goes to group A.
+
+    Group  Pot 1     Pot 2    Pot 3
+    A      Portugal  Greece   Kazakhstan
+    B      Spain     Iceland  Malta
+
+    """
+  input = "Portugal\nSpain\nGreece\nIceland\nMalta\nKazakhstan\n"
+  with_cup(text, () => {
+    expect run_command("cup --order -", input: input) == CommandResult { stdout }
+  })
+}
+
 const two_trips = "groups: A, B\npot 1:\na\nb\npot 2:\nc\nd\npot 3:\ne\nf\npot 4:\ng\nh\n"
   + "long trip a: c\nlong trip g: e\n"
 

@@ -65,6 +65,60 @@ test "hosts keep their groups, and paired teams are kept apart" with scenarios {
   })
 }
 
+test "paired teams are kept in opposite halves, as well as on different days" with scenarios {
+  text = """
+    groups: A, B, C, D
+    pot 1:
+      Spain
+      France
+      Brazil
+      Japan
+    pot 2:
+      Chile
+      Ghana
+      Iran
+      Peru
+    host Japan: D
+    day Friday: A, C
+    day Saturday: B, D
+    half Top: A, B
+    half Bottom: C, D
+    different days: Spain, Japan
+    opposite halves: Chile, France
+    opposite halves: Iran, Japan
+    """
+  stdout = """
+    Japan (pot 1) is a host, in group D.
+    France (pot 1) goes to group A.
+    Spain (pot 1) goes to group C.
+      Skipped A: already filled from pot 1.
+      Skipped B: its day (Saturday) has Japan, and the rule is different days for Spain and Japan.
+    Brazil (pot 1) goes to group B.
+      Skipped A: already filled from pot 1.
+    Chile (pot 2) goes to group C.
+      Skipped A: its half (Top) has France, and the rule is opposite halves for Chile and France.
+      Skipped B: its half (Top) has France, and the rule is opposite halves for Chile and France.
+    Ghana (pot 2) goes to group A.
+    Peru (pot 2) goes to group D.
+      Skipped A and C: already filled from pot 2.
+      Skipped B: the draw couldn't finish with opposite halves for Iran and Japan.
+        Iran would have no group left.
+    Iran (pot 2) goes to group B.
+      Skipped A: already filled from pot 2.
+
+    Group  Pot 1   Pot 2
+    A      France  Ghana
+    B      Brazil  Iran
+    C      Spain   Chile
+    D      Japan   Peru
+
+    """
+  input = "France\nSpain\nBrazil\nChile\nGhana\nPeru\nIran\n"
+  with_cup(text, () => {
+    expect run_command("cup --order -", input: input) == CommandResult { stdout }
+  })
+}
+
 test "a skip for a pairing names the groups that the pair would have left" with scenarios {
   with_cup(cup + "\nhalf Top: A\nhalf Bottom: B, C\nopposite halves: Japan, Spain", () => {
     expect run_command("cup --order -", input: "Brazil").stdout.starts_with("""

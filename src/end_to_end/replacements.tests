@@ -90,6 +90,22 @@ test "a team is replaced after a seeded draw without regions" with scenarios {
   })
 }
 
+test "a newcomer may come from several regions" with scenarios {
+  lines = "replace Italy: Iraq (Asia)\nreplace Japan: Play-off (Europe, Africa)\n"
+  with_cup(play_off_cup + lines, () => {
+    result = run_command("cup --order -", input: play_off_order)
+    expect result.exit_code == 0 and result.stdout.ends_with("""
+      Iraq (pot 2, Asia) replaces Italy in group A.
+      Play-off (pot 1, Europe/Africa) replaces Japan in group A.
+
+      Group  Pot 1     Pot 2
+      A      Play-off  Iraq
+      B      Spain     Play-off winner
+
+      """)
+  })
+}
+
 test "a mistake in a replacement is refused before anything is drawn" with scenarios {
   (text, message) = each(
     (
@@ -231,6 +247,15 @@ test "a replacement can't leave a group below a minimum" with scenarios {
   message = "Senegal can't replace Italy: group A would fall short, "
     + "and the rule is at least 1 from Europe in each group."
   check_misfit(play_off_cup.replace("at most 2", "1 to 2"), lines, play_off_order, message)
+}
+
+test "a day that would fall short is blamed on its own newcomer alone" with scenarios {
+  text = play_off_cup.replace("Play-off winner (Africa, Asia)", "Ghana (Africa)")
+    + "day Friday: A\nday Saturday: B\nlimit Europe per day: at least 1\n"
+  lines = "replace Japan: Iraq (Asia)\nreplace Spain: Iran (Asia)\n"
+  message = "Iran can't replace Spain: day Saturday would fall short, "
+    + "and the rule is at least 1 from Europe in each day."
+  check_misfit(text, lines, "Japan\nSpain\nItaly\nGhana\n", message)
 }
 
 test "newcomers that each fit alone can break a day's limit together" with scenarios {
