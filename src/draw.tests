@@ -1,16 +1,12 @@
 import random
+import ./fixtures { Steps, numbered_pots }
 import ./order
 import ./tournament
 import ./rules { Rule, Zones }
 
 // Teams 0 to 2 are in the first pot, and 3 to 5 in the second. Teams 1 and 5 are from Asia.
 fn three_groups() -> Rules {
-  first = Rule.pot("1", Set.of([0, 1, 2]), Zones.groups(3))
-  second = Rule.pot("2", Set.of([3, 4, 5]), Zones.groups(3))
-  Rules {
-    group_count: 3,
-    all: [first, second, Rule.maximum("Asia", Set.of([1, 5]), Zones.groups(3), 1)],
-  }
+  numbered_pots(3, 2, [Rule.maximum("Asia", Set.of([1, 5]), Zones.groups(3), 1)])
 }
 
 fn after_first_pot() -> Draw {
@@ -42,7 +38,7 @@ test "a draw that can't be finished doesn't start" {
 const world_cup: [u8] = embed "../examples/world-cup-2026.txt"
 const qualifying: [u8] = embed "../examples/european-qualifying.txt"
 
-// Time is simulated here, so this counts steps. A thousand take a few milliseconds.
+// A thousand steps take a few milliseconds.
 test "no placement in a real draw needs a long search, in pot order or in any other" {
   set_time_limit(120s)
   cup = tournament.parse(each(world_cup, qualifying).utf8_lossy())
@@ -51,11 +47,8 @@ test "no placement in a real draw needs a long search, in pot order or in any ot
     if seed % 2 == 1 { rng.shuffle(edit teams) }
     var draw = Draw.start(cup.rules(), cup.hosts(), () => true)
     for team in teams {
-      var steps = 0
-      _ = draw.place(team, () => {
-        steps += 1
-        steps <= 1000
-      })
+      var steps = Steps { left: 1000 }
+      _ = draw.place(team, () => steps.may_go_on())
     }
 
     expect draw.is_complete()

@@ -1,6 +1,6 @@
 import random
+import ./fixtures { numbered_pots }
 import ./model { Model, Per, numbers }
-import ./rules { Zones }
 import ./tournament
 
 // Days, halves or quarters may happen to be the groups themselves.
@@ -61,28 +61,19 @@ test "the highest worth and the chances are those of a list of every lineup" {
   expect 20 < empty < 500
 }
 
-// Each pot has two teams, and the first two teams of all are far from the last.
-fn with_pots(count: Size) -> Rules {
-  all = List.filled_by(
-    count,
-    pot => Rule.pot("{pot}", Set.of([Size(2 * pot), Size(2 * pot + 1)]), Zones.groups(2)),
-  )
-  last = Size(2 * count - 1)
-  Rules {
-    group_count: 2,
-    all,
-    long_trips: [Trip { first: 0, second: last }, Trip { first: 1, second: last }],
-  }
+// Each of 30 pots has two teams, and the first two teams of all are far from the last.
+fn thirty_pots() -> Rules {
+  numbered_pots(2, 30, long_trips: [Trip { first: 0, second: 59 }, Trip { first: 1, second: 59 }])
 }
 
 test "a billion lineups of teams that are alike take few forks, and no more than are allowed" {
-  lineups = Lineups.of(with_pots(30), 60, 100) else panic("the paths merge")
-  expect Lineups.of(with_pots(30), 60, lineups.fork_count()) == lineups
-  expect Lineups.of(with_pots(30), 60, lineups.fork_count() - 1) is none
+  lineups = Lineups.of(thirty_pots(), 60, 100) else panic("the paths merge")
+  expect Lineups.of(thirty_pots(), 60, lineups.fork_count()) == lineups
+  expect Lineups.of(thirty_pots(), 60, lineups.fork_count() - 1) is none
 }
 
 test "weights that overflow or vanish give no chances" {
-  lineups = Lineups.of(with_pots(30), 60, 100) else panic("the paths merge")
+  lineups = Lineups.of(thirty_pots(), 60, 100) else panic("the paths merge")
   weight = each(0.0, 1e-20, 1e20, F64.infinity())
   expect lineups.chances(List.filled(60, weight)) == List.filled(60, 0.0)
 }

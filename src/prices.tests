@@ -1,3 +1,4 @@
+import ./fixtures { numbered_pots }
 import ./rules { Zones }
 import ./trips { Trip }
 
@@ -34,15 +35,7 @@ test "no prices rule out a draw that can finish" (a: i32, b: i32, c: i32) {
 
 // Two groups and three pots, where team t is in pot t / 2. Team 5 is far from these teams.
 fn are_lineups_ruled_out(far: List<Team>, prices: Prices, purses: List<Int>) -> Bool {
-  rules = Rules {
-    group_count: 2,
-    all: List.filled_by(
-      3,
-      pot => Rule.pot("{pot}", Set.of([Size(2 * pot), Size(2 * pot + 1)]), Zones.groups(2)),
-    ),
-    long_trips: far.map(team => Trip { first: team, second: 5 }),
-  }
-
+  rules = numbered_pots(2, 3, long_trips: far.map(team => Trip { first: team, second: 5 }))
   places: Places = List.filled(6, none)
   lineups = Lineups.of(rules, 6, 100) else panic("there are few lineups")
   rule_out_lineups(rules, rules.options(places), lineups, prices, purses, proof_only(places))

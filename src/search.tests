@@ -1,71 +1,49 @@
 import random
+import ./fixtures { Steps, numbered_pots, team_range }
 import ./model { Model }
 import ./tournament
 import ./rules { Rule, Zones }
 import ./trips { Trip }
 
-// Two groups and two pots, where teams 0 and 1 are in the first pot.
-fn two_by_two(rule: Rule) -> Rules {
-  pots = [
-    Rule.pot("1", Set.of([0, 1]), Zones.groups(2)),
-    Rule.pot("2", Set.of([2, 3]), Zones.groups(2)),
-  ]
-  Rules { group_count: 2, all: [pots[0], pots[1], rule] }
-}
-
 test "finds the only ending" {
-  rules = two_by_two(Rule.maximum("Asia", Set.of([0, 2]), Zones.groups(2), 1))
+  rules = numbered_pots(2, 2, [Rule.maximum("Asia", Set.of([0, 2]), Zones.groups(2), 1)])
   expect look_ahead(rules, [0, none, none, none], () => true) == :ending([0, 1, 1, 0])
 }
 
 test "sees that a legal placement leaves the last team without a place" {
-  rules = two_by_two(Rule.maximum("Asia", Set.of([0, 2]), Zones.groups(2), 1))
+  rules = numbered_pots(2, 2, [Rule.maximum("Asia", Set.of([0, 2]), Zones.groups(2), 1)])
   expect look_ahead(rules, [0, 1, none, 1], () => true) == :dead_end
 }
 
 test "sees that a group can't reach its minimum" {
-  rules = two_by_two(Rule.minimum("Asia", Set.of([0, 2]), Zones.groups(2), 1))
+  rules = numbered_pots(2, 2, [Rule.minimum("Asia", Set.of([0, 2]), Zones.groups(2), 1)])
   expect look_ahead(rules, [0, 1, none, 1], () => true) == :dead_end
 }
 
 test "gives no verdict once it's told to stop" {
-  rules = two_by_two(Rule.maximum("Asia", Set.of([0, 2]), Zones.groups(2), 1))
+  rules = numbered_pots(2, 2, [Rule.maximum("Asia", Set.of([0, 2]), Zones.groups(2), 1)])
   expect look_ahead(rules, [0, none, none, none], () => false) == :unknown
 }
 
-fn teams_in(from: Size, to: Size) -> Set<Team> {
-  Set.of(List.filled_by(to - from, at => Size(from + at)))
-}
-
-// Sixteen groups and four pots, where team t is in pot t / 16.
-fn sixteen_by_four(others: List<Rule>) -> Rules {
-  pots =
-    List.filled_by(4, pot => Rule.pot("{pot}", teams_in(16 * pot, 16 * pot + 16), Zones.groups(16)))
-  Rules { group_count: 16, all: pots + others }
-}
-
-fn within_steps(steps: Int, rules: Rules, places: Places) -> Outlook {
-  var left = steps
-  look_ahead(rules, places, () => {
-    left -= 1
-    left >= 0
-  })
+fn within_steps(left: Int, rules: Rules, places: Places) -> Outlook {
+  var steps = Steps { left }
+  look_ahead(rules, places, () => steps.may_go_on())
 }
 
 // Backtracking alone would try about 16! arrangements in each of the next four tests.
 test "sees at once that a region has one team too many" {
-  rules = sixteen_by_four([Rule.maximum("Africa", teams_in(24, 41), Zones.groups(16), 1)])
+  rules = numbered_pots(16, 4, [Rule.maximum("Africa", team_range(24, 41), Zones.groups(16), 1)])
   expect within_steps(20, rules, List.filled(64, none)) == :dead_end
 }
 
 test "sees at once that a region has one team too few" {
-  rules = sixteen_by_four([Rule.minimum("Europe", teams_in(24, 39), Zones.groups(16), 1)])
+  rules = numbered_pots(16, 4, [Rule.minimum("Europe", team_range(24, 39), Zones.groups(16), 1)])
   expect within_steps(20, rules, List.filled(64, none)) == :dead_end
 }
 
 test "sees at once that a minimum is out of reach, however far" {
-  teams = each(teams_in(0, 0), teams_in(0, 20))
-  rules = sixteen_by_four([
+  teams = each(team_range(0, 0), team_range(0, 20))
+  rules = numbered_pots(16, 4, [
     Rule.minimum("Europe", teams, Zones.groups(16), each(2, 70_000_000_000_000_000)),
   ])
   expect within_steps(20, rules, List.filled(64, none)) == :dead_end
@@ -73,13 +51,13 @@ test "sees at once that a minimum is out of reach, however far" {
 
 test "sees at once that two regions need the same place" {
   // The last pot is half African and half Asian, and its place in group 0 is open to neither.
-  africa = Rule.maximum("Africa", teams_in(48, 56).union(Set.of([0])), Zones.groups(16), 1)
-  asia = Rule.maximum("Asia", teams_in(56, 64).union(Set.of([16])), Zones.groups(16), 1)
+  africa = Rule.maximum("Africa", team_range(48, 56).union(Set.of([0])), Zones.groups(16), 1)
+  asia = Rule.maximum("Asia", team_range(56, 64).union(Set.of([16])), Zones.groups(16), 1)
   var places: Places = List.filled(64, none)
   (places[0], places[16]) = (0, 0)
-  expect within_steps(20, sixteen_by_four([africa, asia]), places) == :dead_end
+  expect within_steps(20, numbered_pots(16, 4, [africa, asia]), places) == :dead_end
   places[16] = 1
-  expect within_steps(500, sixteen_by_four([africa, asia]), places) is :ending(_)
+  expect within_steps(500, numbered_pots(16, 4, [africa, asia]), places) is :ending(_)
 }
 
 test "refutes a triangle of pairings, which counting can't" {
@@ -91,20 +69,17 @@ test "refutes a triangle of pairings, which counting can't" {
     count: 2,
   }))
 
-  expect within_steps(500, sixteen_by_four(pairings), List.filled(64, none)) == :dead_end
+  expect within_steps(500, numbered_pots(16, 4, pairings), List.filled(64, none)) == :dead_end
 }
 
 fn with_remote_team(remote: Team, others: Set<Team>) -> Rules {
-  Rules {
-    ..sixteen_by_four([]),
-    long_trips: others.map(other => Trip { first: other, second: remote }),
-  }
+  numbered_pots(16, 4, long_trips: others.map(other => Trip { first: other, second: remote }))
 }
 
 test "soon sees that a team can't be far from the whole of two pots" {
   nobody: Places = List.filled(64, none)
-  expect within_steps(500, with_remote_team(63, teams_in(0, 32)), nobody) == :dead_end
-  expect within_steps(500, with_remote_team(63, teams_in(0, 31)), nobody) is :ending(ending)
+  expect within_steps(500, with_remote_team(63, team_range(0, 32)), nobody) == :dead_end
+  expect within_steps(500, with_remote_team(63, team_range(0, 31)), nobody) is :ending(ending)
     and ending[31] == ending[63]
 }
 
