@@ -21,20 +21,10 @@ for seed in $(seq 30); do
 done
 
 # Every one of 192 teams is replaced. Each newcomer is from the next region, so they only fit together.
-awk 'BEGIN {
-  printf "groups: G0"
-  for (group = 1; group < 32; group++) printf ", G%d", group
-  print "\nregion R0, R1, R2, R3, R4, R5: exactly 1"
-  for (pot = 0; pot < 6; pot++) {
-    print "pot " pot ":"
-    for (group = 0; group < 32; group++) {
-      id = pot "-" group
-      region = (pot + group * group) % 6
-      print "T" id " (R" region ")"
-      print "replace T" id ": N" id " (R" (region + 1) % 6 ")" > "lines"
-    }
-  }
-}' > large
+awk -f "$(dirname "$0")/large.awk" | awk '
+  { print }
+  /^T/ { print "replace " $1 ": N" substr($1, 2) " (R" (substr($2, 3, 1) + 1) % 6 ")" > "lines" }
+' > large
 cat lines >> large
 "$PROGRAM" large --seed 1 > out
 [ "$(grep -c ' replaces ' out)" = 192 ]

@@ -86,16 +86,8 @@ code=0
 wait $! || code=$?
 [ "$code" = 4 ]
 
-# 192 teams, far more than any real draw. Every group needs exactly one team from each region.
-awk 'BEGIN {
-  printf "groups: G0"
-  for (group = 1; group < 32; group++) printf ", G%d", group
-  print "\nregion R0, R1, R2, R3, R4, R5: exactly 1"
-  for (pot = 0; pot < 6; pot++) {
-    print "pot " pot ":"
-    for (group = 0; group < 32; group++) print "T" pot "-" group " (R" (pot + group * group) % 6 ")"
-  }
-}' > large
+# A draw of 192 teams finishes, unless it has too little time.
+awk -f "$(dirname "$0")/large.awk" > large
 expect_exit 0 "$PROGRAM" large --seed 1
 [ "$(grep -c 'goes to group' out)" = 192 ]
 
