@@ -1,4 +1,6 @@
-// The rules of a draw, and what it means to finish one. Teams and groups are numbered from 0.
+// The rules of a draw, and the checks of them. Teams and groups are numbered from 0.
+part rules_spec, rules_proof
+
 import ./trips { Trip, keeps_trips, trips_bar }
 
 pub type Team = Size
@@ -46,25 +48,6 @@ pub data Rule {
 // `all` has every rule but the one on long trips, which comes after them in an explanation.
 pub data Rules { group_count: Size, all: List<Rule>, long_trips: List<Trip> = [] }
   where every rule in all { rule.zone_of.size == group_count }
-
-pub spec fn is_member(
-  teams: Set<Team>,
-  zones: Zones,
-  places: [Group?],
-  team: Int,
-  zone: Int,
-) -> Bool {
-  0 <= team < places.size
-    and teams.has(team)
-    and places[team] is some(group)
-    and group < zones.zone_of.size
-    and zones.zone_of[group] == zone
-}
-
-// How many of these teams are in a zone.
-pub spec fn in_zone(teams: Set<Team>, zones: Zones, places: [Group?], zone: Int) -> Int {
-  range_list(0, places.size).count(team => is_member(teams, zones, places, team, zone))
-}
 
 // Each group gets exactly one of these teams.
 pub fn Rule.pot(name: Str, teams: Set<Team>, groups: Zones) -> Rule {
@@ -158,47 +141,6 @@ fn for_each_zone(kind: Kind, teams: Set<Team>, zones: Zones, least: Size, most: 
   }
 }
 
-// Whether the team is one of the rule's, and has been placed in this zone.
-pub spec fn is_in(rule: Rule, places: [Group?], team: Int, zone: Int) -> Bool {
-  0 <= team < places.size
-    and rule.teams.has(team)
-    and places[team] is some(group)
-    and group < rule.zone_of.size
-    and rule.zone_of[group] == zone
-}
-
-pub spec fn count_in(rule: Rule, places: [Group?], zone: Int) -> Int {
-  range_list(0, places.size).count(team => is_in(rule, places, team, zone))
-}
-
-pub spec fn keeps(rule: Rule, places: [Group?]) -> Bool {
-  every zone in 0..rule.zone_count {
-    rule.least <= count_in(rule, places, zone) <= rule.most[zone]
-  }
-}
-
-// Every team is in a group, and every rule is kept.
-pub spec fn is_finished(rules: Rules, places: [Group?]) -> Bool {
-  (every place in places { place is some(group) and group < rules.group_count })
-    and keeps_trips(rules.long_trips, places, rules.group_count)
-    and every rule in rules.all { keeps(rule, places) }
-}
-
-// No team that has a group in `earlier` has been moved in `later`.
-pub spec fn follows(later: [Group?], earlier: [Group?]) -> Bool {
-  later.size == earlier.size
-    and every team in 0..earlier.size { earlier[team] is none or later[team] == earlier[team] }
-}
-
-pub spec fn is_ending(rules: Rules, places: [Group?], ending: [Group?]) -> Bool {
-  follows(ending, places) and is_finished(rules, ending)
-}
-
-// There's no way at all to place the waiting teams.
-pub spec fn is_dead_end(rules: Rules, places: [Group?]) -> Bool {
-  every ending: Places { not is_ending(rules, places, ending) }
-}
-
 // Returns how many of the rule's teams have been placed in each zone.
 pub fn Rule.counts(self, places: [Group?]) -> List<Int> {
   claim result.size == @zone_count
@@ -228,31 +170,6 @@ pub fn Rules.are_met_by(self, places: [Group?]) -> Bool {
   }
 
   trips.are_kept(@long_trips, places, @group_count)
-}
-
-// A waiting team can't enter a group whose zone already has all that the rule allows.
-pub spec fn bars(rule: Rule, places: [Group?], team: Int, group: Int) -> Bool {
-  rule.teams.has(team)
-    and 0 <= group < rule.zone_of.size
-    and count_in(rule, places, rule.zone_of[group]) >= rule.most[rule.zone_of[group]]
-}
-
-// A team's options are its own group if it has one, and otherwise those that no rule bars it from.
-pub spec fn is_option(rules: Rules, places: [Group?], team: Int, group: Int) -> Bool {
-  if not 0 <= team < places.size { return false }
-  if places[team] is some(own) { return own == group }
-  not trips_bar(rules.long_trips, places, team, group)
-    and every rule in rules.all { not bars(rule, places, team, group) }
-}
-
-pub spec fn are_options(options: [List<Bool>], rules: Rules, places: [Group?]) -> Bool {
-  options.size == places.size
-    and (every row in options { row.size == rules.group_count })
-    and every team in 0..places.size {
-      every group in 0..rules.group_count {
-        options[team][group] == is_option(rules, places, team, group)
-      }
-    }
 }
 
 // Returns a row for each team, which says for each group whether it's one of the team's options.
@@ -295,103 +212,4 @@ fn Rules.legal_groups(self, counts: [List<Int>], team: Team, places: [Group?]) -
   }
 
   is_legal
-}
-
-// Looking only at the options loses no ending.
-pub proof fn endings_use_options(rules: Rules, places: [Group?], ending: [Group?], team: Int) {
-  require is_ending(rules, places, ending), 0 <= team < places.size
-  claim ending[team] is some(group) and is_option(rules, places, team, group)
-
-  if places[team] is none and ending[team] is some(group) {
-    prove rules.long_trips.count(trip => trips.would_hold(trip, places, team, group))
-      <= trips.trips_in(rules.long_trips, ending, group)
-    prove every rule in rules.all { not bars(rule, places, team, group) } by {
-      if rule.teams.has(team) { count_grows(rule, places, ending, team, rule.zone_of[group]) }
-    }
-  }
-}
-
-proof fn count_grows(rule: Rule, places: [Group?], ending: [Group?], team: Int, zone: Int) {
-  require follows(ending, places), is_in(rule, ending, team, zone), places[team] is none
-  claim count_in(rule, places, zone) < count_in(rule, ending, zone)
-
-  placed = places.with_item_at(team, ending[team])
-  teams = range_list(0, places.size)
-  count_differs_at(
-    teams,
-    team,
-    t => is_in(rule, places, t, zone),
-    t => is_in(rule, placed, t, zone),
-  )
-}
-
-proof fn counts_one_team(rule: Rule, places: [Group?], team: Team, zone: Int) {
-  require every member in rule.teams { member == team }
-  claim count_in(rule, places, zone) == Int(is_in(rule, places, team, zone))
-
-  if is_in(rule, places, team, zone) {
-    count_differs_at(
-      range_list(0, places.size),
-      team,
-      _ => false,
-      t => is_in(rule, places, t, zone),
-    )
-  }
-}
-
-pub proof fn zone_is_within_set(rule: Rule, places: [Group?], zone: Int) {
-  claim count_in(rule, places, zone) <= rule.teams.size
-
-  members = range_list(0, places.size).filter(team => is_in(rule, places, team, zone))
-  pigeonhole(members, team => team, rule.teams.keys().map(team => Int(team)))
-}
-
-// Two teams from one pot never share a group, and two paired teams never share a zone.
-pub proof fn are_kept_apart(rule: Rule, places: [Group?], first: Team, second: Team, zone: Int) {
-  require keeps(rule, places), every most in rule.most { most == 1 }, first != second
-  claim not (is_in(rule, places, first, zone) and is_in(rule, places, second, zone))
-
-  if is_in(rule, places, first, zone) and is_in(rule, places, second, zone) {
-    earlier = places.with_item_at(second, none)
-    count_grows(rule, earlier, places, second, zone)
-    prove is_in(rule, earlier, first, zone)
-    prove count_in(rule, earlier, zone) >= 1
-  }
-}
-
-// A pairing is kept exactly when no two of its teams share a zone.
-pub proof fn pairing_means_apart(rule: Rule, places: Places) {
-  require rule.least == 0, every most in rule.most { most == 1 }
-  claim keeps(rule, places) == every first: Team {
-    every second: Team {
-      first == second or not share_zone(rule, places, first, second)
-    }
-  }
-
-  if keeps(rule, places) {
-    prove every first: Team {
-      every second: Team {
-        first == second or not share_zone(rule, places, first, second)
-      }
-    } by {
-      if first != second
-          and first < places.size
-          and places[first] is some(group)
-          and group < rule.zone_of.size {
-        are_kept_apart(rule, places, first, second, rule.zone_of[group])
-      }
-    }
-  } else if range_list(0, rule.zone_count).find_where(zone => count_in(rule, places, zone) > 1)
-      is some(zone) {
-    present = range_list(0, places.size).filter(team => is_in(rule, places, team, zone))
-    prove present[0] != present[1]
-  }
-}
-
-pub spec fn share_zone(rule: Rule, places: [Group?], first: Int, second: Int) -> Bool {
-  0 <= first < places.size
-    and rule.teams.has(first)
-    and places[first] is some(group)
-    and group < rule.zone_of.size
-    and is_in(rule, places, second, rule.zone_of[group])
 }
