@@ -117,7 +117,7 @@ fn barring_rule(rules: Rules, places: [Group?], team: Team, group: Group) -> Siz
   }
 
   for at, rule in rules.all {
-    zone = rule.zone_of[group]
+    zone = rule.zones.zone_of[group]
     if rule.teams.has(team) and rule.counts(places)[zone] >= rule.most[zone] { return at }
   }
 

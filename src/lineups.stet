@@ -103,9 +103,9 @@ pub fn Lineups.of(rules: Rules, team_count: Size, most_forks: Int) -> Lineups? {
 }
 
 fn is_per_group(rule: Rule) -> Bool {
-  claim result == every group, zone in rule.zone_of { zone == group }
+  claim result == every group, zone in rule.zones.zone_of { zone == group }
 
-  for group, zone in rule.zone_of {
+  for group, zone in rule.zones.zone_of {
     if zone != group { return false }
   }
 

@@ -167,8 +167,8 @@ spec fn trips_to_move(trips: [Trip], ending: [Group?], group: Int, team: Int, ot
 }
 
 proof fn limit_is_kept(rule: Rule, ending: [Group?], group: Group) {
-  require keeps(rule, ending), group < rule.zone_of.size
-  require every other, zone in rule.zone_of { zone == other }
+  require keeps(rule, ending), group < rule.zones.zone_of.size
+  require every other, zone in rule.zones.zone_of { zone == other }
   claim group < rule.most.size
     and rule.least <= counted_from(rule, ending, group, 0) <= rule.most[group]
 

@@ -127,7 +127,7 @@ fn bills(rules: Rules, prices: Prices, team: Team) -> List<Int> {
   var totals = List.filled(rules.group_count, 0)
   for at, rule in rules.all {
     if not rule.teams.has(team) { continue }
-    for group, zone in rule.zone_of { totals[group] += prices[at][zone] }
+    for group, zone in rule.zones.zone_of { totals[group] += prices[at][zone] }
   }
 
   totals
@@ -154,7 +154,7 @@ fn most_collected(rules: Rules, prices: Prices) -> i128 {
   var total: i128 = 0
   for at, rule in rules.all {
     var from_rule: i128 = 0
-    for zone in 0..rule.zone_count {
+    for zone in 0..rule.zones.count {
       invariant from_rule
         == range_list(0, zone).sum(other => zone_limit(rule, other, price(prices, at, other)))
 

@@ -5,7 +5,7 @@ import ./trips { Trip }
 const nobody: Places = [none, none, none]
 
 fn is_ruled_out(rule: Rule, places: Places, prices: List<Int>) -> Bool {
-  rules = Rules { group_count: rule.zone_of.size, all: [rule] }
+  rules = Rules { group_count: rule.zones.zone_of.size, all: [rule] }
   rule_out(rules, rules.options(places), [prices], proof_only(places))
 }
 

@@ -8,7 +8,11 @@ spec fn price(prices: Prices, at: Int, zone: Int) -> Int {
 // What the rule at position `at` charges a team for being in a group.
 spec fn charge(rules: Rules, prices: Prices, at: Int, team: Int, group: Int) -> Int {
   if not (0 <= at < rules.all.size and 0 <= group < rules.group_count) { return 0 }
-  if rules.all[at].teams.has(team) { price(prices, at, rules.all[at].zone_of[group]) } else { 0 }
+  if rules.all[at].teams.has(team) {
+    price(prices, at, rules.all[at].zones.zone_of[group])
+  } else {
+    0
+  }
 }
 
 spec fn bill(rules: Rules, prices: Prices, team: Int, group: Int) -> Int {
@@ -28,14 +32,14 @@ spec fn paid_to(rules: Rules, prices: Prices, ending: [Group?], at: Int) -> Int 
 }
 
 spec fn zone_limit(rule: Rule, zone: Int, each_pays: Int) -> Int {
-  if not 0 <= zone < rule.zone_count { return 0 }
+  if not 0 <= zone < rule.zones.count { return 0 }
   each_pays * if each_pays > 0 { rule.most[zone] } else { rule.least }
 }
 
 spec fn rule_limit(rules: Rules, prices: Prices, at: Int) -> Int {
   if not 0 <= at < rules.all.size { return 0 }
   rule = rules.all[at]
-  range_list(0, rule.zone_count).sum(zone => zone_limit(rule, zone, price(prices, at, zone)))
+  range_list(0, rule.zones.count).sum(zone => zone_limit(rule, zone, price(prices, at, zone)))
 }
 
 spec fn income_limit(rules: Rules, prices: Prices) -> Int {
@@ -74,15 +78,15 @@ proof fn rule_income_is_limited(rules: Rules, prices: Prices, ending: [Group?], 
 
   rule = rules.all[at]
   teams = range_list(0, ending.size)
-  zones = range_list(0, rule.zone_count)
+  zones = range_list(0, rule.zones.count)
   prove every team in 0..ending.size {
     charge(rules, prices, at, team, group_in(ending, team))
       == zones.sum(zone => paid_in(rule, price(prices, at, zone), ending, team, zone))
   } by {
-    pays_one_zone(rule, prices, at, ending, team, rule.zone_count)
+    pays_one_zone(rule, prices, at, ending, team, rule.zones.count)
   }
 
-  prove every zone in 0..rule.zone_count {
+  prove every zone in 0..rule.zones.count {
     price(prices, at, zone) * count_in(rule, ending, zone)
       == teams.sum(team => paid_in(rule, price(prices, at, zone), ending, team, zone))
   } by {
@@ -104,10 +108,10 @@ proof fn rule_income_is_limited(rules: Rules, prices: Prices, ending: [Group?], 
 }
 
 proof fn pays_one_zone(rule: Rule, prices: Prices, at: Int, ending: [Group?], team: Int, end: Int) {
-  require 0 <= group_in(ending, team) < rule.zone_of.size
+  require 0 <= group_in(ending, team) < rule.zones.zone_of.size
   claim range_list(0, end).sum(zone => paid_in(rule, price(prices, at, zone), ending, team, zone))
-    == if rule.teams.has(team) and rule.zone_of[group_in(ending, team)] < end {
-      price(prices, at, rule.zone_of[group_in(ending, team)])
+    == if rule.teams.has(team) and rule.zones.zone_of[group_in(ending, team)] < end {
+      price(prices, at, rule.zones.zone_of[group_in(ending, team)])
     } else {
       0
     }

@@ -73,8 +73,10 @@ pub fn replacements(drawn: Tournament, replaced: Tournament, places: [Group?]) -
 
 // Names the first limit that the replacements would break, and the newcomers that it's due to.
 pub fn misfits(drawn: Tournament, replaced: Tournament, places: [Group?]) -> Text {
+  // Both tournaments have each rule at the same position. Their lines decide which rules there are,
+  // and a newcomer's regions only change which teams a limit counts.
   for at, rule in replaced.rules().all {
-    (:maximum(_, scope) | :minimum(_, scope)) = rule.kind else continue
+    if rule.kind is not :maximum(_) | :minimum(_) { continue }
     for zone, count in rule.counts(places) {
       if rule.least <= count <= rule.most[zone] { continue }
       before = teams_in_zone(drawn.rules().all[at], places, zone)
@@ -85,6 +87,7 @@ pub fn misfits(drawn: Tournament, replaced: Tournament, places: [Group?]) -> Tex
         (after.filter(team => not before.has(team)), "have {replaced.teams.list(after)}")
       }
 
+      scope = scope_of(rule)
       return "{replaced.teams.list(teams)} can't replace {drawn.teams.list(teams)}: "
         + "{scope.name} {drawn.parts(scope).all[zone]} would {outcome}, "
         + "and the rule is {wording(replaced, rule)}. {nobody_replaced}"
@@ -108,8 +111,8 @@ fn outlook(tournament: Tournament, culprits: Rules, places: [Group?]) -> Text {
   options = culprits.options(places)
   var limited = Set<Team>(), shortages = ""
   for rule in without_pots(culprits) {
-    if rule.kind is :minimum(name, scope) {
-      shortages.add(shortage(tournament, name, scope, rule, places, options))
+    if rule.kind is :minimum(name) {
+      shortages.add(shortage(tournament, name, rule, places, options))
     } else {
       limited.add_all(rule.teams)
     }
@@ -141,7 +144,6 @@ data Need { count: Int, candidates: List<Team>, caveat: Text }
 fn shortage(
   tournament: Tournament,
   name: Str,
-  scope: Scope,
   rule: Rule,
   places: [Group?],
   options: [List<Bool>],
@@ -150,7 +152,7 @@ fn shortage(
   for zone, present in rule.counts(places) {
     count = rule.least - present
     if count <= 0 { continue }
-    inside = positions_where(rule.zone_of, own => own == zone)
+    inside = positions_where(rule.zones.zone_of, own => own == zone)
     candidates = rule.teams.keys()
       .filter(team => places[team] is none and inside.any(group => options[team][group]))
     caveat = shared_pots(tournament, candidates, inside, options, count)
@@ -165,7 +167,8 @@ fn shortage(
       wanted = if short.size > 1 { "{need.count} teams each" } else { "{need.count} teams" }
     }
 
-    text.add("    {tournament.parts(scope).list(short)} would still need {wanted} from {name}, ")
+    zones = tournament.parts(scope_of(rule)).list(short)
+    text.add("    {zones} would still need {wanted} from {name}, ")
     text.add("and {who} could go there{need.caveat}.\n")
   }
 
@@ -221,14 +224,10 @@ fn label(tournament: Tournament, team: Team) -> Text {
 
 // Names the teams that leave no room under this rule.
 fn clash(tournament: Tournament, rule: Rule, places: [Group?], group: Group) -> Text {
-  zone = rule.zone_of[group]
+  zone = rule.zones.zone_of[group]
   present = teams_in_zone(rule, places, zone)
   if present.is_empty() { return "the rule is {wording(tournament, rule)}" }
-  scope: Scope = match rule.kind {
-    :pot(_) | :restriction(_) => :group
-    :maximum(_, own) | :minimum(_, own) | :pairing(own) => own
-  }
-
+  scope = scope_of(rule)
   holder = if scope is :group {
     copy "it"
   } else {
@@ -249,7 +248,9 @@ fn travelers(rules: Rules, places: [Group?], team: Team, group: Group) -> List<T
 }
 
 fn teams_in_zone(rule: Rule, places: [Group?], zone: Size) -> List<Team> {
-  rule.teams.filter(team => places[team] is some(group) and rule.zone_of[group] == zone).keys()
+  rule.teams
+    .filter(team => places[team] is some(group) and rule.zones.zone_of[group] == zone)
+    .keys()
 }
 
 fn wording(tournament: Tournament, rule: Rule) -> Text {
@@ -257,10 +258,15 @@ fn wording(tournament: Tournament, rule: Rule) -> Text {
     :pot(pot) => "one team from pot {pot} in each group"
     :restriction(allowed) =>
       "{tournament.teams.list(rule.teams.keys())} restricted to {tournament.groups.list(allowed)}"
-    :maximum(name, scope) => "at most {rule.most[0]} from {name} in a {scope.name}"
-    :minimum(name, scope) => "at least {rule.least} from {name} in each {scope.name}"
-    :pairing(scope) => "{scope.pairing} for {tournament.teams.list(rule.teams.keys())}"
+    :maximum(name) => "at most {rule.most[0]} from {name} in a {scope_of(rule).name}"
+    :minimum(name) => "at least {rule.least} from {name} in each {scope_of(rule).name}"
+    :pairing => "{scope_of(rule).pairing} for {tournament.teams.list(rule.teams.keys())}"
+    :trip_limit => long_trip_wording
   }
+}
+
+fn scope_of(rule: Rule) -> Scope {
+  rule.zones.scope else panic("only a pot, a limit or a pairing has its zones named")
 }
 
 pub fn waiting(tournament: Tournament, places: [Group?]) -> Text {

@@ -17,37 +17,34 @@ pub table Scope | pairing: Str {
   quarter       | "different quarters"
 }
 
-// The zone that each group is in.
-pub data Zones { scope: Scope, zone_of: List<Size>, count: Size }
+// The zone that each group is in. The zones are usually a scope's groups, days, halves or quarters.
+// They have no scope if they just set some groups apart from all the others, as a restriction's do.
+pub data Zones { scope: Scope?, zone_of: List<Size>, count: Size }
+  where every zone in zone_of { zone < count }
 
 // Each group is its own zone.
 pub fn Zones.groups(count: Size) -> Zones {
   Zones { scope: :group, zone_of: List<Size>.filled_by(count, group => Size(group)), count }
 }
 
-// What the organizers wrote, which only matters when a rule is put into words.
+// Where a rule came from, which only matters when it's put into words. A `trip_limit` is one that
+// the search works out from the long trips.
 pub type Kind =
   | pot(Text)
   | restriction(List<Group>)
-  | maximum(Text, Scope)
-  | minimum(Text, Scope)
-  | pairing(Scope)
+  | maximum(Text)
+  | minimum(Text)
+  | pairing
+  | trip_limit
 
 // Every rule has the same form. It divides the groups into zones, and each zone has to end up with
-// between `least` and its own `most` of the rule's teams. The zones are usually the groups, days,
-// halves or quarters. A restriction has two, which are the team's groups and all the others.
-pub data Rule {
-  kind: Kind,
-  teams: Set<Team>,
-  zone_of: List<Size>,
-  zone_count: Size,
-  least: Size,
-  most: List<Size>,
-} where most.size == zone_count and every zone in zone_of { zone < zone_count }
+// between `least` and its own `most` of the rule's teams.
+pub data Rule { kind: Kind, teams: Set<Team>, zones: Zones, least: Size, most: List<Size> }
+  where most.size == zones.count
 
 // `all` has every rule but the one on long trips, which comes after them in an explanation.
 pub data Rules { group_count: Size, all: List<Rule>, long_trips: List<Trip> = [] }
-  where every rule in all { rule.zone_of.size == group_count }
+  where every rule in all { rule.zones.zone_of.size == group_count }
 
 // Each group gets exactly one of these teams.
 pub fn Rule.pot(name: Str, teams: Set<Team>, groups: Zones) -> Rule {
@@ -66,7 +63,7 @@ pub fn Rule.maximum(name: Str, teams: Set<Team>, zones: Zones, most: Size) -> Ru
       == every zone in 0..zones.count { in_zone(teams, zones, places, zone) <= most }
   }
 
-  for_each_zone(:maximum(name, zones.scope), teams, zones, 0, most)
+  for_each_zone(:maximum(name), teams, zones, 0, most)
 }
 
 // Each zone gets at least `least` of these teams.
@@ -76,7 +73,7 @@ pub fn Rule.minimum(name: Str, teams: Set<Team>, zones: Zones, least: Size) -> R
       == every zone in 0..zones.count { in_zone(teams, zones, places, zone) >= least }
   }
 
-  rule = for_each_zone(:minimum(name, zones.scope), teams, zones, least, teams.size)
+  rule = for_each_zone(:minimum(name), teams, zones, least, teams.size)
   prove every places: Places {
     every zone in 0..zones.count { in_zone(teams, zones, places, zone) <= teams.size }
   } by {
@@ -88,10 +85,10 @@ pub fn Rule.minimum(name: Str, teams: Set<Team>, zones: Zones, least: Size) -> R
 
 // No two of these teams share a zone.
 pub fn Rule.pairing(teams: Set<Team>, zones: Zones) -> Rule {
-  claim result.teams == teams and result.zone_of == zones.zone_of
+  claim result.teams == teams and result.zones == zones
   claim result.least == 0 and every most in result.most { most == 1 }
 
-  for_each_zone(:pairing(zones.scope), teams, zones, 0, 1)
+  for_each_zone(:pairing, teams, zones, 0, 1)
 }
 
 // The team is in none of the other groups.
@@ -109,8 +106,7 @@ pub fn Rule.restriction(team: Team, groups: List<Group>, group_count: Size) -> R
   rule = Rule {
     kind: :restriction(groups),
     teams: Set.of([team]),
-    zone_of,
-    zone_count: 2,
+    zones: Zones { scope: none, zone_of, count: 2 },
     least: 0,
     most: [0, 1],
   }
@@ -131,28 +127,21 @@ fn for_each_zone(kind: Kind, teams: Set<Team>, zones: Zones, least: Size, most: 
       == every zone in 0..zones.count { least <= in_zone(teams, zones, places, zone) <= most }
   }
 
-  Rule {
-    kind,
-    teams,
-    zone_of: zones.zone_of,
-    zone_count: zones.count,
-    least,
-    most: List.filled(zones.count, most),
-  }
+  Rule { kind, teams, zones, least, most: List.filled(zones.count, most) }
 }
 
 // Returns how many of the rule's teams have been placed in each zone.
 pub fn Rule.counts(self, places: [Group?]) -> List<Int> {
-  claim result.size == @zone_count
-  claim every zone in 0..@zone_count { result[zone] == count_in(self, places, zone) }
+  claim result.size == @zones.count
+  claim every zone in 0..@zones.count { result[zone] == count_in(self, places, zone) }
 
-  var counts = List.filled(@zone_count, 0)
+  var counts = List.filled(@zones.count, 0)
   for team, place in places {
-    invariant every zone in 0..@zone_count {
+    invariant every zone in 0..@zones.count {
       counts[zone] == range_list(0, team).count(other => is_in(self, places, other, zone))
     }
 
-    if place is some(group) and @teams.has(team) { counts[@zone_of[group]] += 1 }
+    if place is some(group) and @teams.has(team) { counts[@zones.zone_of[group]] += 1 }
   }
 
   counts
@@ -164,7 +153,7 @@ pub fn Rules.are_met_by(self, places: [Group?]) -> Bool {
   if not places.all(place => place is some(group) and group < @group_count) { return false }
   for rule in @all {
     counts = rule.counts(places)
-    for zone in 0..rule.zone_count {
+    for zone in 0..rule.zones.count {
       if not rule.least <= counts[zone] <= rule.most[zone] { return false }
     }
   }
@@ -192,8 +181,8 @@ pub fn Rules.options(self, places: [Group?]) -> List<List<Bool>> {
 fn Rules.legal_groups(self, counts: [List<Int>], team: Team, places: [Group?]) -> List<Bool> {
   proved require counts.size == @all.size
   proved require every at, rule in @all {
-    counts[at].size == rule.zone_count
-      and every zone in 0..rule.zone_count { counts[at][zone] == count_in(rule, places, zone) }
+    counts[at].size == rule.zones.count
+      and every zone in 0..rule.zones.count { counts[at][zone] == count_in(rule, places, zone) }
   }
 
   claim result.size == @group_count
@@ -206,7 +195,7 @@ fn Rules.legal_groups(self, counts: [List<Int>], team: Team, places: [Group?]) -
   var is_legal = trips.open_groups(@long_trips, places, team, @group_count)
   for at, rule in @all {
     if not rule.teams.has(team) { continue }
-    for group, zone in rule.zone_of {
+    for group, zone in rule.zones.zone_of {
       if counts[at][zone] >= rule.most[zone] { is_legal[group] = false }
     }
   }

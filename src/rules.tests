@@ -1,4 +1,4 @@
-fn only(rule: Rule) -> Rules { Rules { group_count: rule.zone_of.size, all: [rule] } }
+fn only(rule: Rule) -> Rules { Rules { group_count: rule.zones.zone_of.size, all: [rule] } }
 
 test "a pot puts exactly one team in each group" {
   rules = only(Rule.pot("1", Set.of([0, 1]), Zones.groups(2)))

@@ -10,7 +10,9 @@ pub proof fn endings_use_options(rules: Rules, places: [Group?], ending: [Group?
     prove rules.long_trips.count(trip => trips.would_hold(trip, places, team, group))
       <= trips.trips_in(rules.long_trips, ending, group)
     prove every rule in rules.all { not bars(rule, places, team, group) } by {
-      if rule.teams.has(team) { count_grows(rule, places, ending, team, rule.zone_of[group]) }
+      if rule.teams.has(team) {
+        count_grows(rule, places, ending, team, rule.zones.zone_of[group])
+      }
     }
   }
 }
@@ -81,11 +83,11 @@ pub proof fn pairing_means_apart(rule: Rule, places: Places) {
       if first != second
           and first < places.size
           and places[first] is some(group)
-          and group < rule.zone_of.size {
-        are_kept_apart(rule, places, first, second, rule.zone_of[group])
+          and group < rule.zones.zone_of.size {
+        are_kept_apart(rule, places, first, second, rule.zones.zone_of[group])
       }
     }
-  } else if range_list(0, rule.zone_count).find_where(zone => count_in(rule, places, zone) > 1)
+  } else if range_list(0, rule.zones.count).find_where(zone => count_in(rule, places, zone) > 1)
       is some(zone) {
     present = range_list(0, places.size).filter(team => is_in(rule, places, team, zone))
     prove present[0] != present[1]
@@ -96,6 +98,6 @@ pub spec fn share_zone(rule: Rule, places: [Group?], first: Int, second: Int) ->
   0 <= first < places.size
     and rule.teams.has(first)
     and places[first] is some(group)
-    and group < rule.zone_of.size
-    and is_in(rule, places, second, rule.zone_of[group])
+    and group < rule.zones.zone_of.size
+    and is_in(rule, places, second, rule.zones.zone_of[group])
 }

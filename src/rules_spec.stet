@@ -22,11 +22,7 @@ pub spec fn in_zone(teams: Set<Team>, zones: Zones, places: [Group?], zone: Int)
 
 // Whether the team is one of the rule's, and has been placed in this zone.
 pub spec fn is_in(rule: Rule, places: [Group?], team: Int, zone: Int) -> Bool {
-  0 <= team < places.size
-    and rule.teams.has(team)
-    and places[team] is some(group)
-    and group < rule.zone_of.size
-    and rule.zone_of[group] == zone
+  is_member(rule.teams, rule.zones, places, team, zone)
 }
 
 pub spec fn count_in(rule: Rule, places: [Group?], zone: Int) -> Int {
@@ -34,7 +30,7 @@ pub spec fn count_in(rule: Rule, places: [Group?], zone: Int) -> Int {
 }
 
 pub spec fn keeps(rule: Rule, places: [Group?]) -> Bool {
-  every zone in 0..rule.zone_count {
+  every zone in 0..rule.zones.count {
     rule.least <= count_in(rule, places, zone) <= rule.most[zone]
   }
 }
@@ -64,8 +60,8 @@ pub spec fn is_dead_end(rules: Rules, places: [Group?]) -> Bool {
 // A waiting team can't enter a group whose zone already has all that the rule allows.
 pub spec fn bars(rule: Rule, places: [Group?], team: Int, group: Int) -> Bool {
   rule.teams.has(team)
-    and 0 <= group < rule.zone_of.size
-    and count_in(rule, places, rule.zone_of[group]) >= rule.most[rule.zone_of[group]]
+    and 0 <= group < rule.zones.zone_of.size
+    and count_in(rule, places, rule.zones.zone_of[group]) >= rule.most[rule.zones.zone_of[group]]
 }
 
 // A team's options are its own group if it has one, and otherwise those that no rule bars it from.

@@ -64,13 +64,13 @@ fn remainder(rule: Rule, places: [Group?]) -> Remainder {
   Remainder {
     teams: rule.teams.keys().filter(team => places[team] is none),
     needs: counts.map(count => F64(rule.least - count)),
-    room: List.filled_by(rule.zone_count, zone => F64(rule.most[zone] - counts[zone])),
+    room: List.filled_by(rule.zones.count, zone => F64(rule.most[zone] - counts[zone])),
   }
 }
 
 // Runs a few sweeps, and returns the prices that they suggest.
 pub fn Shares.run_round(edit self, rules: Rules) -> Prices {
-  var products = rules.all.map(rule => List.filled(rule.zone_count, 1.0))
+  var products = rules.all.map(rule => List.filled(rule.zones.count, 1.0))
   for _ in 0..sweeps_in_a_round {
     error = @fit_rules(rules, edit products)
     for edit row in @rows { normalize(edit row) }
@@ -90,7 +90,7 @@ pub fn Shares.run_lottery_round(
   options: [List<Bool>],
   edit lottery: Lottery,
 ) -> (Prices, List<Int>) {
-  var products = rules.all.map(rule => List.filled(rule.zone_count, 1.0))
+  var products = rules.all.map(rule => List.filled(rule.zones.count, 1.0))
   var team_products = List.filled(@rows.size, 1.0)
   step = lineup_step * F64(rules.group_count) / F64(@rows.size)
   for _ in 0..sweeps_in_a_round {
@@ -150,12 +150,12 @@ fn Shares.fit_rules(edit self, rules: Rules, edit products: [List<F64>]) -> F64 
 // Scales the shares to fit one rule, multiplies `products` by the factors that it used, and returns
 // how many teams the zones were off by.
 fn fit(edit rows: [List<F64>], rule: Rule, remainder: Remainder, edit products: [F64]) -> F64 {
-  var totals = List.filled(rule.zone_count, 0.0)
+  var totals = List.filled(rule.zones.count, 0.0)
   for team in remainder.teams {
-    for group, share in rows[team] { totals[rule.zone_of[group]] += share }
+    for group, share in rows[team] { totals[rule.zones.zone_of[group]] += share }
   }
 
-  var factors = List.filled(rule.zone_count, 1.0), error = 0.0
+  var factors = List.filled(rule.zones.count, 1.0), error = 0.0
   for zone, total in totals {
     // A need comes first, so that it's priced even if the rule hasn't enough teams to meet it.
     target = max(min(total, remainder.room[zone]), remainder.needs[zone])
@@ -169,7 +169,7 @@ fn fit(edit rows: [List<F64>], rule: Rule, remainder: Remainder, edit products: 
 
   if error == 0.0 { return error }
   for team in remainder.teams {
-    for group, zone in rule.zone_of { rows[team][group] *= factors[zone] }
+    for group, zone in rule.zones.zone_of { rows[team][group] *= factors[zone] }
   }
 
   error

@@ -197,8 +197,8 @@ test "mistakes in restrictions are refused" {
 
 test "a region's own limit comes before every limit line, even one above it" {
   tournament = parse(split_sample + "limit Asia  per  day: at most 1\nregion Oceania: at most 0")
-  expect tournament.rules().all.last_items(2).map(rule => copy rule.kind)
-    == [:maximum("Oceania", :group), :maximum("Asia", :day)]
+  expect tournament.rules().all.last_items(2).map(rule => (copy rule.kind, rule.zones.scope))
+    == [(:maximum("Oceania"), some(:group)), (:maximum("Asia"), some(:day))]
 }
 
 test "mistakes in limit lines are refused" {

@@ -3,7 +3,7 @@
 // Of the waiting teams that are far from someone in a group, at most one can join that group.
 // Without this, the search would try every order of two pots to learn that a remote team's group
 // can't be filled from both.
-import ./rules { Group, Places, Rule, Rules, Team }
+import ./rules { Group, Places, Rule, Rules, Team, Zones }
 import ./rules { count_in, is_ending, is_in, keeps, zone_is_within_set }
 import ./trips { Trip, is_at, trips_are_apart }
 
@@ -23,7 +23,7 @@ pub fn with_trip_limits(rules: Rules, places: [Group?]) -> Rules {
 }
 
 // This group is zone 0, and the others take any number of the teams. Only the search sees this
-// rule, so it's never put into words.
+// rule.
 fn limit_for(rules: Rules, places: [Group?], group: Group) -> Rule {
   require group < rules.group_count
   claim every ending: Places {
@@ -33,10 +33,9 @@ fn limit_for(rules: Rules, places: [Group?], group: Group) -> Rule {
   teams = far_from(rules.long_trips, places, group)
   zone_of = List<Size>.filled_by(rules.group_count, other => if other == group { 0 } else { 1 })
   limit = Rule {
-    kind: :pairing(:group),
+    kind: :trip_limit,
     teams,
-    zone_of,
-    zone_count: 2,
+    zones: Zones { scope: none, zone_of, count: 2 },
     least: 0,
     most: [1, teams.size],
   }
@@ -77,7 +76,7 @@ spec fn would_bring(team: Int, trip: Trip, places: [Group?], group: Int) -> Bool
 // Two of these teams would each bring a trip of their own.
 proof fn one_can_join(rules: Rules, places: [Group?], ending: [Group?], group: Group, limit: Rule) {
   require is_ending(rules, places, ending), group < rules.group_count
-  require every other, zone in limit.zone_of { zone != 0 or other == group }
+  require every other, zone in limit.zones.zone_of { zone != 0 or other == group }
   require every team in limit.teams {
     any trip in rules.long_trips { would_bring(team, trip, places, group) }
   }
