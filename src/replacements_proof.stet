@@ -16,9 +16,9 @@ pub spec fn Tournament.turns_into(self, later: Tournament) -> Bool {
 // newcomer, or its own if it has none.
 spec fn Tournament.is_held_by(self, count: Int, team: Int, teams: Names, entry: Entry) -> Bool {
   if any at, replacement in @replacements { at < count and replacement.team == team } {
-    any at, replacement in @replacements {
+    any replacement in @replacements {
       replacement.team == team
-        and teams.all.get(team) == @newcomers.all.get(at)
+        and teams.all.get(team) == replacement.newcomer
         and entry.regions == replacement.regions
     }
   } else {
@@ -28,7 +28,7 @@ spec fn Tournament.is_held_by(self, count: Int, team: Int, teams: Names, entry: 
 
 // The two differ in nothing but their replace lines.
 spec fn Tournament.has_same_draw(self, other: Tournament) -> Bool {
-  identical(self, Tournament { ..other, replacements: @replacements, newcomers: @newcomers })
+  identical(self, Tournament { ..other, replacements: @replacements })
 }
 
 // A team goes to the first group that it has in any valid draw still open. So with the same valid

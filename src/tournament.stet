@@ -3,7 +3,7 @@
 part tournament_file, tournament_rules, tournament_spec, play_offs_proof, replacements_proof
 
 import unicode
-import ./names { Mistake, Names }
+import ./names { Mistake, Name, Names }
 import ./split { Split }
 import ./trips { Trip }
 import ./rules { Group, Places, Rule, Rules, Scope, Team, Zones }
@@ -24,11 +24,11 @@ type Restriction { team: Team, groups: List<Group> }
 
 type Pairing { scope: Scope, teams: List<Team> }
 
-// Once the draw is complete, a newcomer from these regions takes this team's place.
-pub data Replacement { team: Team, regions: List<Size> }
+// Once the draw is complete, the newcomer, who is from these regions, takes this team's place.
+pub data Replacement { team: Team, newcomer: Name, regions: List<Size> }
 
-// `entries` has an item for each team, `replacements` for each newcomer, and `set_teams` for each
-// set. `quotas` has each region's own, and then the limit lines.
+// `entries` has an item for each team, and `set_teams` for each set. `quotas` has each region's
+// own, and then the limit lines.
 pub type Tournament {
   pub readonly groups: Names = Names("group"),
   pub readonly regions: Names = Names("region"),
@@ -39,7 +39,6 @@ pub type Tournament {
   pub readonly halves: Split = Split("half"),
   pub readonly quarters: Split = Split("quarter"),
   pub readonly replacements: List<Replacement> = [],
-  newcomers: Names = Names("newcomer"),
   sets: Names = Names("set"),
   set_teams: List<List<Team>> = [],
   restrictions: List<Restriction> = [],
@@ -77,18 +76,18 @@ pub fn Tournament.with_newcomers(self) -> Tournament {
   claim @turns_into(result)
 
   var teams = copy @teams, entries = copy @entries
-  for newcomer, replacement in @replacements {
+  for at, replacement in @replacements {
     invariant entries.size == @entries.size and every team, entry in @entries {
       entries[team].pot == entry.pot
         and entries[team].host_of == entry.host_of
-        and @is_held_by(newcomer, team, teams, entries[team])
+        and @is_held_by(at, team, teams, entries[team])
     }
 
-    teams.rename(replacement.team, @newcomers.all[newcomer])
+    teams.rename(replacement.team, replacement.newcomer)
     entries[replacement.team].regions = replacement.regions
   }
 
-  Tournament { ..self, teams, entries, replacements: [], newcomers: Names("newcomer") }
+  Tournament { ..self, teams, entries, replacements: [] }
 }
 
 fn Tournament.teams_where(self, is_wanted: fn(Entry) -> Bool) -> List<Team> {

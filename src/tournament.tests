@@ -64,8 +64,7 @@ test "odd names are read back as they were written, wherever they're used" {
   expect tournament.long_trips.keys() == [Trip { first: 0, second: 1 }]
   expect tournament.restrictions == [Restriction { team: 0, groups: [1, 0] }]
   expect tournament.quotas[2] == Quota { subject: :region(0), scope: :day, limit: Limit {} }
-  expect tournament.newcomers.all == ["new {name}"]
-  expect tournament.replacements == [Replacement { team: 0, regions: [0] }]
+  expect tournament.replacements == [Replacement { team: 0, newcomer: "new {name}", regions: [0] }]
 }
 
 test "reads each form of limit" {
@@ -254,11 +253,11 @@ const replaced = sample + "\nreplace play-off #1: Ghana (africa)\n"
 
 test "reads replacements in the file's order" {
   tournament = parse(replaced + "replace Spain: Play-off #2 (Asia, Europe)")
-  expect tournament.newcomers.all == ["Ghana", "Play-off #2"]
-  expect tournament.replacements
-    == [Replacement { team: 3, regions: [2] }, Replacement { team: 0, regions: [1, 0] }]
-  expect Tournament { ..tournament, replacements: [], newcomers: Names("newcomer") }
-    == parse(sample)
+  expect tournament.replacements == [
+    Replacement { team: 3, newcomer: "Ghana", regions: [2] },
+    Replacement { team: 0, newcomer: "Play-off #2", regions: [1, 0] },
+  ]
+  expect Tournament { ..tournament, replacements: [] } == parse(sample)
 }
 
 test "mistakes in replacements are refused" {

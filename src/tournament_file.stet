@@ -2,60 +2,67 @@
 // `read_line`, and `check_is_whole` has the checks that need the whole file.
 part of tournament
 
+// What's only needed while a file is read. `newcomers` keeps their names from being used again.
+type Reader {
+  tournament: Tournament = Tournament {},
+  open_pot: Size? = none,
+  newcomers: Names = Names("newcomer"),
+}
+
 pub fn parse(text: Str) -> Tournament {
-  var tournament = Tournament {}, open_pot: Size? = none
+  var reader = Reader {}
   for index, written in text.trim_prefix("\u{feff}").lines() {
     line = unicode.trim(written)
     if line.is_empty() or line.starts_with("#") { continue }
-    tournament.read_line(line, edit open_pot) catch e {
-      fail Mistake { message: "line {index + 1}: {e.message}" }
-    }
+    reader.read_line(line) catch e { fail Mistake { message: "line {index + 1}: {e.message}" } }
   }
 
-  tournament.check_is_whole()
-  tournament
+  reader.tournament.check_is_whole()
+  reader.tournament
 }
 
 const spaces = ascii_set(" \t")
 
 // A line with no colon is a team, and any other line ends the pot that was open.
-fn Tournament.read_line(edit self, line: Str, edit open_pot: Size?) {
+fn Reader.read_line(edit self, line: Str) {
   if line.split_in(spaces).has("#") {
     fail Mistake { message: "a comment needs a line of its own" }
   }
 
   (heading, some(rest)) = line.cut(':') else {
-    pot = open_pot else fail Mistake { message: "expected a colon, or a pot above this team" }
+    pot = @open_pot else fail Mistake { message: "expected a colon, or a pot above this team" }
     @add_team(line, pot)
     return
   }
 
-  open_pot = none
+  @open_pot = none
+  edit tournament = @tournament
   (keyword, name) = heading.trim().cut(' ')
   match (keyword, name) {
-    ("groups", none) => for group in rest.split(',') { _ = @groups.add(group) }
-    ("region", some(regions)) => @add_regions(regions, parse_limit(rest))
+    ("groups", none) => for group in rest.split(',') { _ = tournament.groups.add(group) }
+    ("region", some(regions)) => tournament.add_regions(regions, parse_limit(rest))
     ("pot", some(pot)) => {
       if not rest.is_blank() {
         fail Mistake { message: "each team goes on a line of its own" }
       }
 
-      open_pot = @pots.add(pot)
+      @open_pot = tournament.pots.add(pot)
     }
-    ("host", some(team)) => @add_host(@teams.find(team), @groups.find(rest))
-    ("only", some(team)) => @add_restriction(@teams.find(team), rest)
-    ("replace", some(team)) => @add_replacement(@teams.find(team), rest)
-    ("set", some(set)) => @add_set(set, rest)
-    ("limit", some(what)) => @add_limit(what, parse_limit(rest))
-    ("day", some(day)) => @days.add(day, @groups, rest)
-    ("half", some(half)) => @halves.add(half, @groups, rest)
-    ("quarter", some(quarter)) => @quarters.add(quarter, @groups, rest)
-    ("different", some("groups")) => @add_pairing(:group, rest)
-    ("different", some("days")) => @add_pairing(:day, rest)
-    ("opposite", some("halves")) => @add_pairing(:half, rest)
-    ("different", some("quarters")) => @add_pairing(:quarter, rest)
+    ("host", some(team)) =>
+      tournament.add_host(tournament.teams.find(team), tournament.groups.find(rest))
+    ("only", some(team)) => tournament.add_restriction(tournament.teams.find(team), rest)
+    ("replace", some(team)) => @add_replacement(team, rest)
+    ("set", some(set)) => tournament.add_set(set, rest)
+    ("limit", some(what)) => tournament.add_limit(what, parse_limit(rest))
+    ("day", some(day)) => tournament.days.add(day, tournament.groups, rest)
+    ("half", some(half)) => tournament.halves.add(half, tournament.groups, rest)
+    ("quarter", some(quarter)) => tournament.quarters.add(quarter, tournament.groups, rest)
+    ("different", some("groups")) => tournament.add_pairing(:group, rest)
+    ("different", some("days")) => tournament.add_pairing(:day, rest)
+    ("opposite", some("halves")) => tournament.add_pairing(:half, rest)
+    ("different", some("quarters")) => tournament.add_pairing(:quarter, rest)
     ("long", some(words)) if words.starts_with("trip ") =>
-      @add_trips(@teams.find(words.trim_prefix("trip ")), rest)
+      tournament.add_trips(tournament.teams.find(words.trim_prefix("trip ")), rest)
     else => fail Mistake { message: "\"{heading}:\" isn't a kind of line that a tournament has" }
   }
 }
@@ -125,26 +132,28 @@ fn Tournament.parse_team(self, text: Str) -> (Text, List<Size>) {
   (name, @regions.find_each(list))
 }
 
-fn Tournament.add_team(edit self, line: Str, pot: Size) {
-  (name, regions) = @parse_team(line)
+fn Reader.add_team(edit self, line: Str, pot: Size) {
+  (name, regions) = @tournament.parse_team(line)
   @newcomers.check_is_new(name)
-  _ = @teams.add(name)
-  @entries.push(Entry { pot, regions })
+  _ = @tournament.teams.add(name)
+  @tournament.entries.push(Entry { pot, regions })
 }
 
-fn Tournament.add_replacement(edit self, team: Team, text: Str) {
-  if @replacements.any(replacement => replacement.team == team) {
-    fail Mistake { message: "\"{@teams.all[team]}\" is already replaced" }
+fn Reader.add_replacement(edit self, old_name: Str, text: Str) {
+  team = @tournament.teams.find(old_name)
+  if @tournament.replacements.any(replacement => replacement.team == team) {
+    fail Mistake { message: "\"{@tournament.teams.all[team]}\" is already replaced" }
   }
 
-  (name, regions) = @parse_team(text)
-  @teams.check_is_new(name)
-  newcomer = @newcomers.add(name)
-  if regions.is_empty() and not @regions.all.is_empty() {
-    fail Mistake { message: "newcomer \"{@newcomers.all[newcomer]}\" has no region" }
+  (name, regions) = @tournament.parse_team(text)
+  @tournament.teams.check_is_new(name)
+  at = @newcomers.add(name)
+  newcomer = @newcomers.all[at]
+  if regions.is_empty() and not @tournament.regions.all.is_empty() {
+    fail Mistake { message: "newcomer \"{newcomer}\" has no region" }
   }
 
-  @replacements.push(Replacement { team, regions })
+  @tournament.replacements.push(Replacement { team, newcomer, regions })
 }
 
 // If the line ends in a pair of brackets, returns what's before them and what's inside them.
