@@ -43,8 +43,8 @@ fn Tournament.limit_rules(self) -> List<Rule> {
       }
     }
 
-    if quota.limit.most is some(most) { all.push(@maximum_rule(quota, most)) }
-    if quota.limit.least > 0 { all.push(@minimum_rule(quota, quota.limit.least)) }
+    if quota.limit.most is some(most) { all.push(@limit_rule(quota, :at_most(most))) }
+    if quota.limit.least > 0 { all.push(@limit_rule(quota, :at_least(quota.limit.least))) }
   }
 
   all
@@ -72,48 +72,44 @@ fn Tournament.pot_rule(self, pot: Size) -> Rule {
   Rule.pot(@pots.all[pot], teams, groups)
 }
 
-// A limit has to hold whoever wins a play-off. So a team with several regions counts toward the
-// maximum of each, and toward the minimum of none. It counts toward both for a set that names it.
-fn Tournament.maximum_rule(self, quota: Quota, most: Size) -> Rule {
+// One end of a limit, which gets a rule of its own.
+type Bound = at_most(Size) | at_least(Size)
+
+fn Tournament.limit_rule(self, quota: Quota, bound: Bound) -> Rule {
   claim every places: Places {
-    keeps(result, places)
-      == every part in 0..@part_count(quota.scope) { @possibly_from(places, quota, part) <= most }
-  }
-
-  possible = match quota.subject {
-    :region(region) => Set.of(@teams_where(entry => entry.regions.has(region)))
-    :set(set) => Set.of(@set_teams[set])
-  }
-
-  zones = @zones(quota.scope)
-  prove every places: Places {
-    every zone in 0..zones.count {
-      in_zone(possible, zones, places, zone) == @possibly_from(places, quota, zone)
+    keeps(result, places) == every part in 0..@part_count(quota.scope) {
+      match bound {
+        :at_most(most) => @possibly_from(places, quota, part) <= most
+        :at_least(least) => @certainly_from(places, quota, part) >= least
+      }
     }
   }
 
-  Rule.maximum(@name_of(quota.subject), possible, zones, most)
+  teams = @counted_teams(quota.subject, bound)
+  zones = @zones(quota.scope)
+  prove every places: Places {
+    every zone in 0..zones.count {
+      in_zone(teams, zones, places, zone) == match bound {
+        :at_most(_) => @possibly_from(places, quota, zone)
+        :at_least(_) => @certainly_from(places, quota, zone)
+      }
+    }
+  }
+
+  match bound {
+    :at_most(most) => Rule.maximum(@name_of(quota.subject), teams, zones, most)
+    :at_least(least) => Rule.minimum(@name_of(quota.subject), teams, zones, least)
+  }
 }
 
-fn Tournament.minimum_rule(self, quota: Quota, least: Size) -> Rule {
-  claim every places: Places {
-    keeps(result, places)
-      == every part in 0..@part_count(quota.scope) { @certainly_from(places, quota, part) >= least }
+// A limit has to hold whoever wins a play-off. So a team with several regions counts toward the
+// maximum of each, and toward the minimum of none. It counts toward both for a set that names it.
+fn Tournament.counted_teams(self, subject: Subject, bound: Bound) -> Set<Team> {
+  match (subject, bound) {
+    (:region(region), :at_most(_)) => Set.of(@teams_where(entry => entry.regions.has(region)))
+    (:region(region), :at_least(_)) => Set.of(@teams_where(entry => entry.regions == [region]))
+    (:set(set), _) => Set.of(@set_teams[set])
   }
-
-  certain = match quota.subject {
-    :region(region) => Set.of(@teams_where(entry => entry.regions == [region]))
-    :set(set) => Set.of(@set_teams[set])
-  }
-
-  zones = @zones(quota.scope)
-  prove every places: Places {
-    every zone in 0..zones.count {
-      in_zone(certain, zones, places, zone) == @certainly_from(places, quota, zone)
-    }
-  }
-
-  Rule.minimum(@name_of(quota.subject), certain, zones, least)
 }
 
 fn Tournament.pairing_rule(self, pairing: Pairing) -> Rule {
