@@ -5,6 +5,9 @@
 // more than that even in their cheapest groups, there's no ending. A price of 1 on the last two
 // groups with room for Africa shows that three African teams don't fit, and other prices add up
 // such arguments over several pots, regions and pairings. Any prices at all are safe to try.
+//
+// That's `rule_out`, which takes each team by itself, and so misses teams that can't share a group.
+// `rule_out_lineups` takes each group's whole lineup instead, which is slower but sees long trips.
 part prices_proof
 
 import ./lineups { Lineups, are_priced, worth_in, worth_of }

@@ -9,7 +9,7 @@ part search_proof
 import ./lineups { Lineups }
 import ./prices
 import ./rules { Group, Places, Rules, Team, endings_use_options, is_dead_end, is_ending }
-import ./shares { Lottery, Shares }
+import ./shares { WeightedLineups, Shares }
 import ./trip_limits { with_trip_limits }
 import ./trips
 
@@ -68,7 +68,13 @@ fn explore_lineups(
   allowance = (forks_per_team * places.size) << attempt
   lineups = Lineups.of(rules, places.size, min(allowance, most_forks)) else return :unknown
   effort.failures_left = 2 * allowance / lineups.fork_count()
-  explore(rules, places, Lottery(lineups, rules.group_count, places.size), edit effort, may_go_on)
+  explore(
+    rules,
+    places,
+    WeightedLineups(lineups, rules.group_count, places.size),
+    edit effort,
+    may_go_on,
+  )
 }
 
 // Claims can't name a closure's calls, so the search always asks through this.
@@ -84,7 +90,7 @@ fn limits_on(rules: Rules, team: Team) -> Int {
 fn explore(
   rules: Rules,
   places: [Group?],
-  take lottery: Lottery?,
+  take lottery: WeightedLineups?,
   edit effort: Effort,
   may_go_on: fn() -> Bool,
 ) -> Outlook {
@@ -138,7 +144,7 @@ type Step = stop(Outlook) | branch(Team, List<Group>)
 fn next_step(
   rules: Rules,
   places: [Group?],
-  edit lottery: Lottery?,
+  edit lottery: WeightedLineups?,
   effort: Effort,
   may_go_on: fn() -> Bool,
 ) -> Step {
@@ -162,7 +168,7 @@ fn next_step(
   for _ in 0..effort.rounds {
     if not has_time(may_go_on) { return :stop(:unknown) }
     is_ruled_out = if edit lottery is some(drawn) {
-      (suggested, purses) = shares.run_lottery_round(rules, options, edit drawn)
+      (suggested, purses) = shares.run_lineup_round(rules, options, edit drawn)
       not shares.is_settled
         and prices.rule_out_lineups(
           rules,

@@ -5,6 +5,11 @@
 // sweeps settle on them, and a large share marks a promising placement. If none do, the same zones
 // are scaled in every sweep, and the logarithms of those factors are prices that show the dead end.
 //
+// That sees little of the long trips, so there's a second kind of round. Each of its sweeps starts
+// from the teams' chances of being in each group's lineup, which keeps the rule on long trips. It
+// scales them in the same way, and passes the factors on to the lineups' weights. The teams' own
+// factors then give the purses that go with the prices.
+//
 // Nothing here has to be right. A poor guess or a rounding error can only slow the search down.
 import ./lineups { Lineups }
 import ./prices { Prices }
@@ -37,12 +42,16 @@ pub type Shares {
   pub readonly is_settled: Bool = false,
 }
 
-// Picks each group's lineup by chance, with a weight for each team in that group. The weights are
-// handed down from one step of the search to the next, which then has less to fit.
-pub type Lottery { pub readonly lineups: Frozen<Lineups>, weights: List<List<F64>> }
+// The lineups, with a weight for each team in each group that says how likely it is there. The
+// weights are handed down from one step of the search to the next, which then has less to fit.
+pub type WeightedLineups { pub readonly lineups: Frozen<Lineups>, weights: List<List<F64>> }
 
-pub fn Lottery.new(take lineups: Lineups, group_count: Size, team_count: Size) -> Lottery {
-  Lottery {
+pub fn WeightedLineups.new(
+  take lineups: Lineups,
+  group_count: Size,
+  team_count: Size,
+) -> WeightedLineups {
+  WeightedLineups {
     lineups: Frozen.of(lineups),
     weights: List.filled(group_count, List.filled(team_count, 1.0)),
   }
@@ -70,68 +79,98 @@ fn remainder(rule: Rule, places: [Group?]) -> Remainder {
 
 // Runs a few sweeps, and returns the prices that they suggest.
 pub fn Shares.run_round(edit self, rules: Rules) -> Prices {
+  @run_sweeps(rules, tolerance, (edit shares, edit products) => {
+    error = shares.fit_rules(rules, edit products)
+    for edit row in shares.rows { normalize(edit row) }
+    error
+  })
+}
+
+// Runs a few sweeps that start from the lineups, and returns the prices and purses that they
+// suggest. A team's purse is larger the more that its shares had to be scaled up.
+pub fn Shares.run_lineup_round(
+  edit self,
+  rules: Rules,
+  options: [List<Bool>],
+  edit weighted: WeightedLineups,
+) -> (Prices, List<Int>) {
+  var team_products = List.filled(@rows.size, 1.0)
+
+  // The teams can be off here, as well as the zones, so there's twice the tolerance.
+  prices = @run_sweeps(rules, 2.0 * tolerance, (edit shares, edit products) => {
+    chances = List.filled_by(rules.group_count, group => weighted.chances(options, group))
+    shares.start_from(chances)
+    zone_error = shares.fit_rules(rules, edit products)
+    team_error = shares.fit_teams(edit team_products)
+    weighted.move_toward(shares.rows, chances)
+    zone_error + team_error
+  })
+
+  (prices, team_products.map(product => -price_for(product)))
+}
+
+// Sweeps until the round is over or the shares have settled, and returns a price for each zone. A
+// sweep multiplies each zone's product by its factor, and returns how many teams it was off by.
+fn Shares.run_sweeps(
+  edit self,
+  rules: Rules,
+  allowed_error: F64,
+  sweep: fn(edit Shares, edit [List<F64>]) -> F64,
+) -> Prices {
   var products = rules.all.map(rule => List.filled(rule.zones.count, 1.0))
   for _ in 0..sweeps_in_a_round {
-    error = @fit_rules(rules, edit products)
-    for edit row in @rows { normalize(edit row) }
-    @is_settled = error < tolerance
+    error = sweep(edit self, edit products)
+    @is_settled = error < allowed_error
     if @is_settled { break }
   }
 
   products.map(row => row.map(product => price_for(product)))
 }
 
-// Like `run_round`, but each sweep takes its shares from the lottery, so that they keep the rule on
-// long trips too, and passes its factors on to the lottery's weights. Also returns a purse for each
-// team, which is larger the more that its shares had to be scaled up.
-pub fn Shares.run_lottery_round(
-  edit self,
-  rules: Rules,
-  options: [List<Bool>],
-  edit lottery: Lottery,
-) -> (Prices, List<Int>) {
-  var products = rules.all.map(rule => List.filled(rule.zones.count, 1.0))
-  var team_products = List.filled(@rows.size, 1.0)
-  step = lineup_step * F64(rules.group_count) / F64(@rows.size)
-  for _ in 0..sweeps_in_a_round {
-    chances = List.filled_by(rules.group_count, group => lottery.chances(options, group))
-    for team, edit row in @rows {
-      for group, edit share in row { share = chances[group][team] }
-    }
+// `chances` has a row for each group.
+fn Shares.start_from(edit self, chances: [List<F64>]) {
+  for team, edit row in @rows {
+    for group, edit share in row { share = chances[group][team] }
+  }
+}
 
-    var error = @fit_rules(rules, edit products)
-    for team, edit row in @rows {
-      if row.is_empty() { continue }
-      var total = 0.0
-      for share in row { total += share }
-      error += (total - 1.0).abs()
-      factor = (1.0 / total).clamp(1.0 / largest_factor, largest_factor)
-      team_products[team] *= factor
-      for group, edit share in row {
-        share *= factor
-        if share > 0.0 {
-          lottery.weights[group][team] *= (share / chances[group][team]).pow(step)
-        }
-      }
-    }
-
-    // The teams can be off here, as well as the zones.
-    @is_settled = error < 2.0 * tolerance
-    if @is_settled { break }
+// Scales each waiting team's shares toward a total of 1, multiplies `products` by the factors that
+// it used, and returns how much the totals were off by.
+fn Shares.fit_teams(edit self, edit products: [F64]) -> F64 {
+  var error = 0.0
+  for team, edit row in @rows {
+    if row.is_empty() { continue }
+    var total = 0.0
+    for share in row { total += share }
+    error += (total - 1.0).abs()
+    factor = (1.0 / total).clamp(1.0 / largest_factor, largest_factor)
+    products[team] *= factor
+    for edit share in row { share *= factor }
   }
 
-  prices = products.map(row => row.map(product => price_for(product)))
-  (prices, team_products.map(product => -price_for(product)))
+  error
 }
 
 // Returns each team's chance of being in the group.
-fn Lottery.chances(self, options: [List<Bool>], group: Group) -> List<F64> {
+fn WeightedLineups.chances(self, options: [List<Bool>], group: Group) -> List<F64> {
   var weights = copy @weights[group]
   for team, is_option in options {
     if not is_option[group] { weights[team] = 0.0 }
   }
 
   @lineups.chances(weights)
+}
+
+// Changes the weights that gave these `chances`, so that the next ones are nearer to the shares.
+fn WeightedLineups.move_toward(edit self, rows: [List<F64>], chances: [List<F64>]) {
+  step = lineup_step * F64(chances.size) / F64(rows.size)
+  for team, row in rows {
+    for group, share in row {
+      if share > 0.0 {
+        @weights[group][team] *= (share / chances[group][team]).pow(step)
+      }
+    }
+  }
 }
 
 fn price_for(product: F64) -> Int {
