@@ -276,20 +276,20 @@ fn run(options: Options) {
   claim if fails Stop { trouble: :out_of_time, .. } { has_taken(options.time_limit) }
 
   var ceremony = Ceremony.start(read_tournament(options.tournament), options.time_limit)
-  var lineup = copy ceremony.tournament, stopped: Stop? = none
+  var to_show = copy ceremony.tournament, stopped: Stop? = none
   {
     ceremony.draw_teams(options)
-    lineup = ceremony.replace_teams()
+    to_show = ceremony.replace_teams()
   } catch e {
     stopped = e
   }
 
   prove can_become(
-    lineup,
+    to_show,
     ceremony.draw.places,
     if stopped is none { ceremony.draw.places } else { ceremony.draw.ending },
   )
-  print("\n" + report.groups(lineup, ceremony.draw.places))
+  print("\n" + report.groups(to_show, ceremony.draw.places))
   if stopped is some(reason) { fail reason }
 }
 

@@ -6,12 +6,21 @@
 // long is followed by one that counts whole lineups.
 part search_proof
 
+import ./counting { Counting }
 import ./lineups { Lineups }
-import ./prices
 import ./rules { Group, Places, Rules, Team, endings_use_options, is_dead_end, is_ending }
-import ./shares { WeightedLineups, Shares }
+import ./shares { Shares, WeightedLineups }
 import ./trip_limits { with_trip_limits }
 import ./trips
+
+// Most checks are easy, so the first attempt spends just this many rounds at each step. Each later
+// one adds as many, to show closer dead ends. They grow no faster, since every step pays for them.
+const rounds_per_attempt = 4
+
+// The dead ends that the first attempt may meet, which are few so that it soon drops an unlucky
+// start. They double with each later one, so some attempt has enough, and the earlier ones together
+// have met no more than that.
+const first_failures = 8
 
 // The first attempt's allowance for lineups, which doubles with each later one.
 const forks_per_team = 32
@@ -38,9 +47,9 @@ pub fn look_ahead(rules: Rules, places: [Group?], may_go_on: fn() -> Bool) -> Ou
     invariant has_time returned false
       or attempt <= tree_size(rules.group_count, waiting_count(places))
 
-    effort.rounds = 4 + 4 * attempt
-    effort.failures_left = 8 << attempt
-    outlook = explore(rules, places, none, edit effort, may_go_on)
+    effort.rounds = rounds_per_attempt * (attempt + 1)
+    effort.failures_left = first_failures << attempt
+    outlook = explore(rules, places, :by_team, edit effort, may_go_on)
     if outlook is not :unknown { return outlook }
 
     closer = explore_lineups(rules, places, effort, attempt, may_go_on)
@@ -68,13 +77,8 @@ fn explore_lineups(
   allowance = (forks_per_team * places.size) << attempt
   lineups = Lineups.of(rules, places.size, min(allowance, most_forks)) else return :unknown
   effort.failures_left = 2 * allowance / lineups.fork_count()
-  explore(
-    rules,
-    places,
-    WeightedLineups(lineups, rules.group_count, places.size),
-    edit effort,
-    may_go_on,
-  )
+  weighted = WeightedLineups(lineups, rules.group_count, places.size)
+  explore(rules, places, :by_lineup(weighted), edit effort, may_go_on)
 }
 
 // Claims can't name a closure's calls, so the search always asks through this.
@@ -87,14 +91,15 @@ fn limits_on(rules: Rules, team: Team) -> Int {
     + rules.long_trips.count(trip => trip.first == team or trip.second == team)
 }
 
+// Makes one attempt, by trying a waiting team in each of its groups and going on from there.
 fn explore(
   rules: Rules,
   places: [Group?],
-  take lottery: WeightedLineups?,
+  take counting: Counting,
   edit effort: Effort,
   may_go_on: fn() -> Bool,
 ) -> Outlook {
-  proved require if lottery is some(drawn) { drawn.lineups.cover(rules, places) }
+  proved require counting.covers(rules, places)
   claim if result is :ending(ending) { is_ending(rules, places, ending) }
   claim if result is :dead_end { is_dead_end(rules, places) }
 
@@ -104,13 +109,7 @@ fn explore(
     <= tree_size(rules.group_count, waiting_count(places))
   decreases waiting_count(places)
 
-  step = if rules.long_trips.is_empty() {
-    next_step(rules, places, edit lottery, effort, may_go_on)
-  } else {
-    next_step(with_trip_limits(rules, places), places, edit lottery, effort, may_go_on)
-  }
-
-  (team, groups) = match step {
+  (team, groups) = match next_step(rules, places, edit counting, effort, may_go_on) {
     :stop(outlook) => return outlook
     :branch(team, groups) => (team, groups)
   }
@@ -128,7 +127,7 @@ fn explore(
     if effort.failures_left <= 0 { return :unknown }
     var next = copy places
     next[team] = group
-    outlook = explore(rules, next, copy lottery, edit effort, may_go_on)
+    outlook = explore(rules, next, copy counting, edit effort, may_go_on)
     if outlook is not :dead_end { return outlook }
     effort.difficulty[team] += 1
     effort.failures_left -= 1
@@ -144,12 +143,12 @@ type Step = stop(Outlook) | branch(Team, List<Group>)
 fn next_step(
   rules: Rules,
   places: [Group?],
-  edit lottery: WeightedLineups?,
+  edit counting: Counting,
   effort: Effort,
   may_go_on: fn() -> Bool,
 ) -> Step {
-  proved require if lottery is some(drawn) { drawn.lineups.cover(rules, places) }
-  claim if lottery is some(drawn) { drawn.lineups.cover(rules, places) }
+  proved require counting.covers(rules, places)
+  claim counting.covers(rules, places)
   claim if result is :stop(:ending(ending)) { is_ending(rules, places, ending) }
   claim if result is :stop(:dead_end) { is_dead_end(rules, places) }
   claim if result is :stop(:unknown) { has_time returned false }
@@ -163,27 +162,16 @@ fn next_step(
   // Hosts are placed whatever the rules say, and counting teams wouldn't notice their trips.
   if not trips.are_kept(rules.long_trips, places, rules.group_count) { return :stop(:dead_end) }
 
-  options = rules.options(places)
-  var shares = Shares(rules, places, options)
+  limited = with_trip_limits(rules, places)
+  counted = limited else rules
+  options = counted.options(places)
+  var shares = Shares(counted, places, options)
   for _ in 0..effort.rounds {
     if not has_time(may_go_on) { return :stop(:unknown) }
-    is_ruled_out = if edit lottery is some(drawn) {
-      (suggested, purses) = shares.run_lineup_round(rules, options, edit drawn)
-      not shares.is_settled
-        and prices.rule_out_lineups(
-          rules,
-          options,
-          drawn.lineups,
-          suggested,
-          purses,
-          proof_only(places),
-        )
-    } else {
-      suggested = shares.run_round(rules)
-      not shares.is_settled and prices.rule_out(rules, options, suggested, proof_only(places))
+    if counting.rule_out(edit shares, counted, options, proof_only(places)) {
+      return :stop(:dead_end)
     }
 
-    if is_ruled_out { return :stop(:dead_end) }
     if shares.is_settled { break }
   }
 
@@ -193,7 +181,7 @@ fn next_step(
   prove every ending: Places {
     if is_ending(rules, places, ending) { ending[team] is some(group) and options[team][group] }
   } by {
-    endings_use_options(rules, places, ending, team)
+    endings_use_options(counted, places, ending, team)
   }
 
   :branch(team, shares.ranking(team, rules.group_count).filter(group => options[team][group]))

@@ -7,12 +7,16 @@ import ./rules { Group, Places, Rule, Rules, Team, Zones }
 import ./rules { count_in, is_ending, is_in, keeps, zone_is_within_set }
 import ./trips { Trip, is_at, trips_are_apart }
 
-pub fn with_trip_limits(rules: Rules, places: [Group?]) -> Rules {
-  claim result.group_count == rules.group_count
-  claim every ending: Places {
-    is_ending(result, places, ending) == is_ending(rules, places, ending)
+// Returns none if there are no long trips, which spares each step a copy of the rules.
+pub fn with_trip_limits(rules: Rules, places: [Group?]) -> Rules? {
+  claim if result is some(limited) { limited.group_count == rules.group_count }
+  claim if result is some(limited) {
+    every ending: Places {
+      is_ending(limited, places, ending) == is_ending(rules, places, ending)
+    }
   }
 
+  if rules.long_trips.is_empty() { return none }
   var limits = List<Rule>()
   for group in 0..rules.group_count {
     limit = limit_for(rules, places, group)
