@@ -1,12 +1,36 @@
 // Finds the few rules that cause a dead end, so that it can be explained.
 part blame_proof
 
-import ./rules { Group, Places, Rules, follows, is_dead_end, is_ending, keeps }
+import ./draw { Placement }
+import ./rules { Group, Places, Rules, Team, follows, is_dead_end, is_ending, keeps }
 import ./search { Outlook }
 import ./trips { keeps_trips }
 
 // The rules that cause a dead end. If the search for them `is_cut_short`, some may play no part.
 pub data Culprits { rules: Rules, is_cut_short: Bool }
+
+// The places that a team would have left by entering a group, and why they can't be finished.
+pub data DeadEnd { places: Places, culprits: Culprits }
+
+// Finds the culprits for each group that the team skipped as a dead end. `before` is from before it
+// was placed.
+pub fn dead_ends(
+  rules: Rules,
+  before: [Group?],
+  team: Team,
+  placed: Placement,
+  may_go_on: fn() -> Bool,
+) -> Map<Group, DeadEnd> {
+  var found = Map<Group, DeadEnd>()
+  for group, skip in placed.skipped {
+    if skip is not :dead_end { continue }
+    var places = copy before
+    places[team] = group
+    found[group] = DeadEnd { culprits: culprits(rules, places, may_go_on), places }
+  }
+
+  found
+}
 
 // Drops each rule that the dead end doesn't need. The pots always stay, and so does a
 // rule that there's no time to try.

@@ -2,6 +2,7 @@
 import cli
 import io
 import system
+import ./blame
 import ./draw { Draw }
 import ./order
 import ./report
@@ -84,8 +85,11 @@ fn Ceremony.start(take tournament: Tournament, time_limit: Duration) -> Ceremony
     () => Clock.monotonic() < deadline,
   ) catch e {
     fail match e {
-      draw.Impossible(_) =>
-        stop(:impossible, report.impossible(tournament, () => Clock.monotonic() < deadline))
+      draw.Impossible(_) => {
+        culprits =
+          blame.culprits(tournament.rules(), tournament.hosts(), () => Clock.monotonic() < deadline)
+        stop(:impossible, report.impossible(tournament, culprits))
+      }
       draw.OutOfTime(_) => out_of_time(time_limit, "that the rules allow a draw")
     }
   }
@@ -130,16 +134,9 @@ fn Ceremony.place(edit self, team: Team) {
     and @draw.ending.get(team) is some(some(group))
     and group == placed.group
 
-  print(
-    report.placement(
-      @tournament,
-      @draw.rules,
-      before,
-      team,
-      placed,
-      () => Clock.monotonic() < deadline,
-    )
-  )
+  // Finding the rules to blame gets what's left of the team's time.
+  dead_ends = blame.dead_ends(@draw.rules, before, team, placed, () => Clock.monotonic() < deadline)
+  print(report.placement(@tournament, @draw.rules, before, team, placed, dead_ends))
 }
 
 // Someone at a terminal can try a mistyped name again. Other input stops there, since skipping the

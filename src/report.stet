@@ -1,6 +1,6 @@
 // Puts a draw into words.
 import unicode
-import ./blame
+import ./blame { Culprits, DeadEnd }
 import ./draw { Placement }
 import ./rules { Group, Rule, Rules, Scope, Team }
 import ./tournament { Tournament }
@@ -26,7 +26,7 @@ pub fn placement(
   before: [Group?],
   team: Team,
   placed: Placement,
-  may_go_on: fn() -> Bool,
+  dead_ends: Map<Group, DeadEnd>,
 ) -> Text {
   var filled = List<Group>(), reasons = ""
   for group, skip in placed.skipped {
@@ -38,15 +38,7 @@ pub fn placement(
         present = tournament.teams.list(travelers(rules, before, team, group))
         reasons.add("{skipped}: it has {present}, and the rule is {long_trip_wording}.\n")
       }
-      :dead_end => {
-        var trial = copy before
-        trial[team] = group
-        culprits = blame.culprits(rules, trial, may_go_on)
-        blamed = wordings(tournament, culprits.rules)
-        reasons.add("{skipped}: the draw couldn't finish with {blamed}.\n")
-        reasons.add(outlook(tournament, culprits.rules, trial))
-        if culprits.is_cut_short { reasons.add("    {cut_short_wording}\n") }
-      }
+      :dead_end => reasons.add("{skipped}: {explanation(tournament, dead_ends[group])}")
     }
   }
 
@@ -98,16 +90,23 @@ pub fn misfits(drawn: Tournament, replaced: Tournament, places: [Group?]) -> Tex
 }
 
 // Says why the draw can't start.
-pub fn impossible(tournament: Tournament, may_go_on: fn() -> Bool) -> Text {
-  places = tournament.hosts()
-  culprits = blame.culprits(tournament.rules(), places, may_go_on)
-  given = if places.any(place => place is not none) { "these pots and hosts" } else { "these pots" }
+pub fn impossible(tournament: Tournament, culprits: Culprits) -> Text {
+  has_hosts = tournament.entries.any(entry => entry.host_of is not none)
+  given = if has_hosts { "these pots and hosts" } else { "these pots" }
   message = "no draw of {given} can have {wordings(tournament, culprits.rules)}"
   if culprits.is_cut_short { "{message}. {cut_short_wording}" } else { message }
 }
 
+// Names the rules that cause a dead end, with their effects on the lines below.
+fn explanation(tournament: Tournament, dead_end: DeadEnd) -> Text {
+  culprits = dead_end.culprits
+  text = "the draw couldn't finish with {wordings(tournament, culprits.rules)}.\n"
+    + room_left(tournament, culprits.rules, dead_end.places)
+  if culprits.is_cut_short { "{text}    {cut_short_wording}\n" } else { text }
+}
+
 // Shows what the culprits would leave open, with the tightest squeeze first.
-fn outlook(tournament: Tournament, culprits: Rules, places: [Group?]) -> Text {
+fn room_left(tournament: Tournament, culprits: Rules, places: [Group?]) -> Text {
   options = culprits.options(places)
   var limited = Set<Team>(), shortages = ""
   for rule in without_pots(culprits) {
