@@ -59,7 +59,12 @@ pub fn culprits(rules: Rules, places: [Group?], may_go_on: fn() -> Bool) -> Culp
     if found.rules.all[at].kind is :pot(_) { continue }
     var others = copy found.rules.all
     _ = others.remove(at)
-    fewer = Rules { ..found.rules, all: others }
+    fewer = Rules {
+      group_count: rules.group_count,
+      all: others,
+      long_trips: found.rules.long_trips,
+    }
+
     spec tried = fewer
     outlook = found.try_fewer(fewer, places, may_go_on)
     proof if outlook is :ending(ending) {
