@@ -1,21 +1,61 @@
 # draw
 
-Draws national teams into tournament groups. Each group gets one team from each pot. A drawn team
-enters the first group that's legal and still lets the draw finish, and every group that it skips
-is explained.
+This command draws national teams into the groups of a tournament. Its organizers list the pots and
+the conditions, such as how many teams from one region a group may have. The teams then come out of
+the pots one at a time, either at random or as they're called at a live draw.
 
-## Running it
+Each group gets one team from each pot. A drawn team enters the first group that keeps the conditions
+and still leaves a place for every later team, so the draw never gets stuck and no team is ever moved.
+Every group that a team skips is explained.
 
-Build it with `stet build`, which writes the program to tmp/main.
+## A first draw
 
-    tmp/main examples/world-cup-2026.txt --seed 2026                # a random draw
-    tmp/main examples/european-qualifying.txt --seed 1              # one with special conditions
-    tmp/main examples/small.txt --order examples/small-order.txt    # the order of a live draw
-    tmp/main examples/small.txt --order -                           # type each team as it's drawn
+The file examples/small.txt describes a tournament of six teams. Spain is the host, no group may have
+two teams from Asia, and Brazil and Japan have to play on different days.
 
-A seed is a number from 0 to 2^64 - 1. An order has one team's name on each line. The third
-command's output ends like this:
+    groups: A, B, C
 
+    region Europe: at most 2
+    region Africa, America, Asia: at most 1
+
+    pot 1:
+      Spain (Europe)
+      Brazil (America)
+      Japan (Asia)
+
+    pot 2:
+      Chile (America)
+      Ghana (Africa)
+      Iran (Asia)
+
+    host Spain: A
+
+    day Friday: A, B
+    day Saturday: C
+    different days: Brazil, Japan
+
+The file examples/small-order.txt has the order in which the other five teams were drawn, with one
+name on each line.
+
+    Brazil
+    Japan
+    Chile
+    Ghana
+    Iran
+
+Build the program, which `stet build` writes to tmp/main, and give it both files.
+
+    stet build
+    tmp/main examples/small.txt --order examples/small-order.txt
+
+It tells where each team goes, and then prints the groups.
+
+    Spain (pot 1, Europe) is a host, in group A.
+    Brazil (pot 1, America) goes to group B.
+      Skipped A: already filled from pot 1.
+    Japan (pot 1, Asia) goes to group C.
+      Skipped A and B: already filled from pot 1.
+    Chile (pot 2, America) goes to group A.
     Ghana (pot 2, Africa) goes to group C.
       Skipped A: already filled from pot 2.
       Skipped B: the draw couldn't finish with at most 1 from Asia in a group.
@@ -28,24 +68,23 @@ command's output ends like this:
     B      Brazil  Iran
     C      Japan   Ghana
 
-The look-ahead has 30 seconds for each team, which `--time-limit 5m` changes. If it runs out, the
-draw stops and says so, and running it again with more time gives the same groups up to there. If it
-runs out while a refusal or a dead end is being explained, the explanation ends with "Time ran out,
-so some of these rules may play no part."
+Ghana would break no condition in group B. But then Iran could only join Japan in group C, and both
+are from Asia. The program looks ahead and sees this *dead end*, so Ghana goes to group C.
 
-A whole World Cup or qualifying draw takes a few hundredths of a second. With long trips between
-whole regions, a World Cup is drawn or refused in a second or two at most. A draw of 256 teams can
-take a minute, or several with hundreds of special conditions. These kinds of tournament may still
-run out of time:
+## Running a draw
 
-- One with hundreds of long trips that go team by team, so that few teams are far from the same
-  others, and that leave few ways to fill a group. A World Cup like that can take seconds for a team,
-  and one with more pots or groups can take minutes.
-- One far larger than a World Cup, whose long trips and limits only just allow a draw, or only just
-  don't.
-- One with many interlocking pairings, such as a line for each pair among seven teams that have to
-  play on six different days.
-- One with dozens of play-off winners.
+At a live draw, use `--order -` and type each team's name as its ball is opened.
+
+    tmp/main examples/small.txt --order -
+
+For a random draw, give a seed in place of an order. A seed is any number from 0 to 2^64 - 1, and the
+same seed always gives the same groups. These two examples are full-size, and the second has many
+special conditions.
+
+    tmp/main examples/world-cup-2026.txt --seed 2026
+    tmp/main examples/european-qualifying.txt --seed 1
+
+The exit code says how the draw ended.
 
 | Exit code | Meaning |
 |-|-|
@@ -57,6 +96,8 @@ run out of time:
 | 5 | The output couldn't be written. |
 
 ## The tournament file
+
+A tournament needs its groups and its pots. The other lines here are optional.
 
     # Teams try the groups in this order.
     groups: A, B
@@ -76,7 +117,7 @@ run out of time:
 
     host Spain: A
 
-    # Days and halves are optional. If they're given, each group is in exactly one.
+    # If days or halves are given, each group is in exactly one.
     day Friday: A
     day Saturday: B
     half Top: A
@@ -85,6 +126,9 @@ run out of time:
     # No two teams on one of these lines share a day, or a half.
     different days: Spain, Italy
     opposite halves: Spain, Japan
+
+The limits have to hold whoever wins a play-off. So a play-off winner counts toward the maximum of
+each region that it lists, and toward no region's minimum.
 
 A name has to be introduced above the lines that use it. Names match whatever their case, and can't
 contain commas or colons. The brackets that end a team's line always hold its regions, so any brackets
@@ -152,63 +196,95 @@ names, the exit code is 2, and the message says why:
 **A newcomer's own clashes, sets and long trips aren't checked.** It only has the old team's, and no
 line can give it others. So check by hand that it may play the teams in its group.
 
-## What's proved, and what's tested
+## How long a draw takes
 
-A *valid draw* has every host in its group, every restricted team in one of its groups, and one team
-from each pot in each group. Paired teams are in different groups, days, halves or quarters, no group
-holds two distant pairs, and every limit on a region or a set is kept whoever wins the play-offs.
+A whole World Cup or qualifying draw takes a few hundredths of a second. With long trips between
+whole regions, a World Cup is drawn or refused in a second or two at most. A draw of 256 teams can
+take a minute, or several with hundreds of special conditions.
 
-These are proved for every tournament, once its file has been read, and for every order of teams:
+The look-ahead has 30 seconds for each team, and an option such as `--time-limit 5m` changes that. If
+the time runs out, the draw stops and says so. Running it again with more time gives the same groups
+up to there. If the time runs out while a refusal or a dead end is being explained, the explanation
+ends with "Time ran out, so some of these rules may play no part."
 
-- The draw follows all of the tournament's rules and hosts, and no others. A play-off winner counts
-  toward the maximum of each of its regions and toward no region's minimum, which is exactly what it
-  takes to keep the limits whoever wins.
-- The draw never gets stuck. From its start and after each placement, it can still become a valid
-  draw, and if the command succeeds, it is one. Each way to finish that the look-ahead finds is checked
-  against the rules, and that check is proved right.
-- A team goes to the first group that it can. No valid draw could have had it in an earlier one,
-  given the teams already placed.
-- A tournament is only called impossible if it has no valid draw.
-- Placing a team moves no other.
-- The draw only stops for lack of time once the whole time limit has passed. That team isn't placed,
-  nor is any later one, and the command doesn't succeed.
-- Given unlimited time, the look-ahead would neither give up nor go on forever.
-- Each skipped group has a true reason. Either a rule keeps the team out of it, or it's a *dead end*:
-  no draw could finish with the team there.
-- The rules picked to explain a dead end are enough to cause it, given the pots and the teams already
-  placed. None of them could be left out, unless they're marked as cut short, which only happens if
-  time runs out while they're being picked. All the long trips count as one rule.
-- The draw takes no account of replacements, so in a given order each team gets the same group with
-  or without them. That reading a replace line changes nothing else in the tournament is only tested.
-- Replacements are made only once the draw is complete, and move nobody. Each newcomer has its old
-  team's place, and every other team keeps its name and regions.
-- The groups with their newcomers are a valid draw too. That's checked on every run, by a check
-  that's proved right, and it refuses only newcomers that would break a rule. It refuses none if each
-  newcomer comes only from regions that its old team listed.
+These kinds of tournament may still run out of time:
 
-The proofs end where the results are put into words. They don't rule out a crash, or say that an
-answer comes soon. So these are only tested:
+- One with hundreds of long trips that go team by team, so that few teams are far from the same
+  others, and that leave few ways to fill a group. A World Cup like that can take seconds for a team,
+  and one with more pots or groups can take minutes.
+- One far larger than a World Cup, whose long trips and limits only just allow a draw, or only just
+  don't.
+- One with many interlocking pairings, such as a line for each pair among seven teams that have to
+  play on six different days.
+- One with dozens of play-off winners.
 
-- Reading the files, the wording, the lines under a dead end, the table and the exit codes. On 11,000
-  small tournaments, each line that's printed is compared with a model that lists every draw. That
-  includes which rule a reason names first, and the teams, day, half or quarter that it names.
-- That the explanation printed for a dead end is the one for that team and group, that picking its
-  rules gets the rest of the team's time, and that it says "Time ran out" just when they're marked
-  as cut short.
-- That the look-ahead does stop at its time limit, and what's printed then. Small draws are made to
-  run out of time at one step after another, and compared with the same model.
-- That the look-ahead answers in good time, and that nothing crashes. That includes World Cups with
-  long trips between one to four pairs of regions, and `slow/long_trips.sh` draws one from 500 seeds.
-- That teams are placed in the order that was given. That a seed draws each team once and always in
-  the same order, with or without replace lines, and that in a small draw all orders are about equally
-  likely.
+## What's proved
+
+A test tries some tournaments, but a proof covers them all. Once a tournament's file has been read,
+the following is proved for every order of its teams.
+
+**The groups keep every condition.** If the command succeeds, each group has one team from each pot,
+and the hosts, restrictions, pairings, limits and long trips are all respected, whoever wins the
+play-offs. The program adds no condition of its own.
+
+**The draw never gets stuck.** After each team is placed, there's still a way to place all the others,
+and no team is ever moved. The look-ahead's way to finish is checked each time, by a check that's
+proved right. A tournament is only called impossible if no draw could keep its conditions.
+
+**Each team goes to the first group that it can.** Every group that it skips has a true reason. Either
+a rule keeps the team out, or no draw could finish with the team there.
+
+**A dead end is blamed on the right rules.** The rules that are picked are enough to cause it, given
+the pots and the teams already placed. Every one of them is needed, unless time ran out while they
+were being picked. All the long trips count as one rule.
+
+**The draw doesn't give up early.** It only stops for lack of time once the whole time limit has
+passed. It then places no more teams, and the command fails. With unlimited time, the look-ahead would
+neither give up nor go on forever.
+
+**Replacing a team changes nobody's group.** A given order puts each team in the same group with or
+without replacements. They wait until the draw is complete. Each newcomer then takes its old team's
+place, and every other team keeps its name and regions.
+
+**Newcomers keep the conditions too.** This is checked on every run, by a check that's proved right.
+It only refuses newcomers that would break a condition, and refuses none if each comes only from
+regions that its old team listed.
+
+## What's only tested
+
+The proofs begin after the files are read, and end before the results are put into words. They don't
+rule out a crash, or say that an answer comes soon. So the following is only tested.
+
+- The files are read correctly, and a replace line changes nothing else in the tournament.
+- The wording, the lines under a dead end, the table and the exit codes are right. On 11,000 small
+  tournaments, each printed line is compared with a slow model that lists every draw. That includes
+  which rule a reason names first, and the teams, day, half or quarter that it names.
+- The explanation that's printed for a dead end is the one for that team and group. Picking its rules
+  gets the rest of the team's time, and it says "Time ran out" just when that wasn't enough.
+- The look-ahead does stop at its time limit, and what's printed then is right. Small draws are made
+  to run out of time at one step after another, and are compared with the same model.
+- The look-ahead answers in good time, and nothing crashes. The tests include World Cups with long
+  trips between one to four pairs of regions, and slow/long_trips.sh draws one from 500 seeds.
+- Teams are placed in the order that was given. A seed draws each team once and always in the same
+  order, with or without replace lines. In a small draw, all orders are about equally likely.
 
 ## The code
 
-src/tournament.stet reads a tournament and turns it into rules, and src/tournament_spec.stet says
-what a valid draw of it is. src/rules.stet and src/trips.stet define the rules, and src/draw.stet
-places a team. src/search.stet looks ahead, guided by src/shares.stet, and src/prices.stet rules out
-dead ends by counting, which src/trip_limits.stet extends to long trips. If that isn't enough, both
-go by the lineups that a group could have, from src/lineups.stet. src/blame.stet and src/report.stet
-explain the skips, and src/audit.tests checks what they print. src/replacements_proof.stet says what
-it means to replace teams.
+NOTES.md lists the rules that must always hold, and the smaller ones that this page leaves out. To
+check a change, run `stet prove --thorough` and then `stet test --thorough --scripts`.
+
+| In src/ | What it does |
+|-|-|
+| main.stet, order.stet | They run the command, and take the teams from a seed or an order. |
+| tournament.stet | It holds a tournament, which tournament_file.stet reads and tournament_rules.stet turns into rules. |
+| rules.stet, trips.stet | They define the rules and check them. |
+| draw.stet | It places one team at a time. |
+| search.stet | It looks ahead, guided by shares.stet. |
+| counting.stet | It shows the search a dead end, by the counts in prices.stet. For long trips, those use trip_limits.stet and lineups.stet. |
+| blame.stet | It finds the rules that cause a dead end. |
+| report.stet | It puts the draw into words. |
+| end_to_end/ | It tests the whole command, with a file for each kind of rule. against_model.tests compares it with model.tests, by way of audit.tests. |
+
+The files that end in _spec.stet or _proof.stet have the terms and the lemmas that the proofs use.
+Start with tournament_spec.stet, which says what a valid draw is. Those terms, model.tests and
+audit.tests are kept apart from the code that they check, so that one slip can't change both.

@@ -22,6 +22,14 @@ expect_text() {
 expect_exit 0 "$PROGRAM" "$examples/small.txt" --order "$examples/small-order.txt"
 expect_text out 'Iran would have no group left.'
 
+# README.md shows that draw's two files and its output, each of them whole.
+for shown in "$examples/small.txt" "$examples/small-order.txt" out; do
+  case $(cat "$examples/../README.md") in
+    *"$(sed 's/^./    &/' "$shown")"*) ;;
+    *) echo "README.md doesn't show $shown as it is"; exit 1 ;;
+  esac
+done
+
 # Replaying a seeded draw's order as a live draw gives the same output.
 expect_exit 0 "$PROGRAM" "$examples/world-cup-2026.txt" --seed 2026
 mv out seeded
