@@ -77,6 +77,7 @@ pub fn Tournament.with_newcomers(self) -> Tournament {
 
   var teams = copy @teams, entries = copy @entries
   for at, replacement in @replacements {
+    // The replacements so far have been made, and no other team has changed.
     invariant entries.size == @entries.size and every team, entry in @entries {
       entries[team].pot == entry.pot
         and entries[team].host_of == entry.host_of

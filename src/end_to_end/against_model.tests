@@ -1,5 +1,4 @@
-// Compares all that's printed for thousands of small tournaments with a model that lists every
-// draw.
+// Compares all that thousands of small draws print with a model that lists every draw.
 import random
 import server/scenarios { CommandResult, run_command }
 import ../audit { Audit }
